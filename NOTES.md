@@ -1,0 +1,16 @@
+# Notes
+
+## Open questions
+- **Is an entry's key its position?** SPEC.md can be read either way. Here the key is separate, so
+  that two events at the same moment are both kept, and the map is ordered by position and then by
+  key. A caller who wants one entry for each position uses the position as the key.
+- **Which way do ranks go?** Here the higher priority wins, and in a tie the smaller key does.
+- **Are positions whole numbers?** Here they are, so that no rounding decides what's too close. A
+  caller with fractions picks a smaller unit.
+
+## Rules that must always hold
+1. No two visible entries are closer than the larger of their clearances.
+2. Every hidden entry is too close to a visible one that outranks it, and can name that one.
+3. What's visible depends only on the current entries, and never on the edits that led to them.
+4. An edit reports exactly what appeared and what disappeared.
+5. An entry stays in the map, visible or not, until I remove or replace it.

@@ -1,0 +1,28 @@
+// An entry, and the rules that say when one entry hides another.
+
+pub type Clearance = Int where it >= 0
+
+// Entries sort by position and then by key, which is why those fields come first.
+pub data Entry<K: Key + Ordered + Copy + Owned> {
+  position: Int,
+  key: K,
+  priority: Int,
+  clearance: Clearance,
+}
+
+Entry is Ordered
+
+// The higher priority wins, and in a tie the smaller key does.
+pub fn Entry.outranks(self, other: Entry<K>) -> Bool {
+  @priority > other.priority or (@priority == other.priority and @key < other.key)
+}
+
+// Whether the two are closer than the larger of their clearances.
+pub fn Entry.is_too_close_to(self, other: Entry<K>) -> Bool {
+  offset = i128(@position) - i128(other.position)
+  needed = i128(max(@clearance, other.clearance))
+  -needed < offset < needed
+}
+
+// Whether `other` has to be hidden for as long as this entry is visible.
+pub fn Entry.hides(self, other: Entry<K>) -> Bool { @is_too_close_to(other) and @outranks(other) }

@@ -12,6 +12,10 @@ pub data Entry<K: Key + Ordered + Copy + Owned> {
 
 Entry is Ordered
 
+// Where the entry's own clearance starts and ends. A neighbor may stand exactly there.
+internal fn Entry.start(self) -> i128 { i128(@position) - @clearance }
+internal fn Entry.end(self) -> i128 { i128(@position) + @clearance }
+
 // The higher priority wins, and in a tie the smaller key does.
 pub fn Entry.outranks(self, other: Entry<K>) -> Bool {
   @priority > other.priority or (@priority == other.priority and @key < other.key)

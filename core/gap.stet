@@ -1,0 +1,36 @@
+// The room that an entry leaves when it disappears, and what remains of it as others move in.
+
+import ./bounds { Bounds }
+import ./entry { Entry }
+
+// A gap has the entries that are too close to `center`, and are within `bounds`.
+pub data Gap<K: Key + Ordered + Copy + Owned> { center: Entry<K>, bounds: Bounds }
+
+// The gap that has every entry that's too close to this one.
+pub fn Gap.around(center: Entry<K>) -> Gap<K> { Gap { center, bounds: Bounds.widest() } }
+
+pub fn Gap.has(self, entry: Entry<K>) -> Bool {
+  @bounds.has(entry) and @center.is_too_close_to(entry)
+}
+
+// If this is false, the gap has none of the group's entries, so a search can skip them all.
+pub fn Gap.may_have_any(self, group: Bounds) -> Bool {
+  both = @bounds.overlap(group)
+  center_reaches_them = both.positions.low < @center.end() and @center.start() < both.positions.high
+  they_reach_center = both.starts.low < @center.position < both.ends.high
+  not both.is_empty() and (center_reaches_them or they_reach_center)
+}
+
+// The parts of the gap on either side of `wall`. Between them they have each of its entries once,
+// apart from those that are too close to the wall.
+pub fn Gap.split_at(self, wall: Entry<K>) -> (Gap<K>, Gap<K>) {
+  var before = @bounds, after = @bounds
+  before.positions.high = min(before.positions.high, wall.start())
+  before.ends.high = min(before.ends.high, wall.position)
+
+  // An entry that can share the wall's own position goes before it, and so not after it too.
+  after.positions.low = max(after.positions.low, max(wall.end(), i128(wall.position) + 1))
+  after.starts.low = max(after.starts.low, wall.position)
+
+  (Gap { center: @center, bounds: before }, Gap { center: @center, bounds: after })
+}

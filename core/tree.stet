@@ -1,0 +1,133 @@
+// An ordered set of entries. It's an AVL tree whose leaves each hold a short sorted list.
+
+import ./entry { Entry }
+
+// A leaf is split when it grows to this size.
+const full_leaf = 16
+
+pub type Tree<K: Key + Ordered + Copy + Owned> { root: Node<K>? }
+
+// A node is never empty.
+type Node<K: Key + Ordered + Copy + Owned> { height: Int, content: Content<K> }
+
+// A fork's left node has the entries that are below its divider, and its right node has the rest.
+type Content<K: Key + Ordered + Copy + Owned> =
+  | leaf(List<Entry<K>>)
+  | fork(Node<K>, Entry<K>, Node<K>)
+
+pub fn Tree.new() -> Tree<K> { Tree { root: none } }
+
+// Adds an entry that isn't in the tree yet.
+pub fn Tree.add(edit self, entry: Entry<K>) {
+  @root = match @root.take() {
+    some(root) => root.with_entry(entry)
+    none => Node.leaf([entry])
+  }
+}
+
+// Removes the entry, if it's in the tree.
+pub fn Tree.remove(edit self, entry: Entry<K>) {
+  if @root.take() is some(root) { @root = root.without(entry) }
+}
+
+pub fn Tree.has(self, entry: Entry<K>) -> Bool { @root is some(root) and root.has(entry) }
+
+// Returns the entries whose positions are from `low` to `high` inclusive, in order.
+pub fn Tree.between(self, low: Int, high: Int) -> List<Entry<K>> {
+  var found = List<Entry<K>>()
+  if @root is some(root) { root.collect(low, high, edit found) }
+  found
+}
+
+fn Node.leaf(take entries: List<Entry<K>>) -> Node<K> {
+  Node { height: 0, content: :leaf(entries) }
+}
+
+fn Node.fork(take left: Node<K>, take divider: Entry<K>, take right: Node<K>) -> Node<K> {
+  Node { height: max(left.height, right.height) + 1, content: :fork(left, divider, right) }
+}
+
+// Makes a fork, and rotates it if one side is two levels taller than the other.
+fn Node.balanced(take left: Node<K>, take divider: Entry<K>, take right: Node<K>) -> Node<K> {
+  if left.height > right.height + 1 { return Node.rotated_right(left, divider, right) }
+  if right.height > left.height + 1 { return Node.rotated_left(left, divider, right) }
+  Node.fork(left, divider, right)
+}
+
+fn Node.rotated_right(take left: Node<K>, take divider: Entry<K>, take right: Node<K>) -> Node<K> {
+  :fork(outer, first, inner) = take left.content else panic("the taller side is a fork")
+  if outer.height >= inner.height {
+    return Node.fork(outer, first, Node.fork(inner, divider, right))
+  }
+
+  :fork(inner_left, middle, inner_right) =
+    take inner.content else panic("the taller side is a fork")
+  Node.fork(Node.fork(outer, first, inner_left), middle, Node.fork(inner_right, divider, right))
+}
+
+fn Node.rotated_left(take left: Node<K>, take divider: Entry<K>, take right: Node<K>) -> Node<K> {
+  :fork(inner, last, outer) = take right.content else panic("the taller side is a fork")
+  if outer.height >= inner.height {
+    return Node.fork(Node.fork(left, divider, inner), last, outer)
+  }
+
+  :fork(inner_left, middle, inner_right) =
+    take inner.content else panic("the taller side is a fork")
+  Node.fork(Node.fork(left, divider, inner_left), middle, Node.fork(inner_right, last, outer))
+}
+
+fn Node.with_entry(take self, entry: Entry<K>) -> Node<K> {
+  match take @content {
+    :leaf(entries) => Node.leaf_with(entries, entry)
+    :fork(left, divider, right) => if entry < divider {
+      Node.balanced(left.with_entry(entry), divider, right)
+    } else {
+      Node.balanced(left, divider, right.with_entry(entry))
+    }
+  }
+}
+
+fn Node.leaf_with(take entries: List<Entry<K>>, entry: Entry<K>) -> Node<K> {
+  entries.insert(entries.partition_point(other => other < entry), entry)
+  if entries.size < full_leaf { return Node.leaf(entries) }
+
+  upper = entries.split_off(full_leaf / 2)
+  divider = upper[0]
+  Node.fork(Node.leaf(entries), divider, Node.leaf(upper))
+}
+
+// Returns none if that was the node's only entry.
+fn Node.without(take self, entry: Entry<K>) -> Node<K>? {
+  match take @content {
+    :leaf(entries) => Node.leaf_without(entries, entry)
+    :fork(left, divider, right) => if entry < divider {
+      rest = left.without(entry) else return right
+      Node.balanced(rest, divider, right)
+    } else {
+      rest = right.without(entry) else return left
+      Node.balanced(left, divider, rest)
+    }
+  }
+}
+
+fn Node.leaf_without(take entries: List<Entry<K>>, entry: Entry<K>) -> Node<K>? {
+  entries.retain(other => other != entry)
+  if entries.is_empty() { none } else { Node.leaf(entries) }
+}
+
+fn Node.has(self, entry: Entry<K>) -> Bool {
+  match @content {
+    :leaf(entries) => entries.has(entry)
+    :fork(left, divider, right) => if entry < divider { left.has(entry) } else { right.has(entry) }
+  }
+}
+
+fn Node.collect(self, low: Int, high: Int, edit found: List<Entry<K>>) {
+  match @content {
+    :leaf(entries) => found.append(entries.filter(entry => low <= entry.position <= high))
+    :fork(left, divider, right) => {
+      if low <= divider.position { left.collect(low, high, edit found) }
+      if divider.position <= high { right.collect(low, high, edit found) }
+    }
+  }
+}

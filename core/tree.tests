@@ -1,0 +1,57 @@
+import random
+
+fn random_entry(edit rng: random.Rng, key: Int) -> Entry<Int> {
+  Entry { key, position: rng.below(200), priority: rng.below(9), clearance: rng.below(30) }
+}
+
+fn Node.is_balanced(self) -> Bool {
+  match @content {
+    :leaf(entries) => @height == 0 and 0 < entries.size < full_leaf
+    :fork(left, _, right) => @height == max(left.height, right.height) + 1
+      and (left.height - right.height).abs() <= 1
+      and left.is_balanced()
+      and right.is_balanced()
+  }
+}
+
+fn Tree.is_balanced(self) -> Bool { @root?.is_balanced() else true }
+
+test "a tree agrees with a plain list as it grows and then empties" {
+  var rng = random.new(each(1, 2, 3)), tree = Tree<Int>.new(), model = List<Entry<Int>>()
+  for step in 0..1500 {
+    is_adding = model.is_empty() or rng.below(10) < if step < 600 { 8 } else { 2 }
+    if is_adding {
+      entry = random_entry(edit rng, step)
+      tree.add(entry)
+      model.push(entry)
+      expect tree.has(entry)
+    } else {
+      entry = model.swap_remove(rng.below(model.size))
+      tree.remove(entry)
+      expect not tree.has(entry)
+    }
+
+    (low, high) = (rng.below(200), rng.below(200))
+    expect tree.between(low, high) == model.filter(entry => low <= entry.position <= high).sorted()
+    expect tree.is_balanced()
+  }
+}
+
+test "entries that come and go in order leave the tree balanced" {
+  direction = each(1, -1)
+  entries = List.filled_by(1000, key => Entry<Int> {
+    key,
+    position: key * direction,
+    priority: 0,
+    clearance: 0,
+  })
+
+  var tree = Tree<Int>.new()
+  for entry in entries { tree.add(entry) }
+  for entry in entries {
+    expect tree.is_balanced()
+    tree.remove(entry)
+  }
+
+  expect tree.root is none
+}

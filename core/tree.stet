@@ -1,6 +1,11 @@
 // An ordered set of entries. It's an AVL tree whose leaves each hold a short sorted list.
+//
+// Each node knows its entries' bounds and the strongest of them. So a search for the strongest
+// entry in a gap can pass over a whole crowd, or answer for it, without looking inside.
 
+import ./bounds { Bounds }
 import ./entry { Entry }
+import ./gap { Gap }
 
 // A leaf is split when it grows to this size.
 const full_leaf = 16
@@ -8,7 +13,12 @@ const full_leaf = 16
 pub type Tree<K: Key + Ordered + Copy + Owned> { root: Node<K>? }
 
 // A node is never empty.
-type Node<K: Key + Ordered + Copy + Owned> { height: Int, content: Content<K> }
+type Node<K: Key + Ordered + Copy + Owned> {
+  height: Int,
+  bounds: Bounds,
+  strongest: Entry<K>,
+  content: Content<K>,
+}
 
 // A fork's left node has the entries that are below its divider, and its right node has the rest.
 type Content<K: Key + Ordered + Copy + Owned> =
@@ -39,12 +49,34 @@ pub fn Tree.between(self, low: Int, high: Int) -> List<Entry<K>> {
   found
 }
 
+// Returns the entry that outranks all the others in the gap, or none if the gap has none.
+pub fn Tree.strongest_in(self, gap: Gap<K>) -> Entry<K>? {
+  var best: Entry<K>? = none
+  if @root is some(root) { root.search(gap, edit best) }
+  best
+}
+
 fn Node.leaf(take entries: List<Entry<K>>) -> Node<K> {
-  Node { height: 0, content: :leaf(entries) }
+  var bounds = Bounds.of(entries[0]), strongest = 0
+  for at, entry in entries {
+    bounds = bounds.hull(Bounds.of(entry))
+    if entry.outranks(entries[strongest]) { strongest = at }
+  }
+
+  Node { height: 0, bounds, strongest: entries[strongest], content: :leaf(entries) }
 }
 
 fn Node.fork(take left: Node<K>, take divider: Entry<K>, take right: Node<K>) -> Node<K> {
-  Node { height: max(left.height, right.height) + 1, content: :fork(left, divider, right) }
+  Node {
+    height: max(left.height, right.height) + 1,
+    bounds: left.bounds.hull(right.bounds),
+    strongest: if right.strongest.outranks(left.strongest) {
+      right.strongest
+    } else {
+      left.strongest
+    },
+    content: :fork(left, divider, right),
+  }
 }
 
 // Makes a fork, and rotates it if one side is two levels taller than the other.
@@ -129,5 +161,38 @@ fn Node.collect(self, low: Int, high: Int, edit found: List<Entry<K>>) {
       if low <= divider.position { left.collect(low, high, edit found) }
       if divider.position <= high { right.collect(low, high, edit found) }
     }
+  }
+}
+
+// Replaces `best` with this node's strongest entry in the gap, if that's stronger.
+fn Node.search(self, gap: Gap<K>, edit best: Entry<K>?) {
+  if best is some(rival) and not @strongest.outranks(rival) { return }
+  if not gap.may_have_any(@bounds) { return }
+  if gap.has(@strongest) {
+    best = @strongest
+    return
+  }
+
+  match @content {
+    :leaf(entries) => search_list(entries, gap, edit best)
+    // The stronger side goes first, since what's found there often rules out the other.
+    :fork(left, _, right) => if right.strongest.outranks(left.strongest) {
+      right.search(gap, edit best)
+      left.search(gap, edit best)
+    } else {
+      left.search(gap, edit best)
+      right.search(gap, edit best)
+    }
+  }
+}
+
+fn search_list<K: Key + Ordered + Copy + Owned>(
+  entries: [Entry<K>],
+  gap: Gap<K>,
+  edit best: Entry<K>?,
+) {
+  for entry in entries {
+    if best is some(rival) and not entry.outranks(rival) { continue }
+    if gap.has(entry) { best = entry }
   }
 }

@@ -34,6 +34,13 @@ test "a tree agrees with a plain list as it grows and then empties" {
     (low, high) = (rng.below(200), rng.below(200))
     expect tree.between(low, high) == model.filter(entry => low <= entry.position <= high).sorted()
     expect tree.is_balanced()
+
+    whole = Gap.around(random_entry(edit rng, -1))
+    (before, after) = whole.split_at(random_entry(edit rng, -2))
+    for gap in [whole, before, after] {
+      inside = model.filter(entry => gap.has(entry))
+      expect tree.strongest_in(gap) == inside.min_by(entry => (-entry.priority, entry.key))
+    }
   }
 }
 

@@ -54,7 +54,33 @@ pub fn SpacedMap.get(self, key: K) -> edit V? {
 // Returns the key's entry, whether it's visible or hidden.
 pub fn SpacedMap.entry(self, key: K) -> Entry<K>? { @slots.get(key)?.entry }
 
+// Returns false if the key's entry is hidden, or if the key isn't in the map.
+pub fn SpacedMap.is_visible(self, key: K) -> Bool {
+  @entry(key) is some(entry) and @layout.visible.has(entry)
+}
+
+// Returns the visible entry that hides the key's entry, or the strongest of them if several do.
+// Returns none if the key's entry is visible, or if the key isn't in the map.
+pub fn SpacedMap.hidden_by(self, key: K) -> Entry<K>? { @layout.hider_of(try @entry(key)) }
+
 // Returns the visible entries, in order.
 pub fn SpacedMap.visible(self) -> List<Entry<K>> {
-  @layout.visible.between(Int.min_value(), Int.max_value())
+  @visible_between(Int.min_value(), Int.max_value())
+}
+
+// Returns the visible entries whose positions are from `low` to `high` inclusive, in order.
+pub fn SpacedMap.visible_between(self, low: Int, high: Int) -> List<Entry<K>> {
+  @layout.visible.between(low, high)
+}
+
+// Returns all the entries, whether they're visible or hidden, in order.
+pub fn SpacedMap.entries(self) -> List<Entry<K>> {
+  @entries_between(Int.min_value(), Int.max_value())
+}
+
+// Returns all the entries whose positions are from `low` to `high` inclusive, in order.
+pub fn SpacedMap.entries_between(self, low: Int, high: Int) -> List<Entry<K>> {
+  var found = @layout.visible.between(low, high) + @layout.hidden.between(low, high)
+  found.sort()
+  found
 }

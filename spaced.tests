@@ -1,3 +1,5 @@
+import ./core/model
+
 fn label(key: Str, position: Int, priority: Int, clearance: Clearance = 10) -> Entry<Text> {
   Entry<Text> { key, position, priority, clearance }
 }
@@ -50,4 +52,82 @@ test "a value can be edited in place" {
   var map = map_of([label("city", 0, 2)])
   if edit map.get("city") is some(visits) { visits += 1 }
   expect map.get("city") == 1
+}
+
+test "a hidden entry names the strongest of those that hide it" {
+  (west, east) = (label("west", -6, 2), label("east", 9, 3))
+  var map = map_of([label("town", 0, 1), west, east])
+  expect map.hidden_by("town") == east and not map.is_visible("town")
+  map.remove("east")
+  expect map.hidden_by("town") == west
+  map.remove("west")
+  expect map.hidden_by("town") is none and map.is_visible("town")
+  expect map.hidden_by("west") is none and not map.is_visible("west")
+}
+
+test "a range includes both of its ends" {
+  (a, b, c) = (label("a", 0, 2), label("b", 5, 1), label("c", 10, 2))
+  map = map_of([c, b, a, label("d", 20, 1)])
+  expect map.visible_between(0, 10) == [a, c] and map.entries_between(0, 10) == [a, b, c]
+  expect map.visible_between(1, 9) == [] and map.entries_between(1, 9) == [b]
+  expect map.entries_between(10, 0) == []
+}
+
+type FewKeys = Int where 0 <= it < 8
+type Small = Int where 0 <= it < 12
+
+// The numbers after a key are a position, a priority and a clearance. Small ones often collide, and
+// the others reach the ends of their ranges.
+type Step =
+  | insert_small(FewKeys, Small, Small, Small)
+  | insert_any(FewKeys, Int, Int, Clearance)
+  | remove(FewKeys)
+
+fn Step.key_and_entry(self) -> (Int, Entry<Int>?) {
+  match self {
+    :insert_small(key, position, priority, clearance) =>
+      (key, Entry<Int> { key, position, priority, clearance })
+    :insert_any(key, position, priority, clearance) =>
+      (key, Entry<Int> { key, position, priority, clearance })
+    :remove(key) => (key, none)
+  }
+}
+
+test "the map agrees with the model after every step" (steps: List<Step>) {
+  var map = SpacedMap<Int, Int>.new(), kept = List<Entry<Int>>(), values = Map<Int, Int>()
+  for value, step in steps {
+    before = model.visible(kept)
+    (key, arriving) = step.key_and_entry()
+    kept.retain(entry => entry.key != key)
+    changes = if arriving is some(entry) {
+      kept.push(entry)
+      values[key] = value
+      map.insert(entry, value)
+    } else {
+      _ = values.swap_remove(key)
+      map.remove(key)
+    }
+
+    after = model.visible(kept)
+    expect changes.appeared == model.difference(after, before)
+    expect changes.disappeared == model.difference(before, after)
+    expect map.visible() == after and map.entries() == model.by_position(kept)
+    expect map.size() == kept.size and map.entry(key) == arriving
+    for entry in kept {
+      expect map.get(entry.key) == values.get(entry.key)
+      expect map.is_visible(entry.key) == after.has(entry)
+      expect map.hidden_by(entry.key) == model.hider(after, entry)
+    }
+  }
+}
+
+test "clearances may reach past the ends of Int's range" {
+  (least, most) = (Int.min_value(), Int.max_value())
+  (first, last) = (label("first", least, most, most), label("last", most, most, most))
+  (near, clear) = (label("near", -2, least, 0), label("clear", -1, least, 0))
+  edge = label("edge", most, least, 0)
+  var map = map_of([near, clear, edge, first, last])
+  expect map.visible() == [first, clear, last]
+  expect map.remove("first").appeared == [near]
+  expect map.remove("last").appeared == [edge]
 }

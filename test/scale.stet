@@ -1,0 +1,107 @@
+// Runs large maps in the shapes that are hardest on an edit, checks the results and prints the
+// times. Its argument, if it has one, is the number of entries.
+
+import random
+import spaced { Entry, SpacedMap }
+
+type Markers = SpacedMap<Int, ()>
+
+fn confirm(holds: Bool) {
+  if not holds { panic("the map gave a wrong answer") }
+}
+
+fn timed(title: Str, work: fn()) {
+  start = Clock.monotonic()
+  work()
+  Console.print("{title.pad_end(60)}{(Clock.monotonic() - start).ms()} ms")
+}
+
+fn scattered(count: Int) {
+  var rng = random.new(1), map = Markers.new(), shown = 0
+  timed(
+    "scattered: insert each",
+    () => for key in 0..count {
+      (position, priority, clearance) = (rng.below(count * 10), rng.below(1000), rng.below(200))
+      changes = map.insert(Entry<Int> { key, position, priority, clearance }, ())
+      shown += changes.appeared.size - changes.disappeared.size
+    },
+  )
+
+  timed("scattered: ask what hides each", () => {
+    confirm(map.entries().count(entry => map.hidden_by(entry.key) is none) == shown)
+  })
+
+  timed("scattered: remove each", () => for key in 0..count { map.remove(key) })
+  confirm(map.visible().is_empty())
+}
+
+// Each edit changes which entry hides all the others.
+fn pile(count: Size) {
+  var rng = random.new(2), map = Markers.new()
+  timed(
+    "pile: insert each, weakest first",
+    () => for key in 0..count {
+      entry = Entry<Int> { key, position: rng.below(count), priority: key, clearance: count }
+      confirm(map.insert(entry, ()).appeared == [entry])
+    },
+  )
+
+  timed(
+    "pile: remove each, strongest first",
+    () => for key in reverse 1..count { confirm(map.remove(key).appeared[0].key == key - 1) },
+  )
+}
+
+// Each entry is too close to the next, and outranks it.
+fn dominoes(count: Int) {
+  var map = Markers.new()
+  for key in 0..count {
+    map.insert(Entry<Int> { key, position: key, priority: 0, clearance: 2 }, ())
+  }
+
+  timed("dominoes: one removal flips them all", () => {
+    changes = map.remove(0)
+    confirm(changes.appeared.size + changes.disappeared.size == count)
+  })
+}
+
+// Narrow entries are mixed with stronger, wide ones that a distant anchor keeps hidden, and that a
+// search has to look past. One blanket covers the lot.
+fn blanket(count: Size) {
+  var map = Markers.new()
+  map.insert(Entry<Int> { key: -1, position: -2 * count, priority: 3, clearance: 1 }, ())
+  for key in 0..count {
+    (priority, clearance) = if key % 2 == 0 { (1, 3 * count) } else { (0, 1) }
+    map.insert(Entry<Int> { key, position: key, priority, clearance }, ())
+  }
+
+  cover = Entry<Int> { key: -2, position: 0, priority: 2, clearance: count }
+  timed("blanket: one insert hides half", () => {
+    confirm(map.insert(cover, ()).disappeared.size == count / 2)
+  })
+
+  timed("blanket: one removal brings them back", () => {
+    confirm(map.remove(cover.key).appeared.size == count / 2)
+  })
+}
+
+fn requested_count() -> Size? {
+  match Env.args() {
+    [] => 50_000
+    [word] => Size.of(try word.to_int())
+    else => none
+  }
+}
+
+fn main() -> u8 {
+  count = requested_count() else {
+    Log.line("usage: scale [ENTRIES]")
+    return 2
+  }
+
+  scattered(count)
+  pile(count)
+  dominoes(count)
+  blanket(count)
+  0
+}

@@ -28,6 +28,14 @@ pub fn Queue.add_gap(edit self, hidden: Tree<K>, take gap: Gap<K>) {
 // Queues the hidden entries that are in the gap, apart from those that are too close to `wall`.
 pub fn Queue.add_remainder(edit self, hidden: Tree<K>, gap: Gap<K>, wall: Entry<K>) {
   (before, after) = gap.split_at(wall)
-  @add_gap(hidden, before)
-  @add_gap(hidden, after)
+  @add_in_halves(hidden, before)
+  @add_in_halves(hidden, after)
+}
+
+// A search may have to look at every entry between a gap's ends. If each wall took only a sliver
+// off the gap, that would make an edit quadratic. Halving limits how often an entry is looked at.
+fn Queue.add_in_halves(edit self, hidden: Tree<K>, gap: Gap<K>) {
+  (lower, upper) = gap.halves()
+  @add_gap(hidden, lower)
+  @add_gap(hidden, upper)
 }

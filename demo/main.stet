@@ -1,0 +1,53 @@
+// A timeline of spaceflight with more labels than room. Each year is one column wide.
+
+import spaced { Changes, Entry, SpacedMap }
+
+const first_year = 1955
+
+// An event's key is its label, and its value says what happened.
+type Timeline = SpacedMap<Text, Text>
+
+// A label needs room for its mark, its letters and a space.
+fn event(label: Str, year: Int, priority: Int) -> Entry<Text> {
+  Entry { key: label, position: year, priority, clearance: label.size + 2 }
+}
+
+fn draw(timeline: Timeline) {
+  var labels = "", years = ""
+  for entry in timeline.visible() {
+    column = entry.position - first_year
+    labels = "{labels.pad_end(column)}|{entry.key}"
+    years = "{years.pad_end(column, '-')}{entry.position}"
+  }
+
+  Console.print("{labels}\n{years}")
+  for entry in timeline.entries() {
+    if timeline.hidden_by(entry.key) is some(hider) and timeline.get(entry.key) is some(story) {
+      Console.print("  {hider.key} hides {entry.key}, {story}")
+    }
+  }
+}
+
+fn report(action: Str, changes: Changes<Text>) {
+  appeared = changes.appeared.map(entry => "+{entry.key}")
+  disappeared = changes.disappeared.map(entry => "-{entry.key}")
+  Console.print("\n{action}: {(disappeared + appeared).join(" ")}")
+}
+
+fn main() {
+  var timeline = Timeline.new()
+  timeline.insert(event("Sputnik", 1957, 7), "the first satellite")
+  timeline.insert(event("Vostok", 1961, 8), "the first person in orbit")
+  timeline.insert(event("Luna", 1966, 4), "the first soft landing on the Moon")
+  timeline.insert(event("Salyut", 1971, 3), "the first space station")
+  timeline.insert(event("Viking", 1976, 2), "a search for life on Mars")
+  timeline.insert(event("Hubble", 1990, 6), "a telescope in orbit")
+  draw(timeline)
+
+  // Luna gets its room back, and so hides Salyut, which makes room for Viking.
+  report("Remove Vostok", timeline.remove("Vostok"))
+  draw(timeline)
+
+  report("Insert Apollo", timeline.insert(event("Apollo", 1969, 9), "the first people on the Moon"))
+  draw(timeline)
+}

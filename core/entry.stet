@@ -30,3 +30,10 @@ pub fn Entry.is_too_close_to(self, other: Entry<K>) -> Bool {
 
 // Whether `other` has to be hidden for as long as this entry is visible.
 pub fn Entry.hides(self, other: Entry<K>) -> Bool { @is_too_close_to(other) and @outranks(other) }
+
+// Whether the entries are in order, with none of them twice.
+pub spec fn is_ascending<K: Key + Ordered + Copy + Owned>(entries: [Entry<K>]) -> Bool {
+  every j in 0..entries.size {
+    every i in 0..j { entries[i] < entries[j] }
+  }
+}

@@ -4,7 +4,7 @@
 // entry in a gap can pass over a whole crowd, or answer for it, without looking inside.
 
 import ./bounds { Bounds }
-import ./entry { Entry }
+import ./entry { Entry, is_ascending }
 import ./gap { Gap }
 
 // A leaf is split when it grows to this size.
@@ -19,16 +19,59 @@ type Node<K: Key + Ordered + Copy + Owned> {
   strongest: Entry<K>,
   content: Content<K>,
 }
+  // The node is in order, and balanced.
+  claim @height >= 0
+  claim match @content {
+    :leaf(entries) => @height == 0 and is_ascending(entries)
+    :fork(left, divider, right) => @height == max(left.height, right.height) + 1
+      and -1 <= left.height - right.height <= 1
+      and divides(left, divider, right)
+  }
+  // What it knows about its entries is never out of date.
+  claim @content.holds(@strongest)
+  claim every entry: Entry<K> {
+    if @content.holds(entry) { @bounds.has(entry) and not entry.outranks(@strongest) }
+  }
 
 // A fork's left node has the entries that are below its divider, and its right node has the rest.
 type Content<K: Key + Ordered + Copy + Owned> =
   | leaf(List<Entry<K>>)
   | fork(Node<K>, Entry<K>, Node<K>)
 
-pub fn Tree.new() -> Tree<K> { Tree { root: none } }
+pub spec fn Tree.holds(self, entry: Entry<K>) -> Bool { @root is some(root) and root.holds(entry) }
 
-// Adds an entry that isn't in the tree yet.
+spec fn Node.holds(self, entry: Entry<K>) -> Bool { @content.holds(entry) }
+
+spec fn Content.holds(self, entry: Entry<K>) -> Bool {
+  match self {
+    :leaf(entries) => entries.has(entry)
+    :fork(left, _, right) => left.content.holds(entry) or right.content.holds(entry)
+  }
+}
+
+spec fn divides<K: Key + Ordered + Copy + Owned>(
+  left: Node<K>,
+  divider: Entry<K>,
+  right: Node<K>,
+) -> Bool {
+  (every entry: Entry<K> {
+    if left.holds(entry) { entry < divider }
+  })
+    and every entry: Entry<K> {
+      if right.holds(entry) { not (entry < divider) }
+    }
+}
+
+pub fn Tree.new() -> Tree<K> {
+  claim every entry: Entry<K> { not result.holds(entry) }
+
+  Tree { root: none }
+}
+
+// Adds the entry, unless it's in the tree already.
 pub fn Tree.add(edit self, entry: Entry<K>) {
+  claim every other: Entry<K> { @holds(other) == ((old self).holds(other) or other == entry) }
+
   @root = match @root.take() {
     some(root) => root.with_entry(entry)
     none => Node.leaf([entry])
@@ -37,13 +80,27 @@ pub fn Tree.add(edit self, entry: Entry<K>) {
 
 // Removes the entry, if it's in the tree.
 pub fn Tree.remove(edit self, entry: Entry<K>) {
+  claim every other: Entry<K> {
+    @holds(other) == ((old self).holds(other) and other != entry)
+  }
+
   if @root.take() is some(root) { @root = root.without(entry) }
 }
 
-pub fn Tree.has(self, entry: Entry<K>) -> Bool { @root is some(root) and root.has(entry) }
+pub fn Tree.has(self, entry: Entry<K>) -> Bool {
+  claim result == @holds(entry)
+
+  @root is some(root) and root.has(entry)
+}
 
 // Returns the entries whose positions are from `low` to `high` inclusive, in order.
 pub fn Tree.between(self, low: Int, high: Int) -> List<Entry<K>> {
+  claim every entry: Entry<K> {
+    result.has(entry) == (@holds(entry) and low <= entry.position <= high)
+  }
+
+  claim is_ascending(result)
+
   var found = List<Entry<K>>()
   if @root is some(root) { root.collect(low, high, edit found) }
   found
@@ -51,12 +108,21 @@ pub fn Tree.between(self, low: Int, high: Int) -> List<Entry<K>> {
 
 // Returns the entry that outranks all the others in the gap, or none if the gap has none.
 pub fn Tree.strongest_in(self, gap: Gap<K>) -> Entry<K>? {
+  claim if result is some(found) { @holds(found) and gap.has(found) }
+  claim every entry: Entry<K> {
+    if @holds(entry) and gap.has(entry) { result is some(found) and not entry.outranks(found) }
+  }
+
   var best: Entry<K>? = none
   if @root is some(root) { root.search(gap, edit best) }
   best
 }
 
 fn Node.leaf(take entries: List<Entry<K>>) -> Node<K> {
+  proved require entries.size > 0 and is_ascending(entries)
+  claim every entry: Entry<K> { result.holds(entry) == entries.has(entry) }
+  claim result.height == 0
+
   var bounds = Bounds.of(entries[0]), strongest = 0
   for at, entry in entries {
     bounds = bounds.hull(Bounds.of(entry))
@@ -67,6 +133,13 @@ fn Node.leaf(take entries: List<Entry<K>>) -> Node<K> {
 }
 
 fn Node.fork(take left: Node<K>, take divider: Entry<K>, take right: Node<K>) -> Node<K> {
+  proved require divides(left, divider, right) and -1 <= left.height - right.height <= 1
+  claim every entry: Entry<K> {
+    result.holds(entry) == (left.holds(entry) or right.holds(entry))
+  }
+
+  claim result.height == max(left.height, right.height) + 1
+
   Node {
     height: max(left.height, right.height) + 1,
     bounds: left.bounds.hull(right.bounds),
@@ -81,12 +154,29 @@ fn Node.fork(take left: Node<K>, take divider: Entry<K>, take right: Node<K>) ->
 
 // Makes a fork, and rotates it if one side is two levels taller than the other.
 fn Node.balanced(take left: Node<K>, take divider: Entry<K>, take right: Node<K>) -> Node<K> {
+  spec taller = max(old left.height, old right.height)
+
+  proved require divides(left, divider, right) and -2 <= left.height - right.height <= 2
+  claim every entry: Entry<K> {
+    result.holds(entry) == (left.holds(entry) or right.holds(entry))
+  }
+
+  claim taller <= result.height <= taller + 1
+  claim if -1 <= left.height - right.height <= 1 { result.height == taller + 1 }
+
   if left.height > right.height + 1 { return Node.rotated_right(left, divider, right) }
   if right.height > left.height + 1 { return Node.rotated_left(left, divider, right) }
   Node.fork(left, divider, right)
 }
 
 fn Node.rotated_right(take left: Node<K>, take divider: Entry<K>, take right: Node<K>) -> Node<K> {
+  proved require divides(left, divider, right) and left.height == right.height + 2
+  claim every entry: Entry<K> {
+    result.holds(entry) == (left.holds(entry) or right.holds(entry))
+  }
+
+  claim left.height <= result.height <= left.height + 1
+
   :fork(outer, first, inner) = take left.content else panic("the taller side is a fork")
   if outer.height >= inner.height {
     return Node.fork(outer, first, Node.fork(inner, divider, right))
@@ -98,6 +188,13 @@ fn Node.rotated_right(take left: Node<K>, take divider: Entry<K>, take right: No
 }
 
 fn Node.rotated_left(take left: Node<K>, take divider: Entry<K>, take right: Node<K>) -> Node<K> {
+  proved require divides(left, divider, right) and right.height == left.height + 2
+  claim every entry: Entry<K> {
+    result.holds(entry) == (left.holds(entry) or right.holds(entry))
+  }
+
+  claim right.height <= result.height <= right.height + 1
+
   :fork(inner, last, outer) = take right.content else panic("the taller side is a fork")
   if outer.height >= inner.height {
     return Node.fork(Node.fork(left, divider, inner), last, outer)
@@ -109,6 +206,9 @@ fn Node.rotated_left(take left: Node<K>, take divider: Entry<K>, take right: Nod
 }
 
 fn Node.with_entry(take self, entry: Entry<K>) -> Node<K> {
+  claim every other: Entry<K> { result.holds(other) == (@holds(other) or other == entry) }
+  claim @height <= result.height <= @height + 1
+
   match take @content {
     :leaf(entries) => Node.leaf_with(entries, entry)
     :fork(left, divider, right) => if entry < divider {
@@ -120,7 +220,15 @@ fn Node.with_entry(take self, entry: Entry<K>) -> Node<K> {
 }
 
 fn Node.leaf_with(take entries: List<Entry<K>>, entry: Entry<K>) -> Node<K> {
-  entries.insert(entries.partition_point(other => other < entry), entry)
+  proved require is_ascending(entries)
+  claim every other: Entry<K> {
+    result.holds(other) == (entries.has(other) or other == entry)
+  }
+
+  claim result.height <= 1
+
+  at = entries.partition_point(other => other < entry)
+  if at == entries.size or entries[at] != entry { entries.insert(at, entry) }
   if entries.size < full_leaf { return Node.leaf(entries) }
 
   upper = entries.split_off(full_leaf / 2)
@@ -130,6 +238,12 @@ fn Node.leaf_with(take entries: List<Entry<K>>, entry: Entry<K>) -> Node<K> {
 
 // Returns none if that was the node's only entry.
 fn Node.without(take self, entry: Entry<K>) -> Node<K>? {
+  claim every other: Entry<K> {
+    (result is some(node) and node.holds(other)) == (@holds(other) and other != entry)
+  }
+
+  claim if result is some(node) { @height - 1 <= node.height <= @height } else { @height == 0 }
+
   match take @content {
     :leaf(entries) => Node.leaf_without(entries, entry)
     :fork(left, divider, right) => if entry < divider {
@@ -143,11 +257,20 @@ fn Node.without(take self, entry: Entry<K>) -> Node<K>? {
 }
 
 fn Node.leaf_without(take entries: List<Entry<K>>, entry: Entry<K>) -> Node<K>? {
+  proved require is_ascending(entries)
+  claim every other: Entry<K> {
+    (result is some(node) and node.holds(other)) == (entries.has(other) and other != entry)
+  }
+
+  claim if result is some(node) { node.height == 0 }
+
   entries.retain(other => other != entry)
   if entries.is_empty() { none } else { Node.leaf(entries) }
 }
 
 fn Node.has(self, entry: Entry<K>) -> Bool {
+  claim result == @holds(entry)
+
   match @content {
     :leaf(entries) => entries.has(entry)
     :fork(left, divider, right) => if entry < divider { left.has(entry) } else { right.has(entry) }
@@ -155,6 +278,19 @@ fn Node.has(self, entry: Entry<K>) -> Bool {
 }
 
 fn Node.collect(self, low: Int, high: Int, edit found: List<Entry<K>>) {
+  proved require is_ascending(found)
+  proved require every earlier in found {
+    every entry: Entry<K> {
+      if @holds(entry) { earlier < entry }
+    }
+  }
+
+  claim is_ascending(found)
+  claim every entry: Entry<K> {
+    found.has(entry)
+      == ((old found).has(entry) or (@holds(entry) and low <= entry.position <= high))
+  }
+
   match @content {
     :leaf(entries) => found.append(entries.filter(entry => low <= entry.position <= high))
     :fork(left, divider, right) => {
@@ -166,6 +302,12 @@ fn Node.collect(self, low: Int, high: Int, edit found: List<Entry<K>>) {
 
 // Replaces `best` with this node's strongest entry in the gap, if that's stronger.
 fn Node.search(self, gap: Gap<K>, edit best: Entry<K>?) {
+  claim best == old best or (best is some(found) and @holds(found) and gap.has(found))
+  claim if (old best) is some(rival) { best is some(found) and not rival.outranks(found) }
+  claim every entry: Entry<K> {
+    if @holds(entry) and gap.has(entry) { best is some(found) and not entry.outranks(found) }
+  }
+
   if best is some(rival) and not @strongest.outranks(rival) { return }
   if not gap.may_have_any(@bounds) { return }
   if gap.has(@strongest) {
@@ -191,6 +333,12 @@ fn search_list<K: Key + Ordered + Copy + Owned>(
   gap: Gap<K>,
   edit best: Entry<K>?,
 ) {
+  claim best == old best or (best is some(found) and entries.has(found) and gap.has(found))
+  claim if (old best) is some(rival) { best is some(found) and not rival.outranks(found) }
+  claim every entry: Entry<K> {
+    if entries.has(entry) and gap.has(entry) { best is some(found) and not entry.outranks(found) }
+  }
+
   for entry in entries {
     if best is some(rival) and not entry.outranks(rival) { continue }
     if gap.has(entry) { best = entry }

@@ -62,3 +62,10 @@ test "entries that come and go in order leave the tree balanced" {
 
   expect tree.root is none
 }
+
+test "an entry that's added twice is kept once" (entry: Entry<Int>) {
+  var tree = Tree<Int>.new()
+  tree.add(entry)
+  tree.add(entry)
+  expect tree.between(entry.position, entry.position) == [entry]
+}

@@ -11,22 +11,86 @@ pub data Candidate<K: Key + Ordered + Copy + Owned> { entry: Entry<K>, gap: Gap<
 fn Candidate.goes_before(self, other: Candidate<K>) -> Bool { @entry.outranks(other.entry) }
 
 pub type Queue<K: Key + Ordered + Copy + Owned> { heap: Heap<Candidate<K>> }
+  claim is_heap(@heap.items(), (a, b) => a.goes_before(b))
 
-pub fn Queue.new() -> Queue<K> { Queue { heap: Heap() } }
+// Whether the entry is this candidate, or waits behind it.
+pub spec fn Candidate.covers(self, entry: Entry<K>) -> Bool {
+  entry == @entry or (@gap is some(gap) and gap.has(entry) and not entry.outranks(@entry))
+}
+
+pub spec fn Queue.covers(self, entry: Entry<K>) -> Bool {
+  opaque
+  any candidate in @heap.items() { candidate.covers(entry) }
+}
+
+// Whether the entry is itself one of the candidates.
+pub spec fn Queue.offers(self, entry: Entry<K>) -> Bool {
+  opaque
+  any candidate in @heap.items() { candidate.entry == entry }
+}
+
+// Whether the queue has lost nothing since `before`, and has gained only entries of `hidden`.
+pub spec fn Queue.grew_from(self, before: Queue<K>, hidden: Tree<K>) -> Bool {
+  (every entry: Entry<K> {
+    if before.covers(entry) { @covers(entry) }
+  })
+    and every entry: Entry<K> {
+      if @offers(entry) { before.offers(entry) or hidden.holds(entry) }
+    }
+}
+
+pub fn Queue.new() -> Queue<K> {
+  claim every entry: Entry<K> { not result.offers(entry) }
+
+  Queue { heap: Heap() }
+}
 
 pub fn Queue.push(edit self, take candidate: Candidate<K>) {
+  claim every entry: Entry<K> {
+    if (old self).covers(entry) or candidate.covers(entry) { @covers(entry) }
+  }
+
+  claim every entry: Entry<K> {
+    if @offers(entry) { (old self).offers(entry) or entry == candidate.entry }
+  }
+
   @heap.push(candidate, (a, b) => a.goes_before(b))
 }
 
-pub fn Queue.pop(edit self) -> Candidate<K>? { @heap.pop((a, b) => a.goes_before(b)) }
+pub fn Queue.pop(edit self) -> Candidate<K>? {
+  claim if result is some(first) { (old self).offers(first.entry) }
+  claim every entry: Entry<K> {
+    if (old self).covers(entry) {
+      result is some(first)
+        and not entry.outranks(first.entry)
+        and (first.covers(entry) or @covers(entry))
+    }
+  }
+
+  claim every entry: Entry<K> {
+    if @offers(entry) { (old self).offers(entry) }
+  }
+
+  @heap.pop((a, b) => a.goes_before(b))
+}
 
 // Queues the hidden entries that are in the gap.
 pub fn Queue.add_gap(edit self, hidden: Tree<K>, take gap: Gap<K>) {
+  claim @grew_from(old self, hidden)
+  claim every entry: Entry<K> {
+    if hidden.holds(entry) and gap.has(entry) { @covers(entry) }
+  }
+
   if hidden.strongest_in(gap) is some(entry) { @push(Candidate { entry, gap }) }
 }
 
 // Queues the hidden entries that are in the gap, apart from those that are too close to `wall`.
 pub fn Queue.add_remainder(edit self, hidden: Tree<K>, gap: Gap<K>, wall: Entry<K>) {
+  claim @grew_from(old self, hidden)
+  claim every entry: Entry<K> {
+    if hidden.holds(entry) and gap.has(entry) and not wall.is_too_close_to(entry) { @covers(entry) }
+  }
+
   (before, after) = gap.split_at(wall)
   @add_in_halves(hidden, before)
   @add_in_halves(hidden, after)
@@ -35,6 +99,11 @@ pub fn Queue.add_remainder(edit self, hidden: Tree<K>, gap: Gap<K>, wall: Entry<
 // A search may have to look at every entry between a gap's ends. If each wall took only a sliver
 // off the gap, that would make an edit quadratic. Halving limits how often an entry is looked at.
 fn Queue.add_in_halves(edit self, hidden: Tree<K>, gap: Gap<K>) {
+  claim @grew_from(old self, hidden)
+  claim every entry: Entry<K> {
+    if hidden.holds(entry) and gap.has(entry) { @covers(entry) }
+  }
+
   (lower, upper) = gap.halves()
   @add_gap(hidden, lower)
   @add_gap(hidden, upper)

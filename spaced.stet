@@ -6,7 +6,7 @@
 
 pub module
 
-import ./core/entry as entries
+import ./core/entry as entries { is_ascending }
 import ./core/layout as layouts { Layout }
 
 // A `key`, with its `position`, `priority` and `clearance`. The higher priority outranks the lower,
@@ -26,12 +26,37 @@ pub type SpacedMap<K: Key + Ordered + Copy + Owned, V: Owned> {
   slots: Map<K, Slot<K, V>>,
   layout: Layout<K>,
 }
+  // The visible entries keep their distance, and each hidden one is hidden by one of them.
+  claim @layout.is_settled()
+  // The slots and the layout have the same entries.
+  claim every key, slot in @slots { slot.entry.key == key }
+  claim every entry: Entry<K> {
+    @layout.holds(entry) == (@slots.get(entry.key)?.entry == entry)
+  }
 
-pub fn SpacedMap.new() -> SpacedMap<K, V> { SpacedMap { slots: Map(), layout: Layout.new() } }
+// Whether this very entry is in the map, and is visible.
+pub spec fn SpacedMap.shows(self, entry: Entry<K>) -> Bool { @layout.visible.holds(entry) }
+
+// Whether every key but this one has the entry and the value that it had before.
+pub spec fn SpacedMap.differs_only_at(self, key: K, before: SpacedMap<K, V>) -> Bool {
+  every other: K {
+    other == key
+      or (@entry(other) == before.entry(other) and identical(@get(other), before.get(other)))
+  }
+}
+
+pub fn SpacedMap.new() -> SpacedMap<K, V> {
+  claim every key: K { result.entry(key) is none }
+
+  SpacedMap { slots: Map(), layout: Layout.new() }
+}
 
 // Adds an entry and its value, in place of any that has the same key. If a visible entry is
 // replaced by a different one, the old one disappears, and the new one appears if there's room.
 pub fn SpacedMap.insert(edit self, entry: Entry<K>, take value: V) -> ignorable Changes<K> {
+  claim @entry(entry.key) == entry and identical(@get(entry.key), some(old value))
+  claim @differs_only_at(entry.key, old self)
+
   replaced = @slots.put(entry.key, Slot { entry, value })?.entry
   if replaced == entry { return Changes<K> {} }
   @layout.exchange(replaced, entry)
@@ -39,6 +64,9 @@ pub fn SpacedMap.insert(edit self, entry: Entry<K>, take value: V) -> ignorable 
 
 // Removes the key's entry and value. If the key isn't in the map, nothing changes.
 pub fn SpacedMap.remove(edit self, key: K) -> ignorable Changes<K> {
+  claim @entry(key) is none and @get(key) is none
+  claim @differs_only_at(key, old self)
+
   @layout.exchange(@slots.swap_remove(key)?.entry, none)
 }
 

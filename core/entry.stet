@@ -18,11 +18,21 @@ internal fn Entry.end(self) -> i128 { i128(@position) + @clearance }
 
 // The higher priority wins, and in a tie the smaller key does.
 pub fn Entry.outranks(self, other: Entry<K>) -> Bool {
+  claim if @priority == other.priority {
+    result == (@key < other.key)
+  } else {
+    result == (@priority > other.priority)
+  }
+
   @priority > other.priority or (@priority == other.priority and @key < other.key)
 }
 
 // Whether the two are closer than the larger of their clearances.
 pub fn Entry.is_too_close_to(self, other: Entry<K>) -> Bool {
+  spec distance = max(@position, other.position) - min(@position, other.position)
+
+  claim result == (distance < @clearance or distance < other.clearance)
+
   offset = i128(@position) - i128(other.position)
   needed = i128(max(@clearance, other.clearance))
   -needed < offset < needed

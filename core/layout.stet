@@ -21,10 +21,64 @@ pub type Layout<K: Key + Ordered + Copy + Owned> {
   pub readonly hidden: Tree<K>,
 }
 
-pub fn Layout.new() -> Layout<K> { Layout { visible: Tree.new(), hidden: Tree.new() } }
+pub spec fn Layout.holds(self, entry: Entry<K>) -> Bool {
+  @visible.holds(entry) or @hidden.holds(entry)
+}
+
+// What's true even in the middle of an edit.
+spec fn Layout.is_sound(self) -> Bool {
+  is_divided = every entry: Entry<K> { not (@visible.holds(entry) and @hidden.holds(entry)) }
+  has_distinct_keys = every a: Entry<K> {
+    every b: Entry<K> {
+      if @holds(a) and @holds(b) and a.key == b.key { a == b }
+    }
+  }
+
+  is_spaced = every a: Entry<K> {
+    every b: Entry<K> {
+      if @visible.holds(a) and @visible.holds(b) and a != b { not a.is_too_close_to(b) }
+    }
+  }
+
+  is_divided and has_distinct_keys and is_spaced
+}
+
+spec fn Layout.is_free(self, entry: Entry<K>) -> Bool {
+  @hidden.holds(entry) and not any other: Entry<K> { @visible.holds(other) and other.hides(entry) }
+}
+
+// What's true between edits.
+pub spec fn Layout.is_settled(self) -> Bool {
+  @is_sound() and every entry: Entry<K> { not @is_free(entry) }
+}
+
+// Whether all the work that remains is in the queue.
+spec fn Layout.is_settled_but_for(self, queue: Queue<K>) -> Bool {
+  @is_sound()
+    and (every entry: Entry<K> {
+      if @is_free(entry) { queue.covers(entry) }
+    })
+    and every entry: Entry<K> {
+      if queue.offers(entry) { @holds(entry) }
+    }
+}
+
+pub fn Layout.new() -> Layout<K> {
+  claim result.is_settled()
+  claim every entry: Entry<K> { not result.holds(entry) }
+
+  Layout { visible: Tree.new(), hidden: Tree.new() }
+}
 
 // Returns the strongest of the visible entries that hide this one.
 pub fn Layout.hider_of(self, entry: Entry<K>) -> Entry<K>? {
+  claim if result is some(hider) { @visible.holds(hider) and hider.hides(entry) }
+  claim every other: Entry<K> {
+    if @visible.holds(other) and other.hides(entry) {
+      result is some(hider) and not other.outranks(hider)
+    }
+  }
+
   neighbor = try @visible.strongest_in(Gap.around(entry))
   if neighbor.outranks(entry) { neighbor } else { none }
 }
@@ -32,6 +86,18 @@ pub fn Layout.hider_of(self, entry: Entry<K>) -> Entry<K>? {
 // Takes one entry out and puts another in, as a single edit. No entry that stays may have the
 // arriving one's key, and the two must differ.
 pub fn Layout.exchange(edit self, leaving: Entry<K>?, arriving: Entry<K>?) -> Changes<K> {
+  proved require @is_settled()
+  proved require if arriving is some(entry) {
+    leaving != entry and every other: Entry<K> {
+      if @holds(other) and other.key == entry.key { leaving == other }
+    }
+  }
+
+  claim @is_settled()
+  claim every entry: Entry<K> {
+    @holds(entry) == (arriving == entry or ((old self).holds(entry) and leaving != entry))
+  }
+
   var queue = Queue<K>.new(), changes = Changes<K> {}
   if leaving is some(entry) { @withdraw(entry, edit queue, edit changes) }
   if arriving is some(entry) {
@@ -39,7 +105,13 @@ pub fn Layout.exchange(edit self, leaving: Entry<K>?, arriving: Entry<K>?) -> Ch
     queue.push(Candidate { entry, gap: none })
   }
 
-  while queue.pop() is some(candidate) { @decide(candidate, edit queue, edit changes) }
+  spec start = self
+  while queue.pop() is some(candidate) {
+    invariant @is_settled_but_for(queue)
+    invariant every entry: Entry<K> { @holds(entry) == start.holds(entry) }
+
+    @decide(candidate, edit queue, edit changes)
+  }
 
   changes.appeared.sort()
   changes.disappeared.sort()
@@ -47,6 +119,13 @@ pub fn Layout.exchange(edit self, leaving: Entry<K>?, arriving: Entry<K>?) -> Ch
 }
 
 fn Layout.withdraw(edit self, entry: Entry<K>, edit queue: Queue<K>, edit changes: Changes<K>) {
+  proved require @is_settled()
+  proved require every other: Entry<K> { not queue.offers(other) }
+  claim @is_settled_but_for(queue)
+  claim every other: Entry<K> {
+    @holds(other) == ((old self).holds(other) and other != entry)
+  }
+
   if @visible.has(entry) {
     @visible.remove(entry)
     changes.disappeared.push(entry)
@@ -63,6 +142,18 @@ fn Layout.decide(
   edit queue: Queue<K>,
   edit changes: Changes<K>,
 ) {
+  proved require @is_sound() and @holds(candidate.entry)
+  proved require every entry: Entry<K> {
+    if queue.offers(entry) { @holds(entry) }
+  }
+
+  proved require every entry: Entry<K> {
+    if @is_free(entry) { candidate.covers(entry) or queue.covers(entry) }
+  }
+
+  claim @is_settled_but_for(queue)
+  claim every entry: Entry<K> { @holds(entry) == (old self).holds(entry) }
+
   hider = @hider_of(candidate.entry)
 
   // Gaps can overlap, so another of them may have shown this entry already.
@@ -77,7 +168,38 @@ fn Layout.decide(
 
 // Shows a free entry, and hides the weaker ones that are in its way.
 fn Layout.show(edit self, entry: Entry<K>, edit queue: Queue<K>, edit changes: Changes<K>) {
+  proved require @is_sound() and @is_free(entry)
+  claim @is_sound() and @visible.holds(entry)
+  claim every other: Entry<K> { @holds(other) == (old self).holds(other) }
+  claim every other: Entry<K> {
+    if (old queue).covers(other) { queue.covers(other) }
+  }
+
+  claim every other: Entry<K> {
+    if queue.offers(other) { (old queue).offers(other) or @holds(other) }
+  }
+
+  claim every other: Entry<K> {
+    if @is_free(other) { (old self).is_free(other) or queue.covers(other) }
+  }
+
   while @visible.strongest_in(Gap.around(entry)) is some(weaker) {
+    invariant @is_sound() and @is_free(entry)
+    invariant every other: Entry<K> { @holds(other) == (old self).holds(other) }
+    invariant every other: Entry<K> {
+      if (old queue).covers(other) { queue.covers(other) }
+    }
+
+    invariant every other: Entry<K> {
+      if queue.offers(other) { (old queue).offers(other) or @holds(other) }
+    }
+
+    invariant every other: Entry<K> {
+      if @is_free(other) {
+        (old self).is_free(other) or queue.covers(other) or entry.hides(other)
+      }
+    }
+
     @visible.remove(weaker)
     @hidden.add(weaker)
     changes.disappeared.push(weaker)

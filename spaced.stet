@@ -45,6 +45,14 @@ pub spec fn SpacedMap.differs_only_at(self, key: K, before: SpacedMap<K, V>) -> 
   }
 }
 
+// Whether the changes list just what has appeared and disappeared since `before`, each in order.
+pub spec fn SpacedMap.changed_by(self, changes: Changes<K>, before: SpacedMap<K, V>) -> Bool {
+  is_ascending(changes.appeared) and is_ascending(changes.disappeared) and every entry: Entry<K> {
+    changes.appeared.has(entry) == (@shows(entry) and not before.shows(entry))
+      and changes.disappeared.has(entry) == (before.shows(entry) and not @shows(entry))
+  }
+}
+
 pub fn SpacedMap.new() -> SpacedMap<K, V> {
   claim every key: K { result.entry(key) is none }
 
@@ -56,6 +64,7 @@ pub fn SpacedMap.new() -> SpacedMap<K, V> {
 pub fn SpacedMap.insert(edit self, entry: Entry<K>, take value: V) -> ignorable Changes<K> {
   claim @entry(entry.key) == entry and identical(@get(entry.key), some(old value))
   claim @differs_only_at(entry.key, old self)
+  claim @changed_by(result, old self)
 
   replaced = @slots.put(entry.key, Slot { entry, value })?.entry
   if replaced == entry { return Changes<K> {} }
@@ -66,6 +75,7 @@ pub fn SpacedMap.insert(edit self, entry: Entry<K>, take value: V) -> ignorable 
 pub fn SpacedMap.remove(edit self, key: K) -> ignorable Changes<K> {
   claim @entry(key) is none and @get(key) is none
   claim @differs_only_at(key, old self)
+  claim @changed_by(result, old self)
 
   @layout.exchange(@slots.swap_remove(key)?.entry, none)
 }

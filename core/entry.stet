@@ -47,3 +47,9 @@ pub spec fn is_ascending<K: Key + Ordered + Copy + Owned>(entries: [Entry<K>]) -
     every i in 0..j { entries[i] < entries[j] }
   }
 }
+
+pub spec fn has_no_repeats<K: Key + Ordered + Copy + Owned>(entries: [Entry<K>]) -> Bool {
+  every j in 0..entries.size {
+    every i in 0..j { entries[i] != entries[j] }
+  }
+}

@@ -5,7 +5,7 @@
 // the strongest entry of each gap, and takes them strongest first. That order means that each
 // decision is final: nothing appears and then disappears in the same edit.
 
-import ./entry { Entry }
+import ./entry { Entry, has_no_repeats, is_ascending }
 import ./gap { Gap }
 import ./queue { Candidate, Queue }
 import ./tree { Tree }
@@ -63,6 +63,34 @@ spec fn Layout.is_settled_but_for(self, queue: Queue<K>) -> Bool {
     }
 }
 
+// Whether the entry was visible before these changes.
+spec fn Layout.was_visible(self, entry: Entry<K>, changes: Changes<K>) -> Bool {
+  changes.disappeared.has(entry) or (@visible.holds(entry) and not changes.appeared.has(entry))
+}
+
+// Whether each of the changes is listed once, and is still in effect.
+spec fn Layout.reflects(self, changes: Changes<K>) -> Bool {
+  has_no_repeats(changes.appeared)
+    and has_no_repeats(changes.disappeared)
+    and (every entry in changes.appeared { @visible.holds(entry) })
+    and every entry in changes.disappeared { not @visible.holds(entry) }
+}
+
+// Why the rest of the edit can't undo these changes. What has appeared outranks all that's still
+// free, and hides what has disappeared.
+spec fn Layout.will_keep(self, changes: Changes<K>) -> Bool {
+  (every shown in changes.appeared {
+    every entry: Entry<K> {
+      if @is_free(entry) { shown.outranks(entry) }
+    }
+  })
+    and every entry in changes.disappeared {
+      if @holds(entry) {
+        any shown in changes.appeared { shown.hides(entry) }
+      }
+    }
+}
+
 pub fn Layout.new() -> Layout<K> {
   claim result.is_settled()
   claim every entry: Entry<K> { not result.holds(entry) }
@@ -98,6 +126,16 @@ pub fn Layout.exchange(edit self, leaving: Entry<K>?, arriving: Entry<K>?) -> Ch
     @holds(entry) == (arriving == entry or ((old self).holds(entry) and leaving != entry))
   }
 
+  claim every entry: Entry<K> {
+    result.appeared.has(entry) == (@visible.holds(entry) and not (old @visible).holds(entry))
+  }
+
+  claim every entry: Entry<K> {
+    result.disappeared.has(entry) == ((old @visible).holds(entry) and not @visible.holds(entry))
+  }
+
+  claim is_ascending(result.appeared) and is_ascending(result.disappeared)
+
   var queue = Queue<K>.new(), changes = Changes<K> {}
   if leaving is some(entry) { @withdraw(entry, edit queue, edit changes) }
   if arriving is some(entry) {
@@ -109,6 +147,8 @@ pub fn Layout.exchange(edit self, leaving: Entry<K>?, arriving: Entry<K>?) -> Ch
   while queue.pop() is some(candidate) {
     invariant @is_settled_but_for(queue)
     invariant every entry: Entry<K> { @holds(entry) == start.holds(entry) }
+    invariant @reflects(changes) and @will_keep(changes)
+    invariant every entry: Entry<K> { @was_visible(entry, changes) == (old @visible).holds(entry) }
 
     @decide(candidate, edit queue, edit changes)
   }
@@ -124,6 +164,13 @@ fn Layout.withdraw(edit self, entry: Entry<K>, edit queue: Queue<K>, edit change
   claim @is_settled_but_for(queue)
   claim every other: Entry<K> {
     @holds(other) == ((old self).holds(other) and other != entry)
+  }
+
+  claim changes.appeared == old changes.appeared
+  claim changes.disappeared
+    == old changes.disappeared + if (old @visible).holds(entry) { [entry] } else { [] }
+  claim every other: Entry<K> {
+    @visible.holds(other) == ((old @visible).holds(other) and other != entry)
   }
 
   if @visible.has(entry) {
@@ -143,6 +190,11 @@ fn Layout.decide(
   edit changes: Changes<K>,
 ) {
   proved require @is_sound() and @holds(candidate.entry)
+  proved require @reflects(changes) and @will_keep(changes)
+  proved require every entry: Entry<K> {
+    if @is_free(entry) { not entry.outranks(candidate.entry) }
+  }
+
   proved require every entry: Entry<K> {
     if queue.offers(entry) { @holds(entry) }
   }
@@ -153,6 +205,10 @@ fn Layout.decide(
 
   claim @is_settled_but_for(queue)
   claim every entry: Entry<K> { @holds(entry) == (old self).holds(entry) }
+  claim @reflects(changes) and @will_keep(changes)
+  claim every entry: Entry<K> {
+    @was_visible(entry, changes) == (old self).was_visible(entry, old changes)
+  }
 
   hider = @hider_of(candidate.entry)
 
@@ -169,7 +225,17 @@ fn Layout.decide(
 // Shows a free entry, and hides the weaker ones that are in its way.
 fn Layout.show(edit self, entry: Entry<K>, edit queue: Queue<K>, edit changes: Changes<K>) {
   proved require @is_sound() and @is_free(entry)
+  proved require every other: Entry<K> {
+    if @is_free(other) { not other.outranks(entry) }
+  }
+
+  proved require @reflects(changes) and @will_keep(changes)
   claim @is_sound() and @visible.holds(entry)
+  claim @reflects(changes) and @will_keep(changes)
+  claim every other: Entry<K> {
+    @was_visible(other, changes) == (old self).was_visible(other, old changes)
+  }
+
   claim every other: Entry<K> { @holds(other) == (old self).holds(other) }
   claim every other: Entry<K> {
     if (old queue).covers(other) { queue.covers(other) }
@@ -185,6 +251,19 @@ fn Layout.show(edit self, entry: Entry<K>, edit queue: Queue<K>, edit changes: C
 
   while @visible.strongest_in(Gap.around(entry)) is some(weaker) {
     invariant @is_sound() and @is_free(entry)
+    invariant every other: Entry<K> {
+      if @is_free(other) { not other.outranks(entry) }
+    }
+
+    invariant @reflects(changes) and changes.appeared == old changes.appeared
+    invariant every other in changes.disappeared {
+      (old changes).disappeared.has(other) or entry.hides(other)
+    }
+
+    invariant every other: Entry<K> {
+      @was_visible(other, changes) == (old self).was_visible(other, old changes)
+    }
+
     invariant every other: Entry<K> { @holds(other) == (old self).holds(other) }
     invariant every other: Entry<K> {
       if (old queue).covers(other) { queue.covers(other) }

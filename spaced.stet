@@ -34,6 +34,9 @@ pub type SpacedMap<K: Key + Ordered + Copy + Owned, V: Owned> {
     @layout.holds(entry) == (@slots.get(entry.key)?.entry == entry)
   }
 
+// Whether this very entry is in the map.
+pub spec fn SpacedMap.holds(self, entry: Entry<K>) -> Bool { @entry(entry.key) == entry }
+
 // Whether this very entry is in the map, and is visible.
 pub spec fn SpacedMap.shows(self, entry: Entry<K>) -> Bool { @layout.visible.holds(entry) }
 
@@ -94,30 +97,57 @@ pub fn SpacedMap.entry(self, key: K) -> Entry<K>? { @slots.get(key)?.entry }
 
 // Returns false if the key's entry is hidden, or if the key isn't in the map.
 pub fn SpacedMap.is_visible(self, key: K) -> Bool {
+  claim result == (@entry(key) is some(entry) and @shows(entry))
+
   @entry(key) is some(entry) and @layout.visible.has(entry)
 }
 
 // Returns the visible entry that hides the key's entry, or the strongest of them if several do.
 // Returns none if the key's entry is visible, or if the key isn't in the map.
-pub fn SpacedMap.hidden_by(self, key: K) -> Entry<K>? { @layout.hider_of(try @entry(key)) }
+pub fn SpacedMap.hidden_by(self, key: K) -> Entry<K>? {
+  claim (result is not none) == (@entry(key) is some(entry) and not @shows(entry))
+  claim if result is some(hider) and @entry(key) is some(entry) {
+    @shows(hider) and hider.hides(entry) and every other: Entry<K> {
+      if @shows(other) and other.hides(entry) { not other.outranks(hider) }
+    }
+  }
+
+  @layout.hider_of(try @entry(key))
+}
 
 // Returns the visible entries, in order.
 pub fn SpacedMap.visible(self) -> List<Entry<K>> {
+  claim is_ascending(result)
+  claim every entry: Entry<K> { result.has(entry) == @shows(entry) }
+
   @visible_between(Int.min_value(), Int.max_value())
 }
 
 // Returns the visible entries whose positions are from `low` to `high` inclusive, in order.
 pub fn SpacedMap.visible_between(self, low: Int, high: Int) -> List<Entry<K>> {
+  claim is_ascending(result)
+  claim every entry: Entry<K> {
+    result.has(entry) == (@shows(entry) and low <= entry.position <= high)
+  }
+
   @layout.visible.between(low, high)
 }
 
 // Returns all the entries, whether they're visible or hidden, in order.
 pub fn SpacedMap.entries(self) -> List<Entry<K>> {
+  claim is_ascending(result)
+  claim every entry: Entry<K> { result.has(entry) == @holds(entry) }
+
   @entries_between(Int.min_value(), Int.max_value())
 }
 
 // Returns all the entries whose positions are from `low` to `high` inclusive, in order.
 pub fn SpacedMap.entries_between(self, low: Int, high: Int) -> List<Entry<K>> {
+  claim is_ascending(result)
+  claim every entry: Entry<K> {
+    result.has(entry) == (@holds(entry) and low <= entry.position <= high)
+  }
+
   var found = @layout.visible.between(low, high) + @layout.hidden.between(low, high)
   found.sort()
   found

@@ -1,0 +1,105 @@
+// SPEC.md's three rules, proved of every map. This file is only here for its proofs.
+
+import ./spaced { Entry, SpacedMap }
+
+// No two visible entries are closer than the larger of their clearances.
+pub proof fn visible_entries_keep_their_distance<K: Key + Ordered + Copy + Owned, V: Owned>(
+  map: SpacedMap<K, V>,
+) {
+  claim if map.visible() returns shown {
+    every j in 0..shown.size {
+      every i in 0..j {
+        shown[j].position - shown[i].position >= max(shown[i].clearance, shown[j].clearance)
+      }
+    }
+  }
+}
+
+// An entry is hidden if it's too close to a visible one that outranks it, and for no other reason.
+pub proof fn only_a_visible_entry_hides_another<K: Key + Ordered + Copy + Owned, V: Owned>(
+  map: SpacedMap<K, V>,
+) {
+  claim every entry: Entry<K> {
+    map.shows(entry)
+      == (map.holds(entry) and not any other: Entry<K> {
+        map.shows(other) and other.is_too_close_to(entry) and other.outranks(entry)
+      })
+  }
+}
+
+// Two maps with the same entries show the same ones, whatever edits led to them.
+pub proof fn history_is_ignored<K: Key + Ordered + Copy + Owned, V: Owned>(
+  a: SpacedMap<K, V>,
+  b: SpacedMap<K, V>,
+) {
+  claim if a.entries() == b.entries() { a.visible() == b.visible() } by {
+    prove every entry: Entry<K> { a.shows(entry) == b.shows(entry) } by {
+      agree_on(a, b, a.entries(), entry)
+    }
+
+    same_members_sorted(a.visible(), b.visible(), (x, y) => x < y)
+  }
+}
+
+// By induction on rank: the maps agree on whatever could hide this entry, and so on the entry too.
+proof fn agree_on<K: Key + Ordered + Copy + Owned, V: Owned>(
+  a: SpacedMap<K, V>,
+  b: SpacedMap<K, V>,
+  all: [Entry<K>],
+  entry: Entry<K>,
+) {
+  require every other: Entry<K> {
+    a.holds(other) == all.has(other) and b.holds(other) == all.has(other)
+  }
+
+  decreases all.count(other => other.outranks(entry))
+  claim a.shows(entry) == b.shows(entry)
+
+  // Each map follows the same rule, and only looks at stronger entries to apply it.
+  only_a_visible_entry_hides_another(a)
+  only_a_visible_entry_hides_another(b)
+  prove every rival in all {
+    if rival.outranks(entry) { a.shows(rival) == b.shows(rival) }
+  } by {
+    fewer_outrank(all, rival, entry)
+    agree_on(a, b, all, rival)
+  }
+}
+
+proof fn fewer_outrank<K: Key + Ordered + Copy + Owned>(
+  all: [Entry<K>],
+  stronger: Entry<K>,
+  weaker: Entry<K>,
+) {
+  require stronger.outranks(weaker)
+  claim all.count(other => other.outranks(stronger)) + Int(all.has(stronger))
+    <= all.count(other => other.outranks(weaker))
+}
+
+// Generic code is proved for the types that it's used with, so this uses all of it with each.
+pub fn use_both_kinds_of_key(number: Entry<Int>, name: Entry<Text>) {
+  use_every_call(number)
+  use_every_call(name)
+}
+
+fn use_every_call<K: Key + Ordered + Copy + Owned>(entry: Entry<K>) {
+  var map = SpacedMap<K, Int>.new()
+  map.insert(entry, 0)
+  _ = (map.is_visible(entry.key), map.hidden_by(entry.key), map.visible(), map.entries())
+  map.remove(entry.key)
+}
+
+pub proof fn rules_hold_for_both_kinds_of_key(
+  numbers: SpacedMap<Int, Int>,
+  names: SpacedMap<Text, Int>,
+) {
+  // These calls have the rules proved for Int keys.
+  visible_entries_keep_their_distance(numbers)
+  only_a_visible_entry_hides_another(numbers)
+  history_is_ignored(numbers, numbers)
+
+  // And these, for Text keys.
+  visible_entries_keep_their_distance(names)
+  only_a_visible_entry_hides_another(names)
+  history_is_ignored(names, names)
+}

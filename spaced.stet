@@ -7,7 +7,7 @@
 pub module
 
 import ./core/entry as entries { is_ascending }
-import ./core/layout as layouts { Layout }
+import ./layout as layouts { Layout }
 
 // A `key`, with its `position`, `priority` and `clearance`. The higher priority outranks the lower,
 // and in a tie the smaller key wins.

@@ -1,4 +1,4 @@
-import ./core/model
+import ./model
 
 fn label(key: Str, position: Int, priority: Int, clearance: Clearance = 10) -> Entry<Text> {
   Entry<Text> { key, position, priority, clearance }

@@ -1,6 +1,6 @@
 // A slow version of the rules, written from SPEC.md. It calls none of the package's functions.
 
-import ./entry { Entry }
+import ./core/entry { Entry }
 
 fn are_too_close(a: Entry<Int>, b: Entry<Int>) -> Bool {
   distance = (i128(a.position) - i128(b.position)).abs()

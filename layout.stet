@@ -5,10 +5,10 @@
 // the strongest entry of each gap, and takes them strongest first. That order means that each
 // decision is final: nothing appears and then disappears in the same edit.
 
-import ./entry { Entry, has_no_repeats, is_ascending }
-import ./gap { Gap }
-import ./queue { Candidate, Queue }
-import ./tree { Tree }
+import ./core/entry { Entry, has_no_repeats, is_ascending }
+import ./core/gap { Gap }
+import ./core/queue { Candidate, Queue }
+import ./core/tree { Tree }
 
 // What an edit did to the visible entries. Each list is in order of position, and then of key.
 pub data Changes<K: Key + Ordered + Copy + Owned> {
@@ -113,7 +113,10 @@ pub fn Layout.hider_of(self, entry: Entry<K>) -> Entry<K>? {
 
 // Takes one entry out and puts another in, as a single edit. No entry that stays may have the
 // arriving one's key, and the two must differ.
-pub fn Layout.exchange(edit self, leaving: Entry<K>?, arriving: Entry<K>?) -> Changes<K> {
+//
+// This mustn't be `pub`. Every importer would then have to prove its preconditions again, and with
+// an unusual type of key that proof can fail and stop their release.
+internal fn Layout.exchange(edit self, leaving: Entry<K>?, arriving: Entry<K>?) -> Changes<K> {
   proved require @is_settled()
   proved require if arriving is some(entry) {
     leaving != entry and every other: Entry<K> {

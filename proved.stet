@@ -87,19 +87,11 @@ fn use_every_call<K: Key + Ordered + Copy + Owned>(entry: Entry<K>) {
   map.insert(entry, 0)
   _ = (map.is_visible(entry.key), map.hidden_by(entry.key), map.visible(), map.entries())
   map.remove(entry.key)
-}
 
-pub proof fn rules_hold_for_both_kinds_of_key(
-  numbers: SpacedMap<Int, Int>,
-  names: SpacedMap<Text, Int>,
-) {
-  // These calls have the rules proved for Int keys.
-  visible_entries_keep_their_distance(numbers)
-  only_a_visible_entry_hides_another(numbers)
-  history_is_ignored(numbers, numbers)
-
-  // And these, for Text keys.
-  visible_entries_keep_their_distance(names)
-  only_a_visible_entry_hides_another(names)
-  history_is_ignored(names, names)
+  // Citing the rules has them proved for this type of key.
+  proof {
+    visible_entries_keep_their_distance(map)
+    only_a_visible_entry_hides_another(map)
+    history_is_ignored(map, map)
+  }
 }

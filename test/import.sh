@@ -1,0 +1,57 @@
+#!/bin/sh
+# Adds the package to a new project as a user would, then releases and runs a program there.
+
+set -eu
+
+package=$PWD
+work=$(mktemp -d)
+trap 'rm -rf "$work"' EXIT
+
+fail() {
+  echo "$1" >&2
+  exit 1
+}
+
+stet new "$work/app" tool empty
+cd "$work/app"
+stet add "$package" local/spaced
+
+# The package's own proofs don't cover these types of key.
+cat > src/main.stet <<'END'
+import local/spaced { Entry, SpacedMap }
+
+data Section { book: Text, numbers: List<Int> }
+
+Section is Ordered
+
+// Makes every call, since a release only checks the code that it reaches.
+fn works_with<K: Key + Ordered + Copy + Owned>(smaller: K, larger: K) -> Bool {
+  winner = Entry<K> { key: smaller, position: 5, priority: 1, clearance: 10 }
+  loser = Entry<K> { key: larger, position: 0, priority: 1, clearance: 0 }
+
+  var map = SpacedMap<K, Text>.new()
+  map.insert(loser, "lost")
+  changes = map.insert(winner, "won")
+  if edit map.get(larger) is some(value) { value.add(" a tie") }
+
+  (changes.appeared == [winner] and changes.disappeared == [loser])
+    and (map.size() == 2 and map.entry(larger) == loser and map.get(larger) == "lost a tie")
+    and (map.is_visible(smaller) and map.hidden_by(larger) == winner)
+    and (map.visible() == [winner] and map.visible_between(0, 4) == [])
+    and (map.entries() == [loser, winner] and map.entries_between(0, 4) == [loser])
+    and map.remove(smaller).appeared == [loser]
+}
+
+fn main() {
+  (first, second) = (Section { book: "a", numbers: [1, 2] }, Section { book: "a", numbers: [2] })
+  Console.print("record: {works_with(first, second)}")
+  Console.print("tuple: {works_with<(Text, Bool, Int)>(("a", false, 9), ("a", true, 0))}")
+}
+END
+
+stet release
+[ "$(out/main)" = "record: true
+tuple: true" ] || fail "the released program gave a wrong answer"
+
+# A proof that passes for these keys could fail for someone else's, so there should be none to make.
+stet prove --json | grep -qF '"all_claims":[]' || fail "an importer has to prove the package's claims"

@@ -2,22 +2,22 @@
 
 import ./core/entry { Entry }
 
-fn are_too_close(a: Entry<Int>, b: Entry<Int>) -> Bool {
+fn are_too_close<K: Key + Ordered + Copy + Owned>(a: Entry<K>, b: Entry<K>) -> Bool {
   distance = (i128(a.position) - i128(b.position)).abs()
   distance < a.clearance or distance < b.clearance
 }
 
-fn strongest_first(entries: [Entry<Int>]) -> List<Entry<Int>> {
+fn strongest_first<K: Key + Ordered + Copy + Owned>(entries: [Entry<K>]) -> List<Entry<K>> {
   entries.sorted_by(entry => (-i128(entry.priority), entry.key))
 }
 
-pub fn by_position(entries: [Entry<Int>]) -> List<Entry<Int>> {
+pub fn by_position<K: Key + Ordered + Copy + Owned>(entries: [Entry<K>]) -> List<Entry<K>> {
   entries.sorted_by(entry => (entry.position, entry.key))
 }
 
 // Admits the entries in priority order.
-pub fn visible(entries: [Entry<Int>]) -> List<Entry<Int>> {
-  var admitted = List<Entry<Int>>()
+pub fn visible<K: Key + Ordered + Copy + Owned>(entries: [Entry<K>]) -> List<Entry<K>> {
+  var admitted = List<Entry<K>>()
   for entry in strongest_first(entries) {
     if not admitted.any(other => are_too_close(entry, other)) { admitted.push(entry) }
   }
@@ -25,11 +25,14 @@ pub fn visible(entries: [Entry<Int>]) -> List<Entry<Int>> {
   by_position(admitted)
 }
 
-pub fn hider(shown: [Entry<Int>], entry: Entry<Int>) -> Entry<Int>? {
+pub fn hider<K: Key + Ordered + Copy + Owned>(shown: [Entry<K>], entry: Entry<K>) -> Entry<K>? {
   if shown.has(entry) { return none }
   strongest_first(shown.filter(other => are_too_close(entry, other)))[0]
 }
 
-pub fn difference(these: [Entry<Int>], those: [Entry<Int>]) -> List<Entry<Int>> {
+pub fn difference<K: Key + Ordered + Copy + Owned>(
+  these: [Entry<K>],
+  those: [Entry<K>],
+) -> List<Entry<K>> {
   these.filter(entry => not those.has(entry))
 }

@@ -76,15 +76,26 @@ proof fn fewer_outrank<K: Key + Ordered + Copy + Owned>(
     <= all.count(other => other.outranks(weaker))
 }
 
+pub data RecordKey { name: Text, number: Int }
+
+RecordKey is Ordered
+
 // Generic code is proved for the types that it's used with, so this uses all of it with each.
-pub fn use_both_kinds_of_key(number: Entry<Int>, name: Entry<Text>) {
-  use_every_call(number)
-  use_every_call(name)
+pub fn use_each_kind_of_key(
+  number: Entry<Int>,
+  name: Entry<Text>,
+  tuple: Entry<(Int, Text)>,
+  record: Entry<RecordKey>,
+) {
+  use_every_call(number, 0)
+  use_every_call(name, 0)
+  use_every_call(tuple, ())
+  use_every_call(record, Text("value"))
 }
 
-fn use_every_call<K: Key + Ordered + Copy + Owned>(entry: Entry<K>) {
-  var map = SpacedMap<K, Int>.new()
-  map.insert(entry, 0)
+fn use_every_call<K: Key + Ordered + Copy + Owned, V: Owned>(entry: Entry<K>, take value: V) {
+  var map = SpacedMap<K, V>.new()
+  map.insert(entry, value)
   _ = (map.is_visible(entry.key), map.hidden_by(entry.key), map.visible(), map.entries())
   map.remove(entry.key)
 

@@ -83,21 +83,24 @@ type Step =
   | insert_any(FewKeys, Int, Int, Clearance)
   | remove(FewKeys)
 
-fn Step.key_and_entry(self) -> (Int, Entry<Int>?) {
+fn Step.key_and_entry<K: Key + Ordered + Copy + Owned>(
+  self,
+  key_of: fn(Int) -> K,
+) -> (K, Entry<K>?) {
   match self {
-    :insert_small(key, position, priority, clearance) =>
-      (key, Entry<Int> { key, position, priority, clearance })
-    :insert_any(key, position, priority, clearance) =>
-      (key, Entry<Int> { key, position, priority, clearance })
-    :remove(key) => (key, none)
+    :insert_small(n, position, priority, clearance) =>
+      (key_of(n), Entry<K> { key: key_of(n), position, priority, clearance })
+    :insert_any(n, position, priority, clearance) =>
+      (key_of(n), Entry<K> { key: key_of(n), position, priority, clearance })
+    :remove(n) => (key_of(n), none)
   }
 }
 
-test "the map agrees with the model after every step" (steps: List<Step>) {
-  var map = SpacedMap<Int, Int>.new(), kept = List<Entry<Int>>(), values = Map<Int, Int>()
+fn compare_with_model<K: Key + Ordered + Copy + Owned>(steps: [Step], key_of: fn(Int) -> K) {
+  var map = SpacedMap<K, Int>.new(), kept = List<Entry<K>>(), values = Map<K, Int>()
   for value, step in steps {
     before = model.visible(kept)
-    (key, arriving) = step.key_and_entry()
+    (key, arriving) = step.key_and_entry(key_of)
     kept.retain(entry => entry.key != key)
     changes = if arriving is some(entry) {
       kept.push(entry)
@@ -119,6 +122,34 @@ test "the map agrees with the model after every step" (steps: List<Step>) {
       expect map.hidden_by(entry.key) == model.hider(after, entry)
     }
   }
+}
+
+test "the map agrees with the model after every step" (steps: List<Step>) {
+  compare_with_model(steps, n => n)
+}
+
+test "a map with tuples for keys agrees with the model" (steps: List<Step>) {
+  compare_with_model(steps, n => (n % 2, "row {n / 2}"))
+}
+
+data Section { book: Text, numbers: List<Int> }
+
+Section is Ordered
+
+test "a map with records for keys agrees with the model" (steps: List<Step>) {
+  compare_with_model(steps, n => Section { book: "book {n % 2}", numbers: List.filled(n / 2, 1) })
+}
+
+test "a tie between tuples goes by their first parts, and then by the next" {
+  keys: List<(Int, Text)> = [(2, "a"), (1, "z"), (1, "b")]
+  var map = SpacedMap<(Int, Text), ()>.new()
+  for key in keys {
+    map.insert(Entry { key, position: 0, priority: 0, clearance: 1 }, ())
+  }
+
+  expect map.entries().map(entry => entry.key) == keys.reversed()
+  expect map.hidden_by((2, "a"))?.key == keys[2]
+  expect map.remove((1, "b")).appeared.map(entry => entry.key) == [keys[1]]
 }
 
 test "clearances may reach past the ends of Int's range" {

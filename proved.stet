@@ -1,4 +1,5 @@
-// SPEC.md's three rules, proved of every map. This file is only here for its proofs.
+// SPEC.md's three rules, and a law about `get`, proved of every map. This file is only here for its
+// proofs.
 
 import ./spaced { Entry, SpacedMap }
 
@@ -76,6 +77,26 @@ proof fn fewer_outrank<K: Key + Ordered + Copy + Owned>(
     <= all.count(other => other.outranks(weaker))
 }
 
+// An edit through `get` changes that key's value and nothing else. `get` lends a place, and so
+// can't have claims of its own. Whatever a caller does there comes to leaving some value in it.
+fn edit_through_get<K: Key + Ordered + Copy + Owned, V: Owned>(
+  edit map: SpacedMap<K, V>,
+  key: K,
+  take value: V,
+) {
+  claim if map.entry(key) is none {
+    map.get(key) is none
+  } else {
+    identical(map.get(key), some(old value))
+  }
+
+  claim map.differs_only_at(key, old map)
+  claim map.entry(key) == (old map).entry(key) and map.size() == (old map).size()
+  claim every entry: Entry<K> { map.shows(entry) == (old map).shows(entry) }
+
+  if edit map.get(key) is some(place) { place = value }
+}
+
 pub data RecordKey { name: Text, number: Int }
 
 RecordKey is Ordered
@@ -93,10 +114,12 @@ pub fn use_each_kind_of_key(
   use_every_call(record, Text("value"))
 }
 
-fn use_every_call<K: Key + Ordered + Copy + Owned, V: Owned>(entry: Entry<K>, take value: V) {
+fn use_every_call<K: Key + Ordered + Copy + Owned, V: Copy + Owned>(entry: Entry<K>, value: V) {
   var map = SpacedMap<K, V>.new()
   map.insert(entry, value)
   _ = (map.is_visible(entry.key), map.hidden_by(entry.key), map.visible(), map.entries())
+  _ = map.size()
+  edit_through_get(edit map, entry.key, value)
   map.remove(entry.key)
 
   // Citing the rules has them proved for this type of key.

@@ -58,6 +58,7 @@ pub spec fn SpacedMap.changed_by(self, changes: Changes<K>, before: SpacedMap<K,
 
 pub fn SpacedMap.new() -> SpacedMap<K, V> {
   claim every key: K { result.entry(key) is none }
+  claim result.size() == 0
 
   SpacedMap { slots: Map(), layout: Layout.new() }
 }
@@ -67,6 +68,7 @@ pub fn SpacedMap.new() -> SpacedMap<K, V> {
 pub fn SpacedMap.insert(edit self, entry: Entry<K>, take value: V) -> ignorable Changes<K> {
   claim @entry(entry.key) == entry and identical(@get(entry.key), some(old value))
   claim @differs_only_at(entry.key, old self)
+  claim @size() == (old self).size() + Int((old self).entry(entry.key) is none)
   claim @changed_by(result, old self)
 
   replaced = @slots.put(entry.key, Slot { entry, value })?.entry
@@ -78,13 +80,22 @@ pub fn SpacedMap.insert(edit self, entry: Entry<K>, take value: V) -> ignorable 
 pub fn SpacedMap.remove(edit self, key: K) -> ignorable Changes<K> {
   claim @entry(key) is none and @get(key) is none
   claim @differs_only_at(key, old self)
+  claim @size() == (old self).size() - Int((old self).entry(key) is not none)
   claim @changed_by(result, old self)
 
   @layout.exchange(@slots.swap_remove(key)?.entry, none)
 }
 
 // The number of entries, whether they're visible or hidden.
-pub fn SpacedMap.size(self) -> Size { @slots.size }
+pub fn SpacedMap.size(self) -> Size {
+  // Each entry has a key of its own, and each key an entry of its own.
+  claim result == @entries().size by {
+    pigeonhole(@entries(), entry => entry.key, @slots.keys())
+    pigeonhole(@slots.keys(), key => key, @entries().map(entry => entry.key))
+  }
+
+  @slots.size
+}
 
 // Returns the key's value, to read or to edit in place.
 pub fn SpacedMap.get(self, key: K) -> edit V? {

@@ -49,9 +49,13 @@ test "a replacement is one edit, so what stays hidden doesn't flicker" {
 }
 
 test "a value can be edited in place" {
-  var map = map_of([label("city", 0, 2)])
+  (town, city) = (label("town", 5, 1), label("city", 0, 2))
+  var map = map_of([town, city])
   if edit map.get("city") is some(visits) { visits += 1 }
-  expect map.get("city") == 1
+  expect map.get("city") == 1 and map.get("town") == 0
+  if edit map.get("town") is some(visits) { visits += 2 }
+  expect map.get("city") == 1 and map.get("town") == 2
+  expect map.entries() == [city, town] and map.visible() == [city]
 }
 
 test "a hidden entry names the strongest of those that hide it" {

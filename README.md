@@ -55,7 +55,7 @@ up to date, erase what disappeared and then draw what appeared. A new value alon
 An edit searches only the gaps that it opens. With a million entries and Int keys, an insert or a
 removal took 4 to 7 microseconds, whether they were scattered or all in one pile, in about 230 MB.
 An edit with knock-on effects took 2 to 6 microseconds for each entry that appeared or disappeared.
-test/scale.stet measures these.
+test/scale.stet measures these, and test/growth.sh fails if one of its shapes becomes quadratic.
 
 That isn't a guarantee. If many hidden entries overlap and their clearances differ, an edit may look
 at each one that's too close to an entry that disappears, and do so again for the next.

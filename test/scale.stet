@@ -1,5 +1,5 @@
 // Runs large maps in the shapes that are hardest on an edit, checks the results and prints the
-// times. Its argument, if it has one, is the number of entries.
+// times. Its argument, if it has one, is the number of entries. growth.sh limits each shape's work.
 
 import random
 import spaced { Entry, SpacedMap }
@@ -30,6 +30,13 @@ fn scattered(count: Int) {
   timed("scattered: ask what hides each", () => {
     confirm(map.entries().count(entry => map.hidden_by(entry.key) is none) == shown)
   })
+
+  timed(
+    "scattered: list those at each one's position",
+    () => for entry in map.entries() {
+      confirm(map.entries_between(entry.position, entry.position).has(entry))
+    },
+  )
 
   timed("scattered: remove each", () => for key in 0..count { map.remove(key) })
   confirm(map.visible().is_empty())

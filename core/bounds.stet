@@ -2,10 +2,16 @@
 
 import ./entry { Entry }
 
-// The numbers from `low` to `high`, inclusive. A clearance can reach past the ends of Int's range.
-pub data Span { low: i128, high: i128 }
+// A clearance can reach past the ends of Int's range, but only by one more bit.
+const first_point: i128 = -(1 << 64)
+const last_point: i128 = (1 << 64) - 1
 
-fn Span.of(point: i128) -> Span { Span { low: point, high: point } }
+pub type Point = i128 where first_point <= it <= last_point
+
+// The points from `low` to `high`, inclusive.
+pub data Span { low: Point, high: Point }
+
+fn Span.of(point: Point) -> Span { Span { low: point, high: point } }
 
 fn Span.is_empty(self) -> Bool { @high < @low }
 
@@ -23,7 +29,7 @@ pub data Bounds { positions: Span, starts: Span, ends: Span }
 
 // The bounds that have every entry.
 pub fn Bounds.widest() -> Bounds {
-  anywhere = Span { low: i128.min_value(), high: i128.max_value() }
+  anywhere = Span { low: first_point, high: last_point }
   positions = Span { low: Int.min_value(), high: Int.max_value() }
   Bounds { positions, starts: anywhere, ends: anywhere }
 }

@@ -8,7 +8,7 @@
 import ./core/entry { Entry, has_no_repeats, is_ascending }
 import ./core/gap { Gap }
 import ./core/queue { Candidate, Queue }
-import ./core/tree { Tree }
+import ./tree { Tree }
 
 // What an edit did to the visible entries. Each list is in order of position, and then of key.
 pub data Changes<K: Key + Ordered + Copy + Owned> {
@@ -24,6 +24,8 @@ pub type Layout<K: Key + Ordered + Copy + Owned> {
 pub spec fn Layout.holds(self, entry: Entry<K>) -> Bool {
   @visible.holds(entry) or @hidden.holds(entry)
 }
+
+pub spec fn Layout.size(self) -> Int { @visible.size() + @hidden.size() }
 
 // What's true even in the middle of an edit.
 spec fn Layout.is_sound(self) -> Bool {
@@ -92,7 +94,7 @@ spec fn Layout.will_keep(self, changes: Changes<K>) -> Bool {
 }
 
 pub fn Layout.new() -> Layout<K> {
-  claim result.is_settled()
+  claim result.is_settled() and result.size() == 0
   claim every entry: Entry<K> { not result.holds(entry) }
 
   Layout { visible: Tree.new(), hidden: Tree.new() }
@@ -117,7 +119,7 @@ pub fn Layout.hider_of(self, entry: Entry<K>) -> Entry<K>? {
 // This mustn't be `pub`. Every importer would then have to prove its preconditions again, and with
 // an unusual type of key that proof can fail and stop their release.
 internal fn Layout.exchange(edit self, leaving: Entry<K>?, arriving: Entry<K>?) -> Changes<K> {
-  proved require @is_settled()
+  proved require @is_settled() and @size() < Size.max_items()
   proved require if arriving is some(entry) {
     leaving != entry and every other: Entry<K> {
       if @holds(other) and other.key == entry.key { leaving == other }
@@ -125,6 +127,10 @@ internal fn Layout.exchange(edit self, leaving: Entry<K>?, arriving: Entry<K>?) 
   }
 
   claim @is_settled()
+  claim @size()
+    == (old self).size()
+      + Int(arriving is not none)
+      - Int(leaving is some(entry) and (old self).holds(entry))
   claim every entry: Entry<K> {
     @holds(entry) == (arriving == entry or ((old self).holds(entry) and leaving != entry))
   }
@@ -148,7 +154,7 @@ internal fn Layout.exchange(edit self, leaving: Entry<K>?, arriving: Entry<K>?) 
 
   spec start = self
   while queue.pop() is some(candidate) {
-    invariant @is_settled_but_for(queue)
+    invariant @is_settled_but_for(queue) and @size() == start.size()
     invariant every entry: Entry<K> { @holds(entry) == start.holds(entry) }
     invariant @reflects(changes) and @will_keep(changes)
     invariant every entry: Entry<K> { @was_visible(entry, changes) == (old @visible).holds(entry) }
@@ -169,6 +175,7 @@ fn Layout.withdraw(edit self, entry: Entry<K>, edit queue: Queue<K>, edit change
     @holds(other) == ((old self).holds(other) and other != entry)
   }
 
+  claim @size() == (old self).size() - Int((old self).holds(entry))
   claim changes.appeared == old changes.appeared
   claim changes.disappeared
     == old changes.disappeared + if (old @visible).holds(entry) { [entry] } else { [] }
@@ -192,7 +199,7 @@ fn Layout.decide(
   edit queue: Queue<K>,
   edit changes: Changes<K>,
 ) {
-  proved require @is_sound() and @holds(candidate.entry)
+  proved require @is_sound() and @holds(candidate.entry) and @size() <= Size.max_items()
   proved require @reflects(changes) and @will_keep(changes)
   proved require every entry: Entry<K> {
     if @is_free(entry) { not entry.outranks(candidate.entry) }
@@ -206,7 +213,7 @@ fn Layout.decide(
     if @is_free(entry) { candidate.covers(entry) or queue.covers(entry) }
   }
 
-  claim @is_settled_but_for(queue)
+  claim @is_settled_but_for(queue) and @size() == (old self).size()
   claim every entry: Entry<K> { @holds(entry) == (old self).holds(entry) }
   claim @reflects(changes) and @will_keep(changes)
   claim every entry: Entry<K> {
@@ -227,13 +234,13 @@ fn Layout.decide(
 
 // Shows a free entry, and hides the weaker ones that are in its way.
 fn Layout.show(edit self, entry: Entry<K>, edit queue: Queue<K>, edit changes: Changes<K>) {
-  proved require @is_sound() and @is_free(entry)
+  proved require @is_sound() and @is_free(entry) and @size() <= Size.max_items()
   proved require every other: Entry<K> {
     if @is_free(other) { not other.outranks(entry) }
   }
 
   proved require @reflects(changes) and @will_keep(changes)
-  claim @is_sound() and @visible.holds(entry)
+  claim @is_sound() and @visible.holds(entry) and @size() == (old self).size()
   claim @reflects(changes) and @will_keep(changes)
   claim every other: Entry<K> {
     @was_visible(other, changes) == (old self).was_visible(other, old changes)
@@ -253,7 +260,7 @@ fn Layout.show(edit self, entry: Entry<K>, edit queue: Queue<K>, edit changes: C
   }
 
   while @visible.strongest_in(Gap.around(entry)) is some(weaker) {
-    invariant @is_sound() and @is_free(entry)
+    invariant @is_sound() and @is_free(entry) and @size() == (old self).size()
     invariant every other: Entry<K> {
       if @is_free(other) { not other.outranks(entry) }
     }

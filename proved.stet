@@ -1,6 +1,10 @@
 // SPEC.md's three rules, and a law about `get`, proved of every map. This file is only here for its
 // proofs.
 
+// This covers the whole package. In spaced.stet, it would make the release of each importer prove
+// the claims again for its own keys, which can fail.
+must not panic
+
 import ./spaced { Entry, SpacedMap }
 
 // No two visible entries are closer than the larger of their clearances.
@@ -103,29 +107,40 @@ RecordKey is Ordered
 
 // Generic code is proved for the types that it's used with, so this uses all of it with each.
 pub fn use_each_kind_of_key(
-  number: Entry<Int>,
-  name: Entry<Text>,
-  tuple: Entry<(Int, Text)>,
-  record: Entry<RecordKey>,
+  edit numbers: Sample<Int, Int>,
+  edit names: Sample<Text, Int>,
+  edit tuples: Sample<(Int, Text), ()>,
+  edit records: Sample<RecordKey, Text>,
 ) {
-  use_every_call(number, 0)
-  use_every_call(name, 0)
-  use_every_call(tuple, ())
-  use_every_call(record, Text("value"))
+  numbers.use_every_call()
+  names.use_every_call()
+  tuples.use_every_call()
+  records.use_every_call()
 }
 
-fn use_every_call<K: Key + Ordered + Copy + Owned, V: Copy + Owned>(entry: Entry<K>, value: V) {
-  var map = SpacedMap<K, V>.new()
-  map.insert(entry, value)
-  _ = (map.is_visible(entry.key), map.hidden_by(entry.key), map.visible(), map.entries())
-  _ = map.size()
-  edit_through_get(edit map, entry.key, value)
-  map.remove(entry.key)
+// Any map, and any arguments for its calls.
+pub data Sample<K: Key + Ordered + Copy + Owned, V: Copy + Owned> {
+  map: SpacedMap<K, V>,
+  entry: Entry<K>,
+  value: V,
+  key: K,
+  low: Int,
+  high: Int,
+}
+
+fn Sample.use_every_call(edit self) {
+  _ = SpacedMap<K, V>.new()
+  @map.insert(@entry, @value)
+  edit_through_get(edit @map, @key, @value)
+  _ = (@map.size(), @map.entry(@key), @map.is_visible(@key), @map.hidden_by(@key))
+  _ = (@map.visible(), @map.visible_between(@low, @high))
+  _ = (@map.entries(), @map.entries_between(@low, @high))
+  @map.remove(@key)
 
   // Citing the rules has them proved for this type of key.
   proof {
-    visible_entries_keep_their_distance(map)
-    only_a_visible_entry_hides_another(map)
-    history_is_ignored(map, map)
+    visible_entries_keep_their_distance(@map)
+    only_a_visible_entry_hides_another(@map)
+    history_is_ignored(@map, @map)
   }
 }

@@ -29,6 +29,7 @@ pub type SpacedMap<K: Key + Ordered + Copy + Owned, V: Owned> {
   // The visible entries keep their distance, and each hidden one is hidden by one of them.
   claim @layout.is_settled()
   // The slots and the layout have the same entries.
+  claim @layout.size() == @slots.size
   claim every key, slot in @slots { slot.entry.key == key }
   claim every entry: Entry<K> {
     @layout.holds(entry) == (@slots.get(entry.key)?.entry == entry)

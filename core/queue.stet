@@ -3,7 +3,7 @@
 
 import ./entry { Entry }
 import ./gap { Gap }
-import ./tree { Tree }
+import ../tree { Tree }
 
 // An entry that may have to appear. If it's the strongest in a gap, the others wait behind it.
 pub data Candidate<K: Key + Ordered + Copy + Owned> { entry: Entry<K>, gap: Gap<K>? }

@@ -14,7 +14,12 @@ fail() {
 
 stet new "$work/app" tool empty
 cd "$work/app"
-stet add "$package" local/spaced
+stet add "$package" local/spaced > ../added
+cat ../added
+
+# `stet add` counts without the claims, which rule these out. README.md quotes the numbers.
+grep -qF 'has 1 call of `panic`, 2 unproved guards that could panic and 2 loops' ../added \
+  || fail "what an importer is told about panics and loops has changed"
 
 # The package's own proofs don't cover these types of key.
 cat > src/main.stet <<'END'

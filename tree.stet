@@ -3,24 +3,36 @@
 // Each node knows its entries' bounds and the strongest of them. So a search for the strongest
 // entry in a gap can pass over a whole crowd, or answer for it, without looking inside.
 
-import ./bounds { Bounds }
-import ./entry { Entry, is_ascending }
-import ./gap { Gap }
+import ./core/bounds { Bounds }
+import ./core/entry { Entry, is_ascending }
+import ./core/gap { Gap }
 
 // A leaf is split when it grows to this size.
 const full_leaf = 16
 
 pub type Tree<K: Key + Ordered + Copy + Owned> { root: Node<K>? }
 
+// A balanced tree this tall would have more than `Size.max_items()` entries.
+const max_height = 98
+
+type Height = Int where 0 <= it <= max_height
+
+// Each recursion counts down its `levels`, since the proof that it fits on the stack can't use a
+// Node's claims. A `where` on Node would do instead, but made edits a fifth slower.
+fn below(levels: Height) -> Height {
+  proved require levels > 0
+
+  levels - 1
+}
+
 // A node is never empty.
 type Node<K: Key + Ordered + Copy + Owned> {
-  height: Int,
+  height: Height,
   bounds: Bounds,
   strongest: Entry<K>,
   content: Content<K>,
 }
   // The node is in order, and balanced.
-  claim @height >= 0
   claim match @content {
     :leaf(entries) => @height == 0 and is_ascending(entries)
     :fork(left, divider, right) => @height == max(left.height, right.height) + 1
@@ -49,6 +61,33 @@ spec fn Content.holds(self, entry: Entry<K>) -> Bool {
   }
 }
 
+pub spec fn Tree.size(self) -> Int {
+  claim result >= 0
+
+  if @root is some(root) { root.size() } else { 0 }
+}
+
+spec fn Node.size(self) -> Int { @content.size() }
+
+spec fn Content.size(self) -> Int {
+  claim result >= 0
+
+  match self {
+    :leaf(entries) => entries.size
+    :fork(left, _, right) => left.content.size() + right.content.size()
+  }
+}
+
+// Both sides of a fork are at most two levels shorter, so every two levels double the entries.
+proof fn height_needs_entries<K: Key + Ordered + Copy + Owned>(node: Node<K>) {
+  claim node.size() >= 1 << (node.height / 2)
+
+  if node.content is :fork(left, _, right) {
+    height_needs_entries(left)
+    height_needs_entries(right)
+  }
+}
+
 spec fn divides<K: Key + Ordered + Copy + Owned>(
   left: Node<K>,
   divider: Entry<K>,
@@ -64,16 +103,20 @@ spec fn divides<K: Key + Ordered + Copy + Owned>(
 
 pub fn Tree.new() -> Tree<K> {
   claim every entry: Entry<K> { not result.holds(entry) }
+  claim result.size() == 0
 
   Tree { root: none }
 }
 
-// Adds the entry, unless it's in the tree already.
-pub fn Tree.add(edit self, entry: Entry<K>) {
+// Adds the entry, unless it's in the tree already. Like Layout.exchange, this mustn't be `pub`.
+internal fn Tree.add(edit self, entry: Entry<K>) {
+  proved require @size() <= Size.max_items()
   claim every other: Entry<K> { @holds(other) == ((old self).holds(other) or other == entry) }
+  claim @size() == (old self).size() + Int(not (old self).holds(entry))
 
+  proof if @root is some(root) { height_needs_entries(root) }
   @root = match @root.take() {
-    some(root) => root.with_entry(entry)
+    some(root) => root.with_entry(entry, max_height)
     none => Node.leaf([entry])
   }
 }
@@ -84,13 +127,15 @@ pub fn Tree.remove(edit self, entry: Entry<K>) {
     @holds(other) == ((old self).holds(other) and other != entry)
   }
 
-  if @root.take() is some(root) { @root = root.without(entry) }
+  claim @size() == (old self).size() - Int((old self).holds(entry))
+
+  if @root.take() is some(root) { @root = root.without(entry, max_height) }
 }
 
 pub fn Tree.has(self, entry: Entry<K>) -> Bool {
   claim result == @holds(entry)
 
-  @root is some(root) and root.has(entry)
+  @root is some(root) and root.has(entry, max_height)
 }
 
 // Returns the entries whose positions are from `low` to `high` inclusive, in order.
@@ -102,7 +147,7 @@ pub fn Tree.between(self, low: Int, high: Int) -> List<Entry<K>> {
   claim is_ascending(result)
 
   var found = List<Entry<K>>()
-  if @root is some(root) { root.collect(low, high, edit found) }
+  if @root is some(root) { root.collect(low, high, edit found, max_height) }
   found
 }
 
@@ -114,14 +159,15 @@ pub fn Tree.strongest_in(self, gap: Gap<K>) -> Entry<K>? {
   }
 
   var best: Entry<K>? = none
-  if @root is some(root) { root.search(gap, edit best) }
+  if @root is some(root) { root.search(gap, edit best, max_height) }
   best
 }
 
 fn Node.leaf(take entries: List<Entry<K>>) -> Node<K> {
-  proved require entries.size > 0 and is_ascending(entries)
+  require entries.size > 0
+  proved require is_ascending(entries)
   claim every entry: Entry<K> { result.holds(entry) == entries.has(entry) }
-  claim result.height == 0
+  claim result.height == 0 and result.size() == entries.size
 
   var bounds = Bounds.of(entries[0]), strongest = 0
   for at, entry in entries {
@@ -134,10 +180,12 @@ fn Node.leaf(take entries: List<Entry<K>>) -> Node<K> {
 
 fn Node.fork(take left: Node<K>, take divider: Entry<K>, take right: Node<K>) -> Node<K> {
   proved require divides(left, divider, right) and -1 <= left.height - right.height <= 1
+  proved require max(left.height, right.height) < max_height
   claim every entry: Entry<K> {
     result.holds(entry) == (left.holds(entry) or right.holds(entry))
   }
 
+  claim result.size() == left.size() + right.size()
   claim result.height == max(left.height, right.height) + 1
 
   Node {
@@ -157,10 +205,12 @@ fn Node.balanced(take left: Node<K>, take divider: Entry<K>, take right: Node<K>
   spec taller = max(old left.height, old right.height)
 
   proved require divides(left, divider, right) and -2 <= left.height - right.height <= 2
+  proved require max(left.height, right.height) < max_height
   claim every entry: Entry<K> {
     result.holds(entry) == (left.holds(entry) or right.holds(entry))
   }
 
+  claim result.size() == left.size() + right.size()
   claim taller <= result.height <= taller + 1
   claim if -1 <= left.height - right.height <= 1 { result.height == taller + 1 }
 
@@ -171,50 +221,62 @@ fn Node.balanced(take left: Node<K>, take divider: Entry<K>, take right: Node<K>
 
 fn Node.rotated_right(take left: Node<K>, take divider: Entry<K>, take right: Node<K>) -> Node<K> {
   proved require divides(left, divider, right) and left.height == right.height + 2
+  proved require left.height < max_height
   claim every entry: Entry<K> {
     result.holds(entry) == (left.holds(entry) or right.holds(entry))
   }
 
+  claim result.size() == left.size() + right.size()
   claim left.height <= result.height <= left.height + 1
 
-  :fork(outer, first, inner) = take left.content else panic("the taller side is a fork")
+  (outer, first, inner) = left.into_parts()
   if outer.height >= inner.height {
     return Node.fork(outer, first, Node.fork(inner, divider, right))
   }
 
-  :fork(inner_left, middle, inner_right) =
-    take inner.content else panic("the taller side is a fork")
+  (inner_left, middle, inner_right) = inner.into_parts()
   Node.fork(Node.fork(outer, first, inner_left), middle, Node.fork(inner_right, divider, right))
 }
 
 fn Node.rotated_left(take left: Node<K>, take divider: Entry<K>, take right: Node<K>) -> Node<K> {
   proved require divides(left, divider, right) and right.height == left.height + 2
+  proved require right.height < max_height
   claim every entry: Entry<K> {
     result.holds(entry) == (left.holds(entry) or right.holds(entry))
   }
 
+  claim result.size() == left.size() + right.size()
   claim right.height <= result.height <= right.height + 1
 
-  :fork(inner, last, outer) = take right.content else panic("the taller side is a fork")
+  (inner, last, outer) = right.into_parts()
   if outer.height >= inner.height {
     return Node.fork(Node.fork(left, divider, inner), last, outer)
   }
 
-  :fork(inner_left, middle, inner_right) =
-    take inner.content else panic("the taller side is a fork")
+  (inner_left, middle, inner_right) = inner.into_parts()
   Node.fork(Node.fork(left, divider, inner_left), middle, Node.fork(inner_right, last, outer))
 }
 
-fn Node.with_entry(take self, entry: Entry<K>) -> Node<K> {
+fn Node.into_parts(take self) -> (Node<K>, Entry<K>, Node<K>) {
+  proved require @height > 0
+
+  :fork(left, divider, right) = take @content else panic("only a fork has any height")
+  (left, divider, right)
+}
+
+fn Node.with_entry(take self, entry: Entry<K>, levels: Height) -> Node<K> {
+  proved require @height <= levels and @height < max_height
+  decreases levels
   claim every other: Entry<K> { result.holds(other) == (@holds(other) or other == entry) }
+  claim result.size() == @size() + Int(not @holds(entry))
   claim @height <= result.height <= @height + 1
 
   match take @content {
     :leaf(entries) => Node.leaf_with(entries, entry)
     :fork(left, divider, right) => if entry < divider {
-      Node.balanced(left.with_entry(entry), divider, right)
+      Node.balanced(left.with_entry(entry, below(levels)), divider, right)
     } else {
-      Node.balanced(left, divider, right.with_entry(entry))
+      Node.balanced(left, divider, right.with_entry(entry, below(levels)))
     }
   }
 }
@@ -225,6 +287,7 @@ fn Node.leaf_with(take entries: List<Entry<K>>, entry: Entry<K>) -> Node<K> {
     result.holds(other) == (entries.has(other) or other == entry)
   }
 
+  claim result.size() == entries.size + Int(not entries.has(entry))
   claim result.height <= 1
 
   at = entries.partition_point(other => other < entry)
@@ -237,20 +300,23 @@ fn Node.leaf_with(take entries: List<Entry<K>>, entry: Entry<K>) -> Node<K> {
 }
 
 // Returns none if that was the node's only entry.
-fn Node.without(take self, entry: Entry<K>) -> Node<K>? {
+fn Node.without(take self, entry: Entry<K>, levels: Height) -> Node<K>? {
+  proved require @height <= levels
+  decreases levels
   claim every other: Entry<K> {
     (result is some(node) and node.holds(other)) == (@holds(other) and other != entry)
   }
 
+  claim (result?.size() else 0) == @size() - Int(@holds(entry))
   claim if result is some(node) { @height - 1 <= node.height <= @height } else { @height == 0 }
 
   match take @content {
     :leaf(entries) => Node.leaf_without(entries, entry)
     :fork(left, divider, right) => if entry < divider {
-      rest = left.without(entry) else return right
+      rest = left.without(entry, below(levels)) else return right
       Node.balanced(rest, divider, right)
     } else {
-      rest = right.without(entry) else return left
+      rest = right.without(entry, below(levels)) else return left
       Node.balanced(left, divider, rest)
     }
   }
@@ -262,22 +328,31 @@ fn Node.leaf_without(take entries: List<Entry<K>>, entry: Entry<K>) -> Node<K>? 
     (result is some(node) and node.holds(other)) == (entries.has(other) and other != entry)
   }
 
+  claim (result?.size() else 0) == entries.size - Int(entries.has(entry))
   claim if result is some(node) { node.height == 0 }
 
   entries.retain(other => other != entry)
   if entries.is_empty() { none } else { Node.leaf(entries) }
 }
 
-fn Node.has(self, entry: Entry<K>) -> Bool {
+fn Node.has(self, entry: Entry<K>, levels: Height) -> Bool {
+  proved require @height <= levels
+  decreases levels
   claim result == @holds(entry)
 
   match @content {
     :leaf(entries) => entries.has(entry)
-    :fork(left, divider, right) => if entry < divider { left.has(entry) } else { right.has(entry) }
+    :fork(left, divider, right) => if entry < divider {
+      left.has(entry, below(levels))
+    } else {
+      right.has(entry, below(levels))
+    }
   }
 }
 
-fn Node.collect(self, low: Int, high: Int, edit found: List<Entry<K>>) {
+fn Node.collect(self, low: Int, high: Int, edit found: List<Entry<K>>, levels: Height) {
+  proved require @height <= levels
+  decreases levels
   proved require is_ascending(found)
   proved require every earlier in found {
     every entry: Entry<K> {
@@ -294,14 +369,16 @@ fn Node.collect(self, low: Int, high: Int, edit found: List<Entry<K>>) {
   match @content {
     :leaf(entries) => found.append(entries.filter(entry => low <= entry.position <= high))
     :fork(left, divider, right) => {
-      if low <= divider.position { left.collect(low, high, edit found) }
-      if divider.position <= high { right.collect(low, high, edit found) }
+      if low <= divider.position { left.collect(low, high, edit found, below(levels)) }
+      if divider.position <= high { right.collect(low, high, edit found, below(levels)) }
     }
   }
 }
 
 // Replaces `best` with this node's strongest entry in the gap, if that's stronger.
-fn Node.search(self, gap: Gap<K>, edit best: Entry<K>?) {
+fn Node.search(self, gap: Gap<K>, edit best: Entry<K>?, levels: Height) {
+  proved require @height <= levels
+  decreases levels
   claim best == old best or (best is some(found) and @holds(found) and gap.has(found))
   claim if (old best) is some(rival) { best is some(found) and not rival.outranks(found) }
   claim every entry: Entry<K> {
@@ -319,11 +396,11 @@ fn Node.search(self, gap: Gap<K>, edit best: Entry<K>?) {
     :leaf(entries) => search_list(entries, gap, edit best)
     // The stronger side goes first, since what's found there often rules out the other.
     :fork(left, _, right) => if right.strongest.outranks(left.strongest) {
-      right.search(gap, edit best)
-      left.search(gap, edit best)
+      right.search(gap, edit best, below(levels))
+      left.search(gap, edit best, below(levels))
     } else {
-      left.search(gap, edit best)
-      right.search(gap, edit best)
+      left.search(gap, edit best, below(levels))
+      right.search(gap, edit best, below(levels))
     }
   }
 }

@@ -159,6 +159,13 @@ internal fn Layout.exchange(edit self, leaving: Entry<K>?, arriving: Entry<K>?) 
     invariant @reflects(changes) and @will_keep(changes)
     invariant every entry: Entry<K> { @was_visible(entry, changes) == (old @visible).holds(entry) }
 
+    // No entry appears twice, and until the next one does, each pass leaves less in the queue.
+    invariant changes.appeared.size <= @size() by {
+      pigeonhole(changes.appeared, entry => entry, @visible.entries())
+    }
+
+    decreases (@size() - changes.appeared.size, queue.work(@hidden))
+
     @decide(candidate, edit queue, edit changes)
   }
 
@@ -220,6 +227,10 @@ fn Layout.decide(
     @was_visible(entry, changes) == (old self).was_visible(entry, old changes)
   }
 
+  claim changes.appeared.size > (old changes).appeared.size
+    or (changes.appeared == old changes.appeared
+      and queue.work(@hidden) < (old queue).work(old @hidden) + candidate.work(old @hidden))
+
   hider = @hider_of(candidate.entry)
 
   // Gaps can overlap, so another of them may have shown this entry already.
@@ -241,6 +252,7 @@ fn Layout.show(edit self, entry: Entry<K>, edit queue: Queue<K>, edit changes: C
 
   proved require @reflects(changes) and @will_keep(changes)
   claim @is_sound() and @visible.holds(entry) and @size() == (old self).size()
+  claim changes.appeared == old changes.appeared + [entry]
   claim @reflects(changes) and @will_keep(changes)
   claim every other: Entry<K> {
     @was_visible(other, changes) == (old self).was_visible(other, old changes)
@@ -288,6 +300,8 @@ fn Layout.show(edit self, entry: Entry<K>, edit queue: Queue<K>, edit changes: C
         (old self).is_free(other) or queue.covers(other) or entry.hides(other)
       }
     }
+
+    decreases @visible.size()
 
     @visible.remove(weaker)
     @hidden.add(weaker)

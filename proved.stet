@@ -1,9 +1,10 @@
 // SPEC.md's three rules, and a law about `get`, proved of every map. This file is only here for its
 // proofs.
 
-// This covers the whole package. In spaced.stet, it would make the release of each importer prove
-// the claims again for its own keys, which can fail.
+// These cover the whole package. In spaced.stet, `must not panic` would make each importer's
+// release prove the claims again for its own keys, which can fail.
 must not panic
+must terminate
 
 import ./spaced { Entry, SpacedMap }
 

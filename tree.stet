@@ -78,6 +78,23 @@ spec fn Content.size(self) -> Int {
   }
 }
 
+pub spec fn Tree.entries(self) -> [Entry<K>] {
+  claim every entry: Entry<K> { result.has(entry) == @holds(entry) }
+  claim result.size == @size()
+
+  if @root is some(root) { root.content.entries() } else { [] }
+}
+
+spec fn Content.entries(self) -> [Entry<K>] {
+  claim every entry: Entry<K> { result.has(entry) == @holds(entry) }
+  claim result.size == @size()
+
+  match self {
+    :leaf(entries) => entries
+    :fork(left, _, right) => left.content.entries() + right.content.entries()
+  }
+}
+
 // Both sides of a fork are at most two levels shorter, so every two levels double the entries.
 proof fn height_needs_entries<K: Key + Ordered + Copy + Owned>(node: Node<K>) {
   claim node.size() >= 1 << (node.height / 2)

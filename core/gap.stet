@@ -44,3 +44,11 @@ pub fn Gap.halves(self) -> (Gap<K>, Gap<K>) {
 
   (Gap { center: @center, bounds: lower }, Gap { center: @center, bounds: upper })
 }
+
+// How many of these entries are in the gap.
+pub spec fn Gap.count(self, entries: [Entry<K>]) -> Int { entries.count(entry => @has(entry)) }
+
+// The same, leaving out one entry.
+pub spec fn Gap.count_but(self, entries: [Entry<K>], excluded: Entry<K>) -> Int {
+  entries.count(entry => @has(entry) and entry != excluded)
+}

@@ -1,5 +1,5 @@
-// SPEC.md's three rules, and a law about `get`, proved of every map. This file is only here for its
-// proofs.
+// SPEC.md's three rules, and laws about order and `get`, proved of every map. This file is only
+// here for its proofs.
 
 // These cover the whole package. In spaced.stet, `must not panic` would make each importer's
 // release prove the claims again for its own keys, which can fail.
@@ -82,6 +82,15 @@ proof fn fewer_outrank<K: Key + Ordered + Copy + Owned>(
     <= all.count(other => other.outranks(weaker))
 }
 
+// What the other claims mean by a list's being in order: by position, and then by key.
+pub proof fn order_is_by_position_and_key<K: Key + Ordered + Copy + Owned>(
+  a: Entry<K>,
+  b: Entry<K>,
+) {
+  claim if a.position != b.position { (a < b) == (a.position < b.position) }
+  claim if a.position == b.position and a.key != b.key { (a < b) == (a.key < b.key) }
+}
+
 // An edit through `get` changes that key's value and nothing else. `get` lends a place, and so
 // can't have claims of its own. Whatever a caller does there comes to leaving some value in it.
 fn edit_through_get<K: Key + Ordered + Copy + Owned, V: Owned>(
@@ -143,5 +152,6 @@ fn Sample.use_every_call(edit self) {
     visible_entries_keep_their_distance(@map)
     only_a_visible_entry_hides_another(@map)
     history_is_ignored(@map, @map)
+    order_is_by_position_and_key(@entry, @entry)
   }
 }

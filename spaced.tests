@@ -156,6 +156,10 @@ test "a tie between tuples goes by their first parts, and then by the next" {
   expect map.remove((1, "b")).appeared.map(entry => entry.key) == [keys[1]]
 }
 
+test "a clearance can be zero, but not negative" {
+  expect Clearance.of(0) == 0 and Clearance.of(-1) is none
+}
+
 test "clearances may reach past the ends of Int's range" {
   (least, most) = (Int.min_value(), Int.max_value())
   (first, last) = (label("first", least, most, most), label("last", most, most, most))

@@ -60,3 +60,8 @@ tuple: true" ] || fail "the released program gave a wrong answer"
 
 # A proof that passes for these keys could fail for someone else's, so there should be none to make.
 stet prove --json | grep -qF '"all_claims":[]' || fail "an importer has to prove the package's claims"
+
+# Callers copy README.md's example, so it has to work in their project.
+sed -n '/^```stet$/,/^```$/{/^```/!p;}' "$package/README.md" > src/example.stet
+grep -q '^test ' src/example.stet || fail "README.md has no example"
+stet test src/example.stet

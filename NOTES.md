@@ -14,3 +14,6 @@
 3. What's visible depends only on the current entries, and never on the edits that led to them.
 4. An edit reports exactly what appeared and what disappeared.
 5. An entry stays in the map, visible or not, until I remove or replace it.
+6. Every call returns, with no panic.
+7. I can release a program with any type of key that README.md allows, and never have to prove the
+   package's claims to do it.

@@ -57,21 +57,41 @@ removal took 4 to 7 microseconds, whether they were scattered or all in one pile
 An edit with knock-on effects took 2 to 6 microseconds for each entry that appeared or disappeared.
 test/scale.stet measures these, and test/growth.sh fails if one of its shapes becomes quadratic.
 
-That isn't a guarantee. If many hidden entries overlap and their clearances differ, an edit may look
-at each one that's too close to an entry that disappears, and do so again for the next.
+That isn't a guarantee. If hidden entries with wide clearances are mixed with weaker, narrow ones,
+an edit may look at all the wide ones again for each entry that appears or disappears. Two such
+shapes are known to be quadratic. At 48,000 entries, half of them wide and hidden by a distant one:
+- A removal that flipped a whole row of narrow entries took 1.4 seconds.
+- A removal that uncovered entries with no clearance, at the wide ones' position, took 3 seconds.
 
 ## What's proved
-These are proved for Int and Text keys with Int values, after any sequence of edits. The first three
-are in proved.stet, and the others are in spaced.stet.
+These hold after any sequence of edits. The claims are in proved.stet and spaced.stet.
 - No two visible entries are closer than the larger of their clearances.
 - An entry is hidden exactly when it's too close to a visible one that outranks it.
 - Two maps with the same entries show the same ones, whatever edits led to them.
 - An edit lists exactly the entries that appeared and disappeared, once each and in order.
 - An edit stores or removes its own key's entry and value, and leaves every other key's alone.
+- An edit through `get` changes that key's value, and no other value or entry, nor what's visible.
 - Every hidden entry names the strongest visible one that hides it, and no other entry names one.
 - `is_visible` and the four lists agree with all of that, and the lists are in order.
+- `size` is the number of entries that `entries` lists.
+- Every call returns. None panics or loops forever, and no recursion is more than 99 calls deep.
 
-The proofs are about calls that return. That every call does return, with no panic, is only tested,
-as are `size` and edits made through `get`. The tests compare the map with a slow model that admits
-the entries one at a time. A negative clearance is refused where the Entry is built, by the compiler
-or by a panic, so check one from outside with `Clearance.of(n)`.
+The proofs stop here:
+- They're for four types of map: Int keys and Text keys with Int values, `(Int, Text)` keys with
+  `()`, and records of a Text and an Int with Text values. Other types run the same code.
+- They don't cover running out of memory, a Map's limit of 2^32 - 1 keys, or how long a call takes.
+- A negative clearance is refused where the Entry is built, by the compiler or by a panic in your
+  code, so check one from outside with `Clearance.of(n)`.
+
+`stet add` still reports 1 call of `panic`, 2 unproved guards and 2 loops that may not terminate,
+because it counts them without the claims. The claims rule out all five, and `stet prove deps` runs
+the package's proofs in your project. Your release doesn't have to prove any of them, but nor can it
+use them to meet a `must not panic` or a `must terminate` that covers these calls.
+
+## What's only tested
+- That a key can be a record that holds a list. The tests compare the map with a slow model that
+  admits the entries one at a time, using such keys, tuples and Ints.
+- That a program with a record or a tuple for its key can add the package and be released
+  (test/import.sh).
+- That in scale.stet's four shapes, 16 times the entries take at most 32 times the work
+  (test/growth.sh).

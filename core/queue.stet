@@ -129,7 +129,8 @@ pub fn Queue.add_remainder(edit self, hidden: Tree<K>, gap: Gap<K>, wall: Entry<
 }
 
 // A search may have to look at every entry between a gap's ends. If each wall took only a sliver
-// off the gap, that would make an edit quadratic. Halving limits how often an entry is looked at.
+// off the gap, that would make an edit quadratic. Halving limits how often an entry is looked at,
+// though it can't separate entries that share a position.
 fn Queue.add_in_halves(edit self, hidden: Tree<K>, gap: Gap<K>) {
   claim @grew_from(old self, hidden)
   claim every entry: Entry<K> {

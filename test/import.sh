@@ -59,7 +59,8 @@ stet release
 tuple: true" ] || fail "the released program gave a wrong answer"
 
 # A proof that passes for these keys could fail for someone else's, so there should be none to make.
-stet prove --json | grep -qF '"all_claims":[]' || fail "an importer has to prove the package's claims"
+stet prove --json | grep -qF '"all_claims":[]' \
+  || fail "an importer has to prove the package's claims"
 
 # Callers copy README.md's example, so it has to work in their project.
 sed -n '/^```stet$/,/^```$/{/^```/!p;}' "$package/README.md" > src/example.stet

@@ -10,7 +10,7 @@ large=16000
 most_growth=32
 
 status=0
-for shape in scattered pile dominoes blanket; do
+for shape in scattered pile dominoes blanket thicket stack; do
   report=$(stet eval test/scale.stet --cost "$shape(each($small, $large))") || status=1
   work_for() { echo "$report" | sed -n "s/^ *cost for $1: \([0-9]*\) units of work.*/\1/p"; }
   before=$(work_for $small)

@@ -92,6 +92,43 @@ fn blanket(count: Size) {
   })
 }
 
+// A row of dominoes is mixed with stronger, wide entries that a distant anchor keeps hidden.
+fn thicket(count: Size) {
+  var map = Markers.new()
+  row = count / 2
+  map.insert(Entry<Int> { key: -1, position: -2 * count, priority: 3, clearance: 1 }, ())
+  for key in 0..row {
+    map.insert(Entry<Int> { key, position: key, priority: 0, clearance: 2 }, ())
+    map.insert(Entry<Int> { key: row + key, position: key, priority: 1, clearance: 3 * count }, ())
+  }
+
+  timed("thicket: one removal flips the row", () => {
+    changes = map.remove(0)
+    confirm(changes.appeared.size + changes.disappeared.size == row)
+  })
+
+  timed(
+    "thicket: remove each of the row, weakest first",
+    () => for key in reverse 1..row { confirm(map.remove(key).appeared.is_empty()) },
+  )
+}
+
+// Entries with no clearance share a position with stronger, wide ones that an anchor keeps hidden.
+fn stack(count: Size) {
+  var map = Markers.new()
+  cover = Entry<Int> { key: -2, position: 0, priority: 2, clearance: 1 }
+  map.insert(cover, ())
+  map.insert(Entry<Int> { key: -1, position: -10, priority: 3, clearance: 1 }, ())
+  for key in 0..count {
+    (priority, clearance) = if key % 2 == 0 { (1, 20) } else { (0, 0) }
+    map.insert(Entry<Int> { key, position: 0, priority, clearance }, ())
+  }
+
+  timed("stack: one removal uncovers half", () => {
+    confirm(map.remove(cover.key).appeared.size == count / 2)
+  })
+}
+
 fn requested_count() -> Size? {
   match Env.args() {
     [] => 50_000
@@ -110,5 +147,7 @@ fn main() -> u8 {
   pile(count)
   dominoes(count)
   blanket(count)
+  thicket(count)
+  stack(count)
   0
 }

@@ -1,30 +1,32 @@
 #!/bin/sh
-# Fails if one of scale.stet's shapes becomes quadratic. It compares counts of work and not times,
-# so a slow or busy machine gets the same answer.
+# Fails if one of scale.stet's or drawn.stet's shapes becomes quadratic. It compares counts of work
+# and not times, so a slow or busy machine gets the same answer.
 
 set -eu
 
-# Sixteen times the entries take about 20 times the work, and quadratic work would grow 256 times.
-small=1000
-large=16000
-most_growth=32
+# work FILE CALL ENTRIES prints the call's work, or its costliest case's if it has several.
+work() {
+  report=$(stet eval "$1" --for 10m --cost "$(echo "$2" | sed "s/COUNT/$3/")") \
+    && echo "$report" | grep -Eq '=> ok( \(all [0-9]+ cases\))?$' \
+    && echo "$report" | sed -n 's/.* \([0-9]*\) units of work.*/\1/p' | sort -n | tail -1 | grep . \
+    || { echo "$2 didn't finish with $3 entries: $report" >&2; return 1; }
+}
 
+# check FILE CALL ENTRIES LIMIT fails if 16 times the entries take over LIMIT times the work.
+check() {
+  before=$(work "$1" "$2" "$3") && after=$(work "$1" "$2" $(($3 * 16))) || return 1
+  echo "$2: the work grew $((after / before)) times, and the limit is $4"
+  [ "$after" -le $((before * $4)) ]
+}
+
+# Work usually grows about 20 times, and quadratic work would grow 256 times.
 status=0
 for shape in scattered pile dominoes blanket thicket stack; do
-  report=$(stet eval test/scale.stet --cost "$shape(each($small, $large))") || status=1
-  work_for() { echo "$report" | sed -n "s/^ *cost for $1: \([0-9]*\) units of work.*/\1/p"; }
-  before=$(work_for $small)
-  after=$(work_for $large)
-
-  if ! echo "$report" | grep -qF '=> ok (all 2 cases)' || [ -z "$before" ] || [ -z "$after" ]; then
-    echo "$shape didn't finish at both sizes: $report" >&2
-    status=1
-  elif [ "$after" -gt $((before * most_growth)) ]; then
-    echo "$shape's work grew $((after / before)) times, and the limit is $most_growth" >&2
-    status=1
-  else
-    echo "$shape's work grew $((after / before)) times"
-  fi
+  check test/scale.stet "$shape(COUNT)" 1000 32 || status=1
 done
+
+# In these a search can cost the square root of the entries, which makes the work grow 64 times.
+check test/scale.stet "ragged(COUNT)" 1000 64 || status=1
+check test/drawn.stet "drawn(u64(each(0..100)), COUNT)" 250 64 || status=1
 
 exit $status

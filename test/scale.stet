@@ -42,6 +42,31 @@ fn scattered(count: Int) {
   confirm(map.visible().is_empty())
 }
 
+// Clearances come in every scale, from nothing to more than the whole line, and the narrower
+// entries are the stronger.
+fn ragged(count: Size) {
+  var rng = random.new(3), map = Markers.new()
+  for key in 0..count {
+    (position, clearance) = (rng.below(count * 10), rng.below(1 << rng.below(24)))
+    map.insert(Entry<Int> { key, position, priority: -clearance, clearance }, ())
+  }
+
+  shown = map.visible()
+  timed(
+    "ragged: remove and restore each visible one",
+    () => for entry in shown {
+      confirm(map.remove(entry.key).appeared == map.insert(entry, ()).disappeared)
+    },
+  )
+
+  timed(
+    "ragged: list those at each visible one's position",
+    () => for entry in shown {
+      confirm(map.entries_between(entry.position, entry.position).has(entry))
+    },
+  )
+}
+
 // Each edit changes which entry hides all the others.
 fn pile(count: Size) {
   var rng = random.new(2), map = Markers.new()
@@ -144,6 +169,7 @@ fn main() -> u8 {
   }
 
   scattered(count)
+  ragged(count)
   pile(count)
   dominoes(count)
   blanket(count)

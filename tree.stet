@@ -1,11 +1,12 @@
-// An ordered set of entries. It's an AVL tree whose leaves each hold a short sorted list.
+// A set of entries, in Z-order. It's an AVL tree whose leaves each hold a short sorted list.
 //
 // Each node knows its entries' bounds and the strongest of them. So a search for the strongest
 // entry in a gap can pass over a whole crowd, or answer for it, without looking inside.
 
 import ./core/bounds { Bounds }
-import ./core/entry { Entry, is_ascending }
+import ./core/entry { Entry, has_no_repeats, is_ascending }
 import ./core/gap { Gap }
+import ./core/z_order { is_z_ordered, precedes }
 
 // A leaf is split when it grows to this size.
 const full_leaf = 16
@@ -34,7 +35,7 @@ type Node<K: Key + Ordered + Copy + Owned> {
 }
   // The node is in order, and balanced.
   claim match @content {
-    :leaf(entries) => @height == 0 and is_ascending(entries)
+    :leaf(entries) => @height == 0 and is_z_ordered(entries)
     :fork(left, divider, right) => @height == max(left.height, right.height) + 1
       and -1 <= left.height - right.height <= 1
       and divides(left, divider, right)
@@ -45,7 +46,7 @@ type Node<K: Key + Ordered + Copy + Owned> {
     if @content.holds(entry) { @bounds.has(entry) and not entry.outranks(@strongest) }
   }
 
-// A fork's left node has the entries that are below its divider, and its right node has the rest.
+// A fork's left node has the entries that precede its divider, and its right node has the rest.
 type Content<K: Key + Ordered + Copy + Owned> =
   | leaf(List<Entry<K>>)
   | fork(Node<K>, Entry<K>, Node<K>)
@@ -111,11 +112,26 @@ spec fn divides<K: Key + Ordered + Copy + Owned>(
   right: Node<K>,
 ) -> Bool {
   (every entry: Entry<K> {
-    if left.holds(entry) { entry < divider }
+    if left.holds(entry) { precedes(entry, divider) }
   })
     and every entry: Entry<K> {
-      if right.holds(entry) { not (entry < divider) }
+      if right.holds(entry) { not precedes(entry, divider) }
     }
+}
+
+// Of three nodes in a row, either divider parts the first from the last.
+proof fn dividers_are_in_order<K: Key + Ordered + Copy + Owned>(
+  left: Node<K>,
+  first: Entry<K>,
+  middle: Node<K>,
+  second: Entry<K>,
+  right: Node<K>,
+) {
+  require divides(left, first, middle), divides(middle, second, right)
+  claim divides(left, first, right) and divides(left, second, right)
+
+  prove not precedes(middle.strongest, first) and precedes(middle.strongest, second)
+  prove precedes(first, second)
 }
 
 pub fn Tree.new() -> Tree<K> {
@@ -165,6 +181,7 @@ pub fn Tree.between(self, low: Int, high: Int) -> List<Entry<K>> {
 
   var found = List<Entry<K>>()
   if @root is some(root) { root.collect(low, high, edit found, max_height) }
+  found.sort()
   found
 }
 
@@ -182,7 +199,7 @@ pub fn Tree.strongest_in(self, gap: Gap<K>) -> Entry<K>? {
 
 fn Node.leaf(take entries: List<Entry<K>>) -> Node<K> {
   require entries.size > 0
-  proved require is_ascending(entries)
+  proved require is_z_ordered(entries)
   claim every entry: Entry<K> { result.holds(entry) == entries.has(entry) }
   claim result.height == 0 and result.size() == entries.size
 
@@ -252,6 +269,8 @@ fn Node.rotated_right(take left: Node<K>, take divider: Entry<K>, take right: No
   }
 
   (inner_left, middle, inner_right) = inner.into_parts()
+  proof dividers_are_in_order(outer, first, inner_left, middle, inner_right)
+  proof dividers_are_in_order(inner_left, middle, inner_right, divider, right)
   Node.fork(Node.fork(outer, first, inner_left), middle, Node.fork(inner_right, divider, right))
 }
 
@@ -271,6 +290,8 @@ fn Node.rotated_left(take left: Node<K>, take divider: Entry<K>, take right: Nod
   }
 
   (inner_left, middle, inner_right) = inner.into_parts()
+  proof dividers_are_in_order(left, divider, inner_left, middle, inner_right)
+  proof dividers_are_in_order(inner_left, middle, inner_right, last, outer)
   Node.fork(Node.fork(left, divider, inner_left), middle, Node.fork(inner_right, last, outer))
 }
 
@@ -290,7 +311,7 @@ fn Node.with_entry(take self, entry: Entry<K>, levels: Height) -> Node<K> {
 
   match take @content {
     :leaf(entries) => Node.leaf_with(entries, entry)
-    :fork(left, divider, right) => if entry < divider {
+    :fork(left, divider, right) => if precedes(entry, divider) {
       Node.balanced(left.with_entry(entry, below(levels)), divider, right)
     } else {
       Node.balanced(left, divider, right.with_entry(entry, below(levels)))
@@ -299,7 +320,7 @@ fn Node.with_entry(take self, entry: Entry<K>, levels: Height) -> Node<K> {
 }
 
 fn Node.leaf_with(take entries: List<Entry<K>>, entry: Entry<K>) -> Node<K> {
-  proved require is_ascending(entries)
+  proved require is_z_ordered(entries)
   claim every other: Entry<K> {
     result.holds(other) == (entries.has(other) or other == entry)
   }
@@ -307,12 +328,15 @@ fn Node.leaf_with(take entries: List<Entry<K>>, entry: Entry<K>) -> Node<K> {
   claim result.size() == entries.size + Int(not entries.has(entry))
   claim result.height <= 1
 
-  at = entries.partition_point(other => other < entry)
+  at = entries.partition_point(other => precedes(other, entry))
   if at == entries.size or entries[at] != entry { entries.insert(at, entry) }
   if entries.size < full_leaf { return Node.leaf(entries) }
 
+  prove is_z_ordered(entries)
   upper = entries.split_off(full_leaf / 2)
   divider = upper[0]
+  prove every other in entries { precedes(other, divider) }
+  prove every other in upper { not precedes(other, divider) }
   Node.fork(Node.leaf(entries), divider, Node.leaf(upper))
 }
 
@@ -329,7 +353,7 @@ fn Node.without(take self, entry: Entry<K>, levels: Height) -> Node<K>? {
 
   match take @content {
     :leaf(entries) => Node.leaf_without(entries, entry)
-    :fork(left, divider, right) => if entry < divider {
+    :fork(left, divider, right) => if precedes(entry, divider) {
       rest = left.without(entry, below(levels)) else return right
       Node.balanced(rest, divider, right)
     } else {
@@ -340,7 +364,7 @@ fn Node.without(take self, entry: Entry<K>, levels: Height) -> Node<K>? {
 }
 
 fn Node.leaf_without(take entries: List<Entry<K>>, entry: Entry<K>) -> Node<K>? {
-  proved require is_ascending(entries)
+  proved require is_z_ordered(entries)
   claim every other: Entry<K> {
     (result is some(node) and node.holds(other)) == (entries.has(other) and other != entry)
   }
@@ -348,7 +372,7 @@ fn Node.leaf_without(take entries: List<Entry<K>>, entry: Entry<K>) -> Node<K>? 
   claim (result?.size() else 0) == entries.size - Int(entries.has(entry))
   claim if result is some(node) { node.height == 0 }
 
-  entries.retain(other => other != entry)
+  if entries.find(entry) is some(at) { _ = entries.remove(at) }
   if entries.is_empty() { none } else { Node.leaf(entries) }
 }
 
@@ -359,7 +383,7 @@ fn Node.has(self, entry: Entry<K>, levels: Height) -> Bool {
 
   match @content {
     :leaf(entries) => entries.has(entry)
-    :fork(left, divider, right) => if entry < divider {
+    :fork(left, divider, right) => if precedes(entry, divider) {
       left.has(entry, below(levels))
     } else {
       right.has(entry, below(levels))
@@ -370,24 +394,21 @@ fn Node.has(self, entry: Entry<K>, levels: Height) -> Bool {
 fn Node.collect(self, low: Int, high: Int, edit found: List<Entry<K>>, levels: Height) {
   proved require @height <= levels
   decreases levels
-  proved require is_ascending(found)
-  proved require every earlier in found {
-    every entry: Entry<K> {
-      if @holds(entry) { earlier < entry }
-    }
-  }
-
-  claim is_ascending(found)
+  proved require has_no_repeats(found)
+  proved require every earlier in found { not @holds(earlier) }
+  claim has_no_repeats(found)
   claim every entry: Entry<K> {
     found.has(entry)
       == ((old found).has(entry) or (@holds(entry) and low <= entry.position <= high))
   }
 
+  if @bounds.positions.high < low or high < @bounds.positions.low { return }
+
   match @content {
     :leaf(entries) => found.append(entries.filter(entry => low <= entry.position <= high))
-    :fork(left, divider, right) => {
-      if low <= divider.position { left.collect(low, high, edit found, below(levels)) }
-      if divider.position <= high { right.collect(low, high, edit found, below(levels)) }
+    :fork(left, _, right) => {
+      left.collect(low, high, edit found, below(levels))
+      right.collect(low, high, edit found, below(levels))
     }
   }
 }

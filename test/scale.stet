@@ -154,6 +154,23 @@ fn stack(count: Size) {
   })
 }
 
+// The earlier entry always wins, and every other one is wide. So each wide entry has a different
+// strongest hider, at the far end of its clearance.
+fn timeline(count: Size) {
+  var map = Markers.new()
+  for key in 0..count {
+    clearance = if key % 2 == 0 { 1 } else { count / 8 + 2 }
+    map.insert(Entry<Int> { key, position: key, priority: 0, clearance }, ())
+  }
+
+  timed(
+    "timeline: remove and restore each visible one",
+    () => for entry in map.visible_between(1, count) {
+      confirm(map.remove(entry.key).appeared == map.insert(entry, ()).disappeared)
+    },
+  )
+}
+
 fn requested_count() -> Size? {
   match Env.args() {
     [] => 50_000
@@ -175,5 +192,6 @@ fn main() -> u8 {
   blanket(count)
   thicket(count)
   stack(count)
+  timeline(count)
   0
 }

@@ -27,6 +27,6 @@ done
 
 # In these a search can cost the square root of the entries, which makes the work grow 64 times.
 check test/scale.stet "ragged(COUNT)" 1000 64 || status=1
-check test/drawn.stet "drawn(u64(each(0..100)), COUNT)" 250 64 || status=1
+check test/drawn.stet "drawn(u64(each(0..1000)), COUNT)" 250 64 || status=1
 
 exit $status

@@ -231,7 +231,10 @@ fn Layout.decide(
     or (changes.appeared == old changes.appeared
       and queue.work(@hidden) < (old queue).work(old @hidden) + candidate.work(old @hidden))
 
-  hider = @hider_of(candidate.entry)
+  // The gap's entries all crowd its center, so the hider that's nearest to it rules out the most.
+  // The strongest hider may rule out just this one.
+  target = candidate.gap?.center.position else candidate.entry.position
+  hider = @visible.nearest_hider(candidate.entry, target)
 
   // Gaps can overlap, so another of them may have shown this entry already.
   if hider is none and @hidden.has(candidate.entry) {

@@ -197,6 +197,18 @@ pub fn Tree.strongest_in(self, gap: Gap<K>) -> Entry<K>? {
   best
 }
 
+// Of the entries that would hide this one, returns one of those that stand nearest to `target`.
+pub fn Tree.nearest_hider(self, entry: Entry<K>, target: Int) -> Entry<K>? {
+  claim if result is some(found) { @holds(found) and found.hides(entry) }
+  claim every other: Entry<K> {
+    if @holds(other) and other.hides(entry) { result is not none }
+  }
+
+  var best: Entry<K>? = none
+  if @root is some(root) { root.search_hiders(entry, target, edit best, max_height) }
+  best
+}
+
 fn Node.leaf(take entries: List<Entry<K>>) -> Node<K> {
   require entries.size > 0
   proved require is_z_ordered(entries)
@@ -458,4 +470,35 @@ fn search_list<K: Key + Ordered + Copy + Owned>(
     if best is some(rival) and not entry.outranks(rival) { continue }
     if gap.has(entry) { best = entry }
   }
+}
+
+// Replaces `best` with this node's nearest hider of the entry, if that's nearer.
+fn Node.search_hiders(self, entry: Entry<K>, target: Int, edit best: Entry<K>?, levels: Height) {
+  proved require @height <= levels
+  decreases levels
+  claim best == old best or (best is some(found) and @holds(found) and found.hides(entry))
+  claim every other: Entry<K> {
+    if @holds(other) and other.hides(entry) { best is not none }
+  }
+
+  if not (@strongest.outranks(entry) and is_nearer(@bounds, best, target)) { return }
+  if not @bounds.may_be_too_close_to(entry) { return }
+
+  match @content {
+    :leaf(entries) => for other in entries {
+      if other.hides(entry) and is_nearer(Bounds.of(other), best, target) { best = other }
+    }
+    :fork(left, _, right) => if right.bounds.distance_to(target) < left.bounds.distance_to(target) {
+      right.search_hiders(entry, target, edit best, below(levels))
+      left.search_hiders(entry, target, edit best, below(levels))
+    } else {
+      left.search_hiders(entry, target, edit best, below(levels))
+      right.search_hiders(entry, target, edit best, below(levels))
+    }
+  }
+}
+
+fn is_nearer<K: Key + Ordered + Copy + Owned>(group: Bounds, best: Entry<K>?, target: Int) -> Bool {
+  rival = best else return true
+  group.distance_to(target) < Bounds.of(rival).distance_to(target)
 }

@@ -41,6 +41,12 @@ test "a tree agrees with a plain list as it grows and then empties" {
       inside = model.filter(entry => gap.has(entry))
       expect tree.strongest_in(gap) == inside.min_by(entry => (-entry.priority, entry.key))
     }
+
+    (weak, target) = (random_entry(edit rng, -3), rng.below(200))
+    distances =
+      model.filter(other => other.hides(weak)).map(other => (other.position - target).abs())
+    expect tree.nearest_hider(weak, target).map(hider => (hider.position - target).abs())
+      == distances.min()
   }
 }
 

@@ -51,6 +51,18 @@ pub fn Bounds.has<K: Key + Ordered + Copy + Owned>(self, entry: Entry<K>) -> Boo
   @positions.has(entry.position) and @starts.has(entry.start()) and @ends.has(entry.end())
 }
 
+// If this is false, none of the entries is too close to this one.
+pub fn Bounds.may_be_too_close_to<K: Key + Ordered + Copy + Owned>(self, entry: Entry<K>) -> Bool {
+  it_reaches_them = @positions.low < entry.end() and entry.start() < @positions.high
+  they_reach_it = @starts.low < entry.position < @ends.high
+  it_reaches_them or they_reach_it
+}
+
+// None of the entries stands nearer to the position than this.
+pub fn Bounds.distance_to(self, position: Int) -> i128 {
+  max(0, max(@positions.low - position, i128(position) - @positions.high))
+}
+
 // The tightest bounds that have all the entries of both.
 pub fn Bounds.hull(self, other: Bounds) -> Bounds {
   Bounds {

@@ -16,9 +16,7 @@ pub fn Gap.has(self, entry: Entry<K>) -> Bool {
 // If this is false, the gap has none of the group's entries, so a search can skip them all.
 pub fn Gap.may_have_any(self, group: Bounds) -> Bool {
   both = @bounds.overlap(group)
-  center_reaches_them = both.positions.low < @center.end() and @center.start() < both.positions.high
-  they_reach_center = both.starts.low < @center.position < both.ends.high
-  not both.is_empty() and (center_reaches_them or they_reach_center)
+  not both.is_empty() and both.may_be_too_close_to(@center)
 }
 
 // The parts of the gap on either side of `wall`. Between them they have each of its entries once,

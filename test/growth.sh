@@ -25,8 +25,9 @@ for shape in scattered pile dominoes blanket thicket stack timeline; do
   check test/scale.stet "$shape(COUNT)" 1000 32 || status=1
 done
 
-# In these a search can cost the square root of the entries, which makes the work grow 64 times.
+check test/drawn.stet "drawn(u64(each(0..1000)), COUNT)" 250 32 || status=1
+
+# Here a search can cost the square root of the entries, which makes the work grow 64 times.
 check test/scale.stet "ragged(COUNT)" 1000 64 || status=1
-check test/drawn.stet "drawn(u64(each(0..1000)), COUNT)" 250 64 || status=1
 
 exit $status

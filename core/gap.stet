@@ -33,16 +33,6 @@ pub fn Gap.split_at(self, wall: Entry<K>) -> (Gap<K>, Gap<K>) {
   (Gap { center: @center, bounds: before }, Gap { center: @center, bounds: after })
 }
 
-// The two halves of the gap, by position. Between them they have each of its entries once.
-pub fn Gap.halves(self) -> (Gap<K>, Gap<K>) {
-  middle = @bounds.positions.low / 2 + @bounds.positions.high / 2
-  var lower = @bounds, upper = @bounds
-  lower.positions.high = min(lower.positions.high, middle)
-  upper.positions.low = max(upper.positions.low, middle + 1)
-
-  (Gap { center: @center, bounds: lower }, Gap { center: @center, bounds: upper })
-}
-
 // How many of these entries are in the gap.
 pub spec fn Gap.count(self, entries: [Entry<K>]) -> Int { entries.count(entry => @has(entry)) }
 

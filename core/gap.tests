@@ -34,17 +34,3 @@ test "a group of one is judged exactly" (center: Entry<Int>, wall: Entry<Int>, e
     expect gap.may_have_any(Bounds.of(entry)) == gap.has(entry)
   }
 }
-
-test "halving keeps each entry, on just one side" {
-  world = small_world()
-  whole = Gap.around(Entry<Int> { key: -1, position: 3, priority: 0, clearance: 9 })
-  for left in world {
-    for right in world {
-      gap = whole.split_at(left).1.split_at(right).0
-      (lower, upper) = gap.halves()
-      for entry in world {
-        expect Int(lower.has(entry)) + Int(upper.has(entry)) == Int(gap.has(entry))
-      }
-    }
-  }
-}

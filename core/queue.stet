@@ -124,22 +124,6 @@ pub fn Queue.add_remainder(edit self, hidden: Tree<K>, gap: Gap<K>, wall: Entry<
       + hidden.entries().count(entry => gap.has(entry) and not wall.is_too_close_to(entry))
 
   (before, after) = gap.split_at(wall)
-  @add_in_halves(hidden, before)
-  @add_in_halves(hidden, after)
-}
-
-// A search may have to look at every entry between a gap's ends. If each wall took only a sliver
-// off the gap, that would make an edit quadratic. Halving limits how often an entry is looked at,
-// though it can't separate entries that share a position.
-fn Queue.add_in_halves(edit self, hidden: Tree<K>, gap: Gap<K>) {
-  claim @grew_from(old self, hidden)
-  claim every entry: Entry<K> {
-    if hidden.holds(entry) and gap.has(entry) { @covers(entry) }
-  }
-
-  claim @work(hidden) <= (old self).work(hidden) + gap.count(hidden.entries())
-
-  (lower, upper) = gap.halves()
-  @add_gap(hidden, lower)
-  @add_gap(hidden, upper)
+  @add_gap(hidden, before)
+  @add_gap(hidden, after)
 }

@@ -21,7 +21,7 @@ check() {
 
 # Work usually grows about 20 times, and quadratic work would grow 256 times.
 status=0
-for shape in scattered pile dominoes blanket thicket stack timeline; do
+for shape in scattered pile dominoes blanket thicket stack timeline ladder; do
   check test/scale.stet "$shape(COUNT)" 1000 32 || status=1
 done
 

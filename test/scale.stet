@@ -171,6 +171,32 @@ fn timeline(count: Size) {
   )
 }
 
+// Wide entries reach over a row of narrow ones. Each is hidden by its own anchor and no other, so
+// no hider rules out more than one of them.
+fn ladder(count: Size) {
+  var map = Markers.new()
+  rungs = count / 3
+  for rung in 0..rungs {
+    reach = count + rung
+    anchor = Entry<Int> { key: 3 * rung, position: -reach, priority: 2 * rung + 2, clearance: 1 }
+    wide = Entry<Int> {
+      key: 3 * rung + 1,
+      position: 0,
+      priority: 2 * rung + 1,
+      clearance: reach + 1,
+    }
+
+    narrow = Entry<Int> { key: 3 * rung + 2, position: rung + 1, priority: 0, clearance: 1 }
+    for entry in [anchor, wide, narrow] { map.insert(entry, ()) }
+  }
+
+  cover = Entry<Int> { key: -1, position: 3 * count, priority: 1, clearance: 3 * count }
+  timed("ladder: one insert hides the row", () => {
+    changes = map.insert(cover, ())
+    confirm(changes.appeared == [cover] and changes.disappeared.size == rungs)
+  })
+}
+
 fn requested_count() -> Size? {
   match Env.args() {
     [] => 50_000
@@ -193,5 +219,6 @@ fn main() -> u8 {
   thicket(count)
   stack(count)
   timeline(count)
+  ladder(count)
   0
 }

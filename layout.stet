@@ -145,6 +145,9 @@ internal fn Layout.exchange(edit self, leaving: Entry<K>?, arriving: Entry<K>?) 
 
   claim is_ascending(result.appeared) and is_ascending(result.disappeared)
 
+  // Whatever the map's shape, it looks for a hider no more than twice as often as it has entries.
+  claim Tree.nearest_hider.calls.size <= 2 * ((old self).size() + 1)
+
   var queue = Queue<K>.new(), changes = Changes<K> {}
   if leaving is some(entry) { @withdraw(entry, edit queue, edit changes) }
   if arriving is some(entry) {

@@ -4,6 +4,9 @@
 // free only the new entry, and those in the gap that another leaves by disappearing. So it queues
 // the strongest entry of each gap, and takes them strongest first. That order means that each
 // decision is final: nothing appears and then disappears in the same edit.
+//
+// Gaps can overlap, so the queue may offer the same entries many times. An edit that has taken too
+// many from it finishes with a *sweep* instead, which goes through all the entries once.
 
 import ./core/entry { Entry, has_no_repeats, is_ascending }
 import ./core/gap { Gap }
@@ -100,6 +103,18 @@ pub fn Layout.new() -> Layout<K> {
   Layout { visible: Tree.new(), hidden: Tree.new() }
 }
 
+// Returns all the entries whose positions are from `low` to `high` inclusive, in order.
+pub fn Layout.between(self, low: Int, high: Int) -> List<Entry<K>> {
+  claim if @is_sound() { is_ascending(result) }
+  claim every entry: Entry<K> {
+    result.has(entry) == (@holds(entry) and low <= entry.position <= high)
+  }
+
+  var found = @visible.between(low, high) + @hidden.between(low, high)
+  found.sort()
+  found
+}
+
 // Returns the strongest of the visible entries that hide this one.
 pub fn Layout.hider_of(self, entry: Entry<K>) -> Entry<K>? {
   claim if result is some(hider) { @visible.holds(hider) and hider.hides(entry) }
@@ -114,11 +129,16 @@ pub fn Layout.hider_of(self, entry: Entry<K>) -> Entry<K>? {
 }
 
 // Takes one entry out and puts another in, as a single edit. No entry that stays may have the
-// arriving one's key, and the two must differ.
+// arriving one's key, and the two must differ. It sweeps if `patience` candidates aren't enough.
 //
 // This mustn't be `pub`. Every importer would then have to prove its preconditions again, and with
 // an unusual type of key that proof can fail and stop their release.
-internal fn Layout.exchange(edit self, leaving: Entry<K>?, arriving: Entry<K>?) -> Changes<K> {
+internal fn Layout.exchange(
+  edit self,
+  leaving: Entry<K>?,
+  arriving: Entry<K>?,
+  patience: Size,
+) -> Changes<K> {
   proved require @is_settled() and @size() < Size.max_items()
   proved require if arriving is some(entry) {
     leaving != entry and every other: Entry<K> {
@@ -144,9 +164,7 @@ internal fn Layout.exchange(edit self, leaving: Entry<K>?, arriving: Entry<K>?) 
   }
 
   claim is_ascending(result.appeared) and is_ascending(result.disappeared)
-
-  // Whatever the map's shape, it looks for a hider no more than twice as often as it has entries.
-  claim Tree.nearest_hider.calls.size <= 2 * ((old self).size() + 1)
+  claim Tree.nearest_hider.calls.size <= patience + (old self).size() + 1
 
   var queue = Queue<K>.new(), changes = Changes<K> {}
   if leaving is some(entry) { @withdraw(entry, edit queue, edit changes) }
@@ -156,21 +174,18 @@ internal fn Layout.exchange(edit self, leaving: Entry<K>?, arriving: Entry<K>?) 
   }
 
   spec start = self
-  while queue.pop() is some(candidate) {
+  for taken in 0..patience {
     invariant @is_settled_but_for(queue) and @size() == start.size()
     invariant every entry: Entry<K> { @holds(entry) == start.holds(entry) }
     invariant @reflects(changes) and @will_keep(changes)
     invariant every entry: Entry<K> { @was_visible(entry, changes) == (old @visible).holds(entry) }
+    invariant Tree.nearest_hider.calls.size <= taken
 
-    // No entry appears twice, and until the next one does, each pass leaves less in the queue.
-    invariant changes.appeared.size <= @size() by {
-      pigeonhole(changes.appeared, entry => entry, @visible.entries())
-    }
-
-    decreases (@size() - changes.appeared.size, queue.work(@hidden))
-
+    candidate = queue.pop() else break
     @decide(candidate, edit queue, edit changes)
   }
+
+  if not queue.is_empty() { @sweep(edit changes) }
 
   changes.appeared.sort()
   changes.disappeared.sort()
@@ -230,9 +245,7 @@ fn Layout.decide(
     @was_visible(entry, changes) == (old self).was_visible(entry, old changes)
   }
 
-  claim changes.appeared.size > (old changes).appeared.size
-    or (changes.appeared == old changes.appeared
-      and queue.work(@hidden) < (old queue).work(old @hidden) + candidate.work(old @hidden))
+  claim Tree.nearest_hider.calls.size <= 1
 
   // The gap's entries all crowd its center, so the hider that's nearest to it rules out the most.
   // The strongest hider may rule out just this one.
@@ -241,7 +254,17 @@ fn Layout.decide(
 
   // Gaps can overlap, so another of them may have shown this entry already.
   if hider is none and @hidden.has(candidate.entry) {
-    @show(candidate.entry, edit queue, edit changes)
+    displaced = @show(candidate.entry, edit changes)
+    for at, weaker in displaced {
+      invariant queue.grew_from(old queue, @hidden)
+      invariant every entry: Entry<K> {
+        if @is_free(entry) and any done in displaced[..at] { done.hides(entry) } {
+          queue.covers(entry)
+        }
+      }
+
+      queue.add_remainder(@hidden, Gap.around(weaker), candidate.entry)
+    }
   }
 
   if candidate.gap is some(gap) {
@@ -249,8 +272,44 @@ fn Layout.decide(
   }
 }
 
-// Shows a free entry, and hides the weaker ones that are in its way.
-fn Layout.show(edit self, entry: Entry<K>, edit queue: Queue<K>, edit changes: Changes<K>) {
+// Shows each entry that's free, strongest first.
+fn Layout.sweep(edit self, edit changes: Changes<K>) {
+  proved require @is_sound() and @size() <= Size.max_items()
+  proved require @reflects(changes) and @will_keep(changes)
+  claim @is_settled() and @size() == (old self).size()
+  claim every entry: Entry<K> { @holds(entry) == (old self).holds(entry) }
+  claim @reflects(changes)
+  claim every entry: Entry<K> {
+    @was_visible(entry, changes) == (old self).was_visible(entry, old changes)
+  }
+
+  claim Tree.nearest_hider.calls.size <= (old self).size()
+
+  var ranked = @between(Int.min_value(), Int.max_value())
+  prove ranked.size <= @size() by {
+    pigeonhole(ranked, entry => entry, @visible.entries() + @hidden.entries())
+  }
+
+  ranked.sort_with((a, b) => a.outranks(b))
+  for at, candidate in ranked {
+    invariant @is_sound() and @size() == (old self).size()
+    invariant every entry: Entry<K> { @holds(entry) == (old self).holds(entry) }
+    invariant @reflects(changes) and @will_keep(changes)
+    invariant every entry: Entry<K> {
+      @was_visible(entry, changes) == (old self).was_visible(entry, old changes)
+    }
+
+    invariant every done in 0..at { not @is_free(ranked[done]) }
+    invariant Tree.nearest_hider.calls.size <= at
+
+    if @hidden.has(candidate) and @visible.nearest_hider(candidate, candidate.position) is none {
+      _ = @show(candidate, edit changes)
+    }
+  }
+}
+
+// Shows a free entry. Hides the weaker ones that are in its way, and returns them.
+fn Layout.show(edit self, entry: Entry<K>, edit changes: Changes<K>) -> List<Entry<K>> {
   proved require @is_sound() and @is_free(entry) and @size() <= Size.max_items()
   proved require every other: Entry<K> {
     if @is_free(other) { not other.outranks(entry) }
@@ -266,17 +325,12 @@ fn Layout.show(edit self, entry: Entry<K>, edit queue: Queue<K>, edit changes: C
 
   claim every other: Entry<K> { @holds(other) == (old self).holds(other) }
   claim every other: Entry<K> {
-    if (old queue).covers(other) { queue.covers(other) }
+    if @is_free(other) {
+      (old self).is_free(other) or any weaker in result { weaker.hides(other) }
+    }
   }
 
-  claim every other: Entry<K> {
-    if queue.offers(other) { (old queue).offers(other) or @holds(other) }
-  }
-
-  claim every other: Entry<K> {
-    if @is_free(other) { (old self).is_free(other) or queue.covers(other) }
-  }
-
+  var displaced = List<Entry<K>>()
   while @visible.strongest_in(Gap.around(entry)) is some(weaker) {
     invariant @is_sound() and @is_free(entry) and @size() == (old self).size()
     invariant every other: Entry<K> {
@@ -294,16 +348,10 @@ fn Layout.show(edit self, entry: Entry<K>, edit queue: Queue<K>, edit changes: C
 
     invariant every other: Entry<K> { @holds(other) == (old self).holds(other) }
     invariant every other: Entry<K> {
-      if (old queue).covers(other) { queue.covers(other) }
-    }
-
-    invariant every other: Entry<K> {
-      if queue.offers(other) { (old queue).offers(other) or @holds(other) }
-    }
-
-    invariant every other: Entry<K> {
       if @is_free(other) {
-        (old self).is_free(other) or queue.covers(other) or entry.hides(other)
+        (old self).is_free(other)
+          or entry.hides(other)
+          or any gone in displaced { gone.hides(other) }
       }
     }
 
@@ -312,10 +360,11 @@ fn Layout.show(edit self, entry: Entry<K>, edit queue: Queue<K>, edit changes: C
     @visible.remove(weaker)
     @hidden.add(weaker)
     changes.disappeared.push(weaker)
-    queue.add_remainder(@hidden, Gap.around(weaker), entry)
+    displaced.push(weaker)
   }
 
   @hidden.remove(entry)
   @visible.add(entry)
   changes.appeared.push(entry)
+  displaced
 }

@@ -2,7 +2,11 @@ import random
 import ./model
 
 // A layout beside a plain list of its entries.
-type Trial { layout: Layout<Int> = Layout<Int>.new(), entries: List<Entry<Int>> = [] }
+type Trial {
+  patience: Size,
+  layout: Layout<Int> = Layout<Int>.new(),
+  entries: List<Entry<Int>> = [],
+}
 
 // Makes an edit, and compares all that it does with the model.
 fn Trial.exchange(edit self, leaving: Entry<Int>?, arriving: Entry<Int>?) {
@@ -11,7 +15,7 @@ fn Trial.exchange(edit self, leaving: Entry<Int>?, arriving: Entry<Int>?) {
   if arriving is some(entry) { @entries.push(entry) }
   after = model.visible(@entries)
 
-  changes = @layout.exchange(leaving, arriving)
+  changes = @layout.exchange(leaving, arriving, @patience)
   expect changes.appeared == model.difference(after, before)
   expect changes.disappeared == model.difference(before, after)
   expect all_of(@layout.visible) == after
@@ -21,16 +25,20 @@ fn Trial.exchange(edit self, leaving: Entry<Int>?, arriving: Entry<Int>?) {
 
 fn all_of(tree: Tree<Int>) -> List<Entry<Int>> { tree.between(Int.min_value(), Int.max_value()) }
 
+// With these an edit sweeps at once, partway through, or never.
+const patiences = [0, 2, 1_000_000]
+
 // Three positions, three clearances and two priorities.
 fn small_entries(key: Int) -> List<Entry<Int>> {
   List.filled_by(18, n => Entry { key, position: n % 3, clearance: n / 3 % 3, priority: n / 9 })
 }
 
 test "any three small entries come and go as the model says" {
+  patience = each(patiences)
   for a in small_entries(2) {
     for b in small_entries(1) {
       for c in small_entries(3) {
-        var trial = Trial {}
+        var trial = Trial { patience }
         for entry in [a, b, c] { trial.exchange(none, entry) }
         for entry in [a, b, c] { trial.exchange(entry, none) }
       }
@@ -39,8 +47,8 @@ test "any three small entries come and go as the model says" {
 }
 
 test "a long run of edits agrees with the model, however crowded the line" {
-  (width, priorities) = (each(10, 200, 2000), each(1, 1000))
-  var rng = random.new(u64(width + priorities)), trial = Trial {}
+  (width, priorities, patience) = (each(10, 200, 2000), each(1, 1000), each(patiences))
+  var rng = random.new(u64(width + priorities)), trial = Trial { patience }
   for _ in 0..500 {
     key = rng.below(150)
     leaving = trial.entries.first_where(entry => entry.key == key)

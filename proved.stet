@@ -1,5 +1,5 @@
-// SPEC.md's three rules, and laws about order and `get`, proved of every map. This file is only
-// here for its proofs.
+// SPEC.md's three rules, and laws about order, `get` and an edit's work, proved of every map. This
+// file is only here for its proofs.
 
 // These cover the whole package. In spaced.stet, `must not panic` would make each importer's
 // release prove the claims again for its own keys, which can fail.
@@ -7,6 +7,7 @@ must not panic
 must terminate
 
 import ./spaced { Entry, SpacedMap }
+import ./tree { Tree }
 
 // No two visible entries are closer than the larger of their clearances.
 pub proof fn visible_entries_keep_their_distance<K: Key + Ordered + Copy + Owned, V: Owned>(
@@ -111,6 +112,19 @@ fn edit_through_get<K: Key + Ordered + Copy + Owned, V: Owned>(
   if edit map.get(key) is some(place) { place = value }
 }
 
+// Whatever a map's shape, an edit looks for a hider at most twice as often as there are entries,
+// counting the one that it may add.
+fn edit_once<K: Key + Ordered + Copy + Owned, V: Owned>(
+  edit map: SpacedMap<K, V>,
+  entry: Entry<K>,
+  take value: V,
+  is_removal: Bool,
+) {
+  claim Tree.nearest_hider.calls.size <= 2 * ((old map).size() + 1)
+
+  if is_removal { map.remove(entry.key) } else { map.insert(entry, value) }
+}
+
 pub data RecordKey { name: Text, number: Int }
 
 RecordKey is Ordered
@@ -136,6 +150,7 @@ pub data Sample<K: Key + Ordered + Copy + Owned, V: Copy + Owned> {
   key: K,
   low: Int,
   high: Int,
+  is_removal: Bool,
 }
 
 fn Sample.use_every_call(edit self) {
@@ -146,6 +161,7 @@ fn Sample.use_every_call(edit self) {
   _ = (@map.visible(), @map.visible_between(@low, @high))
   _ = (@map.entries(), @map.entries_between(@low, @high))
   @map.remove(@key)
+  edit_once(edit @map, @entry, @value, @is_removal)
 
   // Citing the rules has them proved for this type of key.
   proof {

@@ -74,7 +74,7 @@ pub fn SpacedMap.insert(edit self, entry: Entry<K>, take value: V) -> ignorable 
 
   replaced = @slots.put(entry.key, Slot { entry, value })?.entry
   if replaced == entry { return Changes<K> {} }
-  @layout.exchange(replaced, entry)
+  @layout.exchange(replaced, entry, @slots.size)
 }
 
 // Removes the key's entry and value. If the key isn't in the map, nothing changes.
@@ -84,7 +84,8 @@ pub fn SpacedMap.remove(edit self, key: K) -> ignorable Changes<K> {
   claim @size() == (old self).size() - Int((old self).entry(key) is not none)
   claim @changed_by(result, old self)
 
-  @layout.exchange(@slots.swap_remove(key)?.entry, none)
+  removed = @slots.swap_remove(key)?.entry
+  @layout.exchange(removed, none, @slots.size)
 }
 
 // The number of entries, whether they're visible or hidden.
@@ -160,7 +161,5 @@ pub fn SpacedMap.entries_between(self, low: Int, high: Int) -> List<Entry<K>> {
     result.has(entry) == (@holds(entry) and low <= entry.position <= high)
   }
 
-  var found = @layout.visible.between(low, high) + @layout.hidden.between(low, high)
-  found.sort()
-  found
+  @layout.between(low, high)
 }

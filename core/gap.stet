@@ -32,11 +32,3 @@ pub fn Gap.split_at(self, wall: Entry<K>) -> (Gap<K>, Gap<K>) {
 
   (Gap { center: @center, bounds: before }, Gap { center: @center, bounds: after })
 }
-
-// How many of these entries are in the gap.
-pub spec fn Gap.count(self, entries: [Entry<K>]) -> Int { entries.count(entry => @has(entry)) }
-
-// The same, leaving out one entry.
-pub spec fn Gap.count_but(self, entries: [Entry<K>], excluded: Entry<K>) -> Int {
-  entries.count(entry => @has(entry) and entry != excluded)
-}

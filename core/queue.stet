@@ -39,26 +39,18 @@ pub spec fn Queue.grew_from(self, before: Queue<K>, hidden: Tree<K>) -> Bool {
     }
 }
 
-// How many entries the candidate stands for: its own, and the other hidden ones in its gap.
-pub spec fn Candidate.work(self, hidden: Tree<K>) -> Int {
-  claim result >= 1
-
-  1 + if @gap is some(gap) { gap.count_but(hidden.entries(), @entry) } else { 0 }
-}
-
-// A limit on how many more candidates can come out, for as long as the same entries are hidden.
-pub spec fn Queue.work(self, hidden: Tree<K>) -> Int {
-  opaque
-
-  claim result >= 0
-
-  @heap.items().sum(candidate => candidate.work(hidden))
-}
-
 pub fn Queue.new() -> Queue<K> {
   claim every entry: Entry<K> { not result.offers(entry) }
 
   Queue { heap: Heap() }
+}
+
+pub fn Queue.is_empty(self) -> Bool {
+  claim if result {
+    every entry: Entry<K> { not @covers(entry) }
+  }
+
+  @heap.peek() is none
 }
 
 pub fn Queue.push(edit self, take candidate: Candidate<K>) {
@@ -68,10 +60,6 @@ pub fn Queue.push(edit self, take candidate: Candidate<K>) {
 
   claim every entry: Entry<K> {
     if @offers(entry) { (old self).offers(entry) or entry == candidate.entry }
-  }
-
-  claim every hidden: Tree<K> {
-    @work(hidden) == (old self).work(hidden) + candidate.work(hidden)
   }
 
   @heap.push(candidate, (a, b) => a.goes_before(b))
@@ -91,12 +79,6 @@ pub fn Queue.pop(edit self) -> Candidate<K>? {
     if @offers(entry) { (old self).offers(entry) }
   }
 
-  claim every hidden: Tree<K> {
-    if result is some(first) {
-      @work(hidden) == (old self).work(hidden) - first.work(hidden)
-    }
-  }
-
   @heap.pop((a, b) => a.goes_before(b))
 }
 
@@ -107,8 +89,6 @@ pub fn Queue.add_gap(edit self, hidden: Tree<K>, take gap: Gap<K>) {
     if hidden.holds(entry) and gap.has(entry) { @covers(entry) }
   }
 
-  claim @work(hidden) <= (old self).work(hidden) + gap.count(hidden.entries())
-
   if hidden.strongest_in(gap) is some(entry) { @push(Candidate { entry, gap }) }
 }
 
@@ -118,10 +98,6 @@ pub fn Queue.add_remainder(edit self, hidden: Tree<K>, gap: Gap<K>, wall: Entry<
   claim every entry: Entry<K> {
     if hidden.holds(entry) and gap.has(entry) and not wall.is_too_close_to(entry) { @covers(entry) }
   }
-
-  claim @work(hidden)
-    <= (old self).work(hidden)
-      + hidden.entries().count(entry => gap.has(entry) and not wall.is_too_close_to(entry))
 
   (before, after) = gap.split_at(wall)
   @add_gap(hidden, before)

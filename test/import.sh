@@ -23,6 +23,8 @@ grep -qF 'has 1 call of `panic`, 2 unproved guards that could panic and 1 loop' 
 
 # The package's own proofs don't cover these types of key.
 cat > src/main.stet <<'END'
+must terminate
+
 import local/spaced { Entry, SpacedMap }
 
 data Section { book: Text, numbers: List<Int> }

@@ -83,10 +83,10 @@ The proofs stop here:
 - A negative clearance is refused where the Entry is built, by the compiler or by a panic in your
   code, so check one from outside with `Clearance.of(n)`.
 
-`stet add` still reports 1 call of `panic`, 2 unproved guards and 1 loop that may not terminate,
-because it counts them without the claims. The claims rule out all four, and `stet prove deps` runs
-the package's proofs in your project. Your release doesn't have to prove any of them, but nor can it
-use them to meet a `must not panic` or a `must terminate` that covers these calls.
+`stet add` still reports 1 call of `panic` and 2 unproved guards, because it counts them without the
+claims. The claims rule out all three, and `stet prove deps` runs the package's proofs in your
+project. Your release doesn't have to prove any of them, but nor can it use them to meet a
+`must not panic` that covers these calls.
 
 ## What's only tested
 - That a key can be a record that holds a list. The tests compare the map with a slow model that

@@ -249,7 +249,7 @@ fn Layout.decide(
 
   // The gap's entries all crowd its center, so the hider that's nearest to it rules out the most.
   // The strongest hider may rule out just this one.
-  target = candidate.gap?.center.position else candidate.entry.position
+  target = candidate.gap?.center?.position else candidate.entry.position
   hider = @visible.nearest_hider(candidate.entry, target)
 
   // Gaps can overlap, so another of them may have shown this entry already.
@@ -330,41 +330,24 @@ fn Layout.show(edit self, entry: Entry<K>, edit changes: Changes<K>) -> List<Ent
     }
   }
 
-  var displaced = List<Entry<K>>()
-  while @visible.strongest_in(Gap.around(entry)) is some(weaker) {
-    invariant @is_sound() and @is_free(entry) and @size() == (old self).size()
+  displaced = @visible.all_in(Gap.around(entry))
+  for at, weaker in displaced {
+    invariant @size() == (old self).size()
     invariant every other: Entry<K> {
-      if @is_free(other) { not other.outranks(entry) }
-    }
-
-    invariant @reflects(changes) and changes.appeared == old changes.appeared
-    invariant every other in changes.disappeared {
-      (old changes).disappeared.has(other) or entry.hides(other)
+      @visible.holds(other) == ((old @visible).holds(other) and not displaced[..at].has(other))
     }
 
     invariant every other: Entry<K> {
-      @was_visible(other, changes) == (old self).was_visible(other, old changes)
+      @hidden.holds(other) == ((old @hidden).holds(other) or displaced[..at].has(other))
     }
-
-    invariant every other: Entry<K> { @holds(other) == (old self).holds(other) }
-    invariant every other: Entry<K> {
-      if @is_free(other) {
-        (old self).is_free(other)
-          or entry.hides(other)
-          or any gone in displaced { gone.hides(other) }
-      }
-    }
-
-    decreases @visible.size()
 
     @visible.remove(weaker)
     @hidden.add(weaker)
-    changes.disappeared.push(weaker)
-    displaced.push(weaker)
   }
 
   @hidden.remove(entry)
   @visible.add(entry)
   changes.appeared.push(entry)
+  changes.disappeared.extend(displaced)
   displaced
 }

@@ -179,8 +179,16 @@ pub fn Tree.between(self, low: Int, high: Int) -> List<Entry<K>> {
 
   claim is_ascending(result)
 
+  @all_in(Gap<K>.between(low, high))
+}
+
+// Returns the entries that are in the gap, in order.
+pub fn Tree.all_in(self, gap: Gap<K>) -> List<Entry<K>> {
+  claim every entry: Entry<K> { result.has(entry) == (@holds(entry) and gap.has(entry)) }
+  claim is_ascending(result)
+
   var found = List<Entry<K>>()
-  if @root is some(root) { root.collect(low, high, edit found, max_height) }
+  if @root is some(root) { root.collect(gap, edit found, max_height) }
   found.sort()
   found
 }
@@ -403,24 +411,23 @@ fn Node.has(self, entry: Entry<K>, levels: Height) -> Bool {
   }
 }
 
-fn Node.collect(self, low: Int, high: Int, edit found: List<Entry<K>>, levels: Height) {
+fn Node.collect(self, gap: Gap<K>, edit found: List<Entry<K>>, levels: Height) {
   proved require @height <= levels
   decreases levels
   proved require has_no_repeats(found)
   proved require every earlier in found { not @holds(earlier) }
   claim has_no_repeats(found)
   claim every entry: Entry<K> {
-    found.has(entry)
-      == ((old found).has(entry) or (@holds(entry) and low <= entry.position <= high))
+    found.has(entry) == ((old found).has(entry) or (@holds(entry) and gap.has(entry)))
   }
 
-  if @bounds.positions.high < low or high < @bounds.positions.low { return }
+  if not gap.may_have_any(@bounds) { return }
 
   match @content {
-    :leaf(entries) => found.append(entries.filter(entry => low <= entry.position <= high))
+    :leaf(entries) => found.append(entries.filter(entry => gap.has(entry)))
     :fork(left, _, right) => {
-      left.collect(low, high, edit found, below(levels))
-      right.collect(low, high, edit found, below(levels))
+      left.collect(gap, edit found, below(levels))
+      right.collect(gap, edit found, below(levels))
     }
   }
 }

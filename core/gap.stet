@@ -1,22 +1,29 @@
-// The room that an entry leaves when it disappears, and what remains of it as others move in.
+// The room that an entry leaves when it disappears, and what remains of it as others move in. A
+// plain range of positions is a gap with no center.
 
-import ./bounds { Bounds }
+import ./bounds { Bounds, Span }
 import ./entry { Entry }
 
-// A gap has the entries that are too close to `center`, and are within `bounds`.
-pub data Gap<K: Key + Ordered + Copy + Owned> { center: Entry<K>, bounds: Bounds }
+// A gap has the entries that are within `bounds`, and are too close to `center` if it has one.
+pub data Gap<K: Key + Ordered + Copy + Owned> { center: Entry<K>?, bounds: Bounds }
 
 // The gap that has every entry that's too close to this one.
 pub fn Gap.around(center: Entry<K>) -> Gap<K> { Gap { center, bounds: Bounds.widest() } }
 
+// The gap that has every entry whose position is from `low` to `high` inclusive.
+pub fn Gap.between(low: Int, high: Int) -> Gap<K> {
+  Gap { center: none, bounds: Bounds { ..Bounds.widest(), positions: Span { low, high } } }
+}
+
 pub fn Gap.has(self, entry: Entry<K>) -> Bool {
-  @bounds.has(entry) and @center.is_too_close_to(entry)
+  @bounds.has(entry) and (@center?.is_too_close_to(entry) else true)
 }
 
 // If this is false, the gap has none of the group's entries, so a search can skip them all.
 pub fn Gap.may_have_any(self, group: Bounds) -> Bool {
   both = @bounds.overlap(group)
-  not both.is_empty() and both.may_be_too_close_to(@center)
+  if @center is some(center) and not both.may_be_too_close_to(center) { return false }
+  not both.is_empty()
 }
 
 // The parts of the gap on either side of `wall`. Between them they have each of its entries once,

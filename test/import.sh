@@ -18,7 +18,7 @@ stet add "$package" local/spaced > ../added
 cat ../added
 
 # `stet add` counts without the claims, which rule these out. README.md quotes the numbers.
-grep -qF 'has 1 call of `panic`, 2 unproved guards that could panic and 1 loop' ../added \
+grep -qF 'has 1 call of `panic` and 2 unproved guards that could panic.' ../added \
   || fail "what an importer is told about panics and loops has changed"
 
 # The package's own proofs don't cover these types of key.

@@ -64,6 +64,18 @@ tuple: true" ] || fail "the released program gave a wrong answer"
 stet prove --json | grep -qF '"all_claims":[]' \
   || fail "an importer has to prove the package's claims"
 
+# A claim of the importer's own has the package's claims proved again, for the importer's key.
+cat >> src/main.stet <<'END'
+
+pub fn forget(edit map: SpacedMap<List<Text>, Int>, path: List<Text>) {
+  claim map.entry(path) is none
+
+  map.remove(path)
+}
+END
+
+stet prove --thorough || fail "an importer can't prove a claim about a map whose key is a list"
+
 # Callers copy README.md's example, so it has to work in their project.
 sed -n '/^```stet$/,/^```$/{/^```/!p;}' "$package/README.md" > src/example.stet
 grep -q '^test ' src/example.stet || fail "README.md has no example"

@@ -129,17 +129,23 @@ pub data RecordKey { name: Text, number: Int }
 
 RecordKey is Ordered
 
+pub data ListKey { name: Text, numbers: List<Int> }
+
+ListKey is Ordered
+
 // Generic code is proved for the types that it's used with, so this uses all of it with each.
 pub fn use_each_kind_of_key(
   edit numbers: Sample<Int, Int>,
   edit names: Sample<Text, Int>,
   edit tuples: Sample<(Int, Text), ()>,
   edit records: Sample<RecordKey, Text>,
+  edit lists: Sample<ListKey, Int>,
 ) {
   numbers.use_every_call()
   names.use_every_call()
   tuples.use_every_call()
   records.use_every_call()
+  lists.use_every_call()
 }
 
 // Any map, and any arguments for its calls.

@@ -8,7 +8,9 @@
 // Gaps can overlap, so the queue may offer the same entries many times. An edit that has taken too
 // many from it finishes with a *sweep* instead, which goes through all the entries once.
 
-import ./core/entry { Entry, has_no_repeats, is_ascending }
+import ./core/entry {
+  Entry, entries_can_be_sorted, equal_entries_are_identical, has_no_repeats, is_ascending,
+}
 import ./core/gap { Gap }
 import ./core/queue { Candidate, Queue }
 import ./tree { Tree }
@@ -111,7 +113,15 @@ pub fn Layout.between(self, low: Int, high: Int) -> List<Entry<K>> {
   }
 
   var found = @visible.between(low, high) + @hidden.between(low, high)
+  proof equal_entries_are_identical<K>()
+  prove if @is_sound() { has_no_repeats(found) }
+  proof entries_can_be_sorted(found)
   found.sort()
+  prove if @is_sound() { has_no_repeats(found) }
+  prove every j in 0..found.size {
+    every i in 0..j { not (found[j] < found[i]) }
+  }
+
   found
 }
 
@@ -187,8 +197,13 @@ internal fn Layout.exchange(
 
   if not queue.is_empty() { @sweep(edit changes) }
 
+  proof equal_entries_are_identical<K>()
+  proof entries_can_be_sorted(changes.appeared)
   changes.appeared.sort()
+  prove has_no_repeats(changes.appeared)
+  proof entries_can_be_sorted(changes.disappeared)
   changes.disappeared.sort()
+  prove has_no_repeats(changes.disappeared)
   changes
 }
 
@@ -290,7 +305,13 @@ fn Layout.sweep(edit self, edit changes: Changes<K>) {
     pigeonhole(ranked, entry => entry, @visible.entries() + @hidden.entries())
   }
 
+  proof equal_entries_are_identical<K>()
+  proof entries_can_be_sorted(ranked)
   ranked.sort_with((a, b) => a.outranks(b))
+  prove every j in 0..ranked.size {
+    every i in 0..j { not ranked[j].outranks(ranked[i]) }
+  }
+
   for at, candidate in ranked {
     invariant @is_sound() and @size() == (old self).size()
     invariant every entry: Entry<K> { @holds(entry) == (old self).holds(entry) }
@@ -330,7 +351,9 @@ fn Layout.show(edit self, entry: Entry<K>, edit changes: Changes<K>) -> List<Ent
     }
   }
 
+  proof equal_entries_are_identical<K>()
   displaced = @visible.all_in(Gap.around(entry))
+  prove every weaker in displaced { entry.hides(weaker) }
   for at, weaker in displaced {
     invariant @size() == (old self).size()
     invariant every other: Entry<K> {
@@ -349,5 +372,15 @@ fn Layout.show(edit self, entry: Entry<K>, edit changes: Changes<K>) -> List<Ent
   @visible.add(entry)
   changes.appeared.push(entry)
   changes.disappeared.extend(displaced)
+  prove every other: Entry<K> {
+    if @is_free(other) {
+      (old self).is_free(other) or any weaker in displaced { weaker.hides(other) }
+    }
+  }
+
+  prove every other: Entry<K> {
+    if @is_free(other) { entry.outranks(other) }
+  }
+
   displaced
 }

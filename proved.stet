@@ -140,12 +140,14 @@ pub fn use_each_kind_of_key(
   edit tuples: Sample<(Int, Text), ()>,
   edit records: Sample<RecordKey, Text>,
   edit lists: Sample<ListKey, Int>,
+  edit paths: Sample<List<Text>, Int>,
 ) {
   numbers.use_every_call()
   names.use_every_call()
   tuples.use_every_call()
   records.use_every_call()
   lists.use_every_call()
+  paths.use_every_call()
 }
 
 // Any map, and any arguments for its calls.

@@ -4,7 +4,9 @@
 // entry in a gap can pass over a whole crowd, or answer for it, without looking inside.
 
 import ./core/bounds { Bounds }
-import ./core/entry { Entry, has_no_repeats, is_ascending }
+import ./core/entry {
+  Entry, entries_can_be_sorted, equal_entries_are_identical, has_no_repeats, is_ascending,
+}
 import ./core/gap { Gap }
 import ./core/z_order { is_z_ordered, precedes }
 
@@ -189,6 +191,7 @@ pub fn Tree.all_in(self, gap: Gap<K>) -> List<Entry<K>> {
 
   var found = List<Entry<K>>()
   if @root is some(root) { root.collect(gap, edit found, max_height) }
+  proof entries_can_be_sorted(found)
   found.sort()
   found
 }
@@ -223,8 +226,13 @@ fn Node.leaf(take entries: List<Entry<K>>) -> Node<K> {
   claim every entry: Entry<K> { result.holds(entry) == entries.has(entry) }
   claim result.height == 0 and result.size() == entries.size
 
+  proof equal_entries_are_identical<K>()
   var bounds = Bounds.of(entries[0]), strongest = 0
   for at, entry in entries {
+    invariant every done in 0..at {
+      bounds.has(entries[done]) and not entries[done].outranks(entries[strongest])
+    }
+
     bounds = bounds.hull(Bounds.of(entry))
     if entry.outranks(entries[strongest]) { strongest = at }
   }
@@ -348,7 +356,14 @@ fn Node.leaf_with(take entries: List<Entry<K>>, entry: Entry<K>) -> Node<K> {
   claim result.size() == entries.size + Int(not entries.has(entry))
   claim result.height <= 1
 
+  proof equal_entries_are_identical<K>()
+  prove entries.is_partitioned(other => precedes(other, entry))
   at = entries.partition_point(other => precedes(other, entry))
+  prove every i in 0..at { precedes(entries[i], entry) }
+  prove every i in at..entries.size { not precedes(entries[i], entry) }
+  prove every i in at + 1..entries.size { precedes(entry, entries[i]) }
+  prove entries.has(entry) == (at < entries.size and entries[at] == entry)
+  prove if at < entries.size and entries[at] != entry { precedes(entry, entries[at]) }
   if at == entries.size or entries[at] != entry { entries.insert(at, entry) }
   if entries.size < full_leaf { return Node.leaf(entries) }
 
@@ -356,6 +371,7 @@ fn Node.leaf_with(take entries: List<Entry<K>>, entry: Entry<K>) -> Node<K> {
   upper = entries.split_off(full_leaf / 2)
   divider = upper[0]
   prove every other in entries { precedes(other, divider) }
+  prove every i in 1..upper.size { precedes(divider, upper[i]) }
   prove every other in upper { not precedes(other, divider) }
   Node.fork(Node.leaf(entries), divider, Node.leaf(upper))
 }
@@ -423,6 +439,8 @@ fn Node.collect(self, gap: Gap<K>, edit found: List<Entry<K>>, levels: Height) {
 
   if not gap.may_have_any(@bounds) { return }
 
+  proof equal_entries_are_identical<K>()
+  prove if @content is :leaf(entries) { has_no_repeats(entries) }
   match @content {
     :leaf(entries) => found.append(entries.filter(entry => gap.has(entry)))
     :fork(left, _, right) => {

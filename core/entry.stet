@@ -53,3 +53,15 @@ pub spec fn has_no_repeats<K: Key + Ordered + Copy + Owned>(entries: [Entry<K>])
     every i in 0..j { entries[i] != entries[j] }
   }
 }
+
+// The prover needs these facts spelled out if the key holds a list.
+pub proof fn equal_entries_are_identical<K: Key + Ordered + Copy + Owned>() {
+  claim every a: Entry<K> {
+    every b: Entry<K> { (a == b) == identical(a, b) }
+  }
+}
+
+pub proof fn entries_can_be_sorted<K: Key + Ordered + Copy + Owned>(entries: [Entry<K>]) {
+  claim is_strict_weak_order(entries, (a, b) => a < b)
+  claim is_strict_weak_order(entries, (a, b) => a.outranks(b))
+}

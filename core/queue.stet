@@ -1,7 +1,7 @@
 // The hidden entries that an edit has yet to consider, strongest first. A whole gap takes one place
 // in the queue, however many entries are in it.
 
-import ./entry { Entry }
+import ./entry { Entry, equal_entries_are_identical }
 import ./gap { Gap }
 import ../tree { Tree }
 
@@ -10,12 +10,26 @@ pub data Candidate<K: Key + Ordered + Copy + Owned> { entry: Entry<K>, gap: Gap<
 
 fn Candidate.goes_before(self, other: Candidate<K>) -> Bool { @entry.outranks(other.entry) }
 
+proof fn candidates_can_be_sorted<K: Key + Ordered + Copy + Owned>(candidates: [Candidate<K>]) {
+  claim is_strict_weak_order(candidates, (a, b) => a.goes_before(b))
+}
+
 pub type Queue<K: Key + Ordered + Copy + Owned> { heap: Heap<Candidate<K>> }
   claim is_heap(@heap.items(), (a, b) => a.goes_before(b))
 
 // Whether the entry is this candidate, or waits behind it.
 pub spec fn Candidate.covers(self, entry: Entry<K>) -> Bool {
   entry == @entry or (@gap is some(gap) and gap.has(entry) and not entry.outranks(@entry))
+}
+
+proof fn covers_nothing_stronger<K: Key + Ordered + Copy + Owned>(
+  later: Candidate<K>,
+  first: Candidate<K>,
+) {
+  require not later.goes_before(first)
+  claim every entry: Entry<K> {
+    if later.covers(entry) { not entry.outranks(first.entry) }
+  }
 }
 
 pub spec fn Queue.covers(self, entry: Entry<K>) -> Bool {
@@ -62,6 +76,7 @@ pub fn Queue.push(edit self, take candidate: Candidate<K>) {
     if @offers(entry) { (old self).offers(entry) or entry == candidate.entry }
   }
 
+  proof candidates_can_be_sorted(@heap.items() + [candidate])
   @heap.push(candidate, (a, b) => a.goes_before(b))
 }
 
@@ -79,7 +94,20 @@ pub fn Queue.pop(edit self) -> Candidate<K>? {
     if @offers(entry) { (old self).offers(entry) }
   }
 
-  @heap.pop((a, b) => a.goes_before(b))
+  proof equal_entries_are_identical<K>()
+  proof candidates_can_be_sorted(@heap.items())
+  popped = @heap.pop((a, b) => a.goes_before(b))
+
+  // Without this step, an importer's proof fails for some keys that hold a list.
+  prove every candidate in (old @heap).items() {
+    popped is some(first) and every entry: Entry<K> {
+      if candidate.covers(entry) { not entry.outranks(first.entry) }
+    }
+  } by {
+    if popped is some(first) { covers_nothing_stronger(candidate, first) }
+  }
+
+  popped
 }
 
 // Queues the hidden entries that are in the gap.

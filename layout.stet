@@ -351,9 +351,18 @@ fn Layout.show(edit self, entry: Entry<K>, edit changes: Changes<K>) -> List<Ent
     }
   }
 
+  // This keeps the search short for an importer, who has none of the saved proofs.
   proof equal_entries_are_identical<K>()
   displaced = @visible.all_in(Gap.around(entry))
   prove every weaker in displaced { entry.hides(weaker) }
+
+  // So whatever they were hiding is weaker than this entry too.
+  prove every weaker in displaced {
+    every other: Entry<K> {
+      if weaker.outranks(other) { entry.outranks(other) }
+    }
+  }
+
   for at, weaker in displaced {
     invariant @size() == (old self).size()
     invariant every other: Entry<K> {

@@ -133,7 +133,6 @@ proof fn dividers_are_in_order<K: Key + Ordered + Copy + Owned>(
   claim divides(left, first, right) and divides(left, second, right)
 
   prove not precedes(middle.strongest, first) and precedes(middle.strongest, second)
-  prove precedes(first, second)
 }
 
 pub fn Tree.new() -> Tree<K> {
@@ -356,21 +355,20 @@ fn Node.leaf_with(take entries: List<Entry<K>>, entry: Entry<K>) -> Node<K> {
   claim result.size() == entries.size + Int(not entries.has(entry))
   claim result.height <= 1
 
+  // This keeps the search short for an importer, who has none of the saved proofs.
   proof equal_entries_are_identical<K>()
   prove entries.is_partitioned(other => precedes(other, entry))
   at = entries.partition_point(other => precedes(other, entry))
-  prove every i in 0..at { precedes(entries[i], entry) }
   prove every i in at..entries.size { not precedes(entries[i], entry) }
   prove every i in at + 1..entries.size { precedes(entry, entries[i]) }
-  prove entries.has(entry) == (at < entries.size and entries[at] == entry)
-  prove if at < entries.size and entries[at] != entry { precedes(entry, entries[at]) }
   if at == entries.size or entries[at] != entry { entries.insert(at, entry) }
   if entries.size < full_leaf { return Node.leaf(entries) }
 
   prove is_z_ordered(entries)
   upper = entries.split_off(full_leaf / 2)
   divider = upper[0]
-  prove every other in entries { precedes(other, divider) }
+
+  // The divider precedes the rest of its half.
   prove every i in 1..upper.size { precedes(divider, upper[i]) }
   prove every other in upper { not precedes(other, divider) }
   Node.fork(Node.leaf(entries), divider, Node.leaf(upper))
@@ -439,7 +437,6 @@ fn Node.collect(self, gap: Gap<K>, edit found: List<Entry<K>>, levels: Height) {
 
   if not gap.may_have_any(@bounds) { return }
 
-  proof equal_entries_are_identical<K>()
   prove if @content is :leaf(entries) { has_no_repeats(entries) }
   match @content {
     :leaf(entries) => found.append(entries.filter(entry => gap.has(entry)))

@@ -7,6 +7,13 @@
 - **Which way do ranks go?** Here the higher priority wins, and in a tie the smaller key does.
 - **Are positions whole numbers?** Here they are, so that no rounding decides what's too close. A
   caller with fractions picks a smaller unit.
+- **Which matters more, edits or `entries_between`?** SPEC.md gives no speeds. Here edits do, so
+  listing hidden entries is slower where their clearances vary widely. A third tree, by position,
+  would mend that, but every edit would have to update it.
+- **Must a program be able to edit a map under `must not panic`?** Here it can't. Allowing it would
+  take a silent fallback for each of three checks in tree.stet that only a bug could fail.
+- **Should `remove` and `insert` hand back the old value?** Here they drop it, and return only what
+  appeared and disappeared. A caller who wants it uses `get` first.
 
 ## Rules that must always hold
 1. No two visible entries are closer than the larger of their clearances.
@@ -15,5 +22,6 @@
 4. An edit reports exactly what appeared and what disappeared.
 5. An entry stays in the map, visible or not, until I remove or replace it.
 6. Every call returns, with no panic.
-7. I can release a program with any type of key that README.md allows, and never have to prove the
-   package's claims to do it.
+7. I can release a program with any type of key that README.md allows, even under `must terminate`.
+   Unless I claim something about the map, I never have to prove the package's claims to do it.
+8. However n entries are arranged, one edit looks for a hider at most 2n + 2 times.

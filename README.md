@@ -52,16 +52,20 @@ form is in `disappeared`, and if it's visible now, its new form is in `appeared`
 up to date, erase what disappeared and then draw what appeared. A new value alone isn't reported.
 
 ## Speed
-An edit searches only the gaps that it opens. With a million entries and Int keys, an insert or a
-removal took 4 to 7 microseconds, whether they were scattered or all in one pile, in about 230 MB.
-An edit with knock-on effects took 2 to 6 microseconds for each entry that appeared or disappeared.
+An edit searches the gaps that it opens. With a million entries and Int keys, an insert or a removal
+took 3 to 5 microseconds, whether they were scattered or all in one pile, in about 250 MB. An edit
+with knock-on effects took 1 to 4 microseconds for each entry that appeared or disappeared.
 test/scale.stet measures these, and test/growth.sh fails if one of its shapes becomes quadratic.
 
-That isn't a guarantee. If hidden entries with wide clearances are mixed with weaker, narrow ones,
-an edit may look at all the wide ones again for each entry that appears or disappears. Two such
-shapes are known to be quadratic. At 48,000 entries, half of them wide and hidden by a distant one:
-- A removal that flipped a whole row of narrow entries took 1.4 seconds.
-- A removal that uncovered entries with no clearance, at the wide ones' position, took 3 seconds.
+That isn't a guarantee. These cost more:
+- **An edit among clearances of every scale,** up to the length of the whole line. Its cost grows
+  about as the square root of the entries, and was 11 microseconds a change at 96,000.
+- **An edit within reach of many hidden entries that share no hider.** It weighs each of them, even
+  if nothing else changes. With 4,000 of them, each removal took about a millisecond. At worst, an
+  edit stops searching and goes through the whole map once.
+- **`entries_between`, if hidden entries' clearances vary widely.** At a million entries, a narrow
+  range took 4 microseconds with short clearances, 0.3 milliseconds with any up to the line's
+  length, and 40 milliseconds with any up to 2^62. This doesn't affect `visible_between`.
 
 ## What's proved
 These hold after any sequence of edits. The claims are in proved.stet and spaced.stet.
@@ -75,23 +79,29 @@ These hold after any sequence of edits. The claims are in proved.stet and spaced
 - `is_visible` and the four lists agree with all of that, and the lists are in order.
 - `size` is the number of entries that `entries` lists.
 - Every call returns. None panics or loops forever, and no recursion is more than 99 calls deep.
+- An edit to a map of n entries looks for a hider at most 2n + 2 times.
 
 The proofs stop here:
-- They're for four types of map: Int keys and Text keys with Int values, `(Int, Text)` keys with
-  `()`, and records of a Text and an Int with Text values. Other types run the same code.
-- They don't cover running out of memory, a Map's limit of 2^32 - 1 keys, or how long a call takes.
+- They're for six types of key, each with one type of value: Int, Text, `(Int, Text)`, `List<Text>`,
+  a record of a Text and an Int, and a record that holds a list. Other types run the same code.
+- They don't cover running out of memory, a Map's limit of 2^32 - 1 keys, or how long a search takes.
 - A negative clearance is refused where the Entry is built, by the compiler or by a panic in your
   code, so check one from outside with `Clearance.of(n)`.
 
-`stet add` still reports 1 call of `panic` and 2 unproved guards, because it counts them without the
-claims. The claims rule out all three, and `stet prove deps` runs the package's proofs in your
-project. Your release doesn't have to prove any of them, but nor can it use them to meet a
-`must not panic` that covers these calls.
+## Proofs in your own project
+- If you claim nothing about a map, your release proves none of the package's claims.
+  `stet prove deps` runs them if you want to.
+- If you do, Stet proves the claims that yours relies on again, for your type of key. That can fail,
+  and does for a recursive key, such as a record that holds a list of its own type.
+- You can call the map under `must terminate` and `must only panic explicitly`, but you can't edit
+  it under `must not panic`. Like `stet add`, that counts 1 call of `panic` and 2 unproved guards,
+  because it doesn't use the claims that rule them out.
 
 ## What's only tested
-- That a key can be a record that holds a list. The tests compare the map with a slow model that
-  admits the entries one at a time, using such keys, tuples and Ints.
-- That a program with a record or a tuple for its key can add the package and be released
-  (test/import.sh).
-- That in scale.stet's four shapes, 16 times the entries take at most 32 times the work
-  (test/growth.sh).
+- That a program with a record or a tuple for its key can add the package and be released under
+  `must terminate`, and that one with a list for its key can prove a claim (test/import.sh).
+- That 16 times the entries take at most 32 times the work, in eight of scale.stet's shapes and in
+  the costliest of 1,000 that are drawn at random, and at most 64 times with clearances of every
+  scale (test/growth.sh).
+
+The tests also compare the map with a slow model that admits the entries one at a time.

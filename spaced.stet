@@ -7,14 +7,21 @@
 pub module
 
 import ./core/entry as entries { is_ascending }
+import ./core/zoom as zooms
 import ./layout as layouts { Layout }
 
 // A `key`, with its `position`, `priority` and `clearance`. The higher priority outranks the lower,
 // and in a tie the smaller key wins.
 pub type Entry<K: Key + Ordered + Copy + Owned> = entries.Entry<K>
 
-// How far an entry's visible neighbors have to be from it. It's zero or more.
+// How far an entry's visible neighbors have to be from it, in pixels. It's zero or more.
 pub type Clearance = entries.Clearance
+
+// A `span` of positions is drawn across a `width` of pixels.
+pub type Zoom = zooms.Zoom
+
+// A zoom's width or span. It's one or more.
+pub type Extent = zooms.Extent
 
 // The entries that `appeared` and `disappeared` in an edit, each in the map's order.
 pub type Changes<K: Key + Ordered + Copy + Owned> = layouts.Changes<K>

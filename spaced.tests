@@ -160,6 +160,11 @@ test "a clearance can be zero, but not negative" {
   expect Clearance.of(0) == 0 and Clearance.of(-1) is none
 }
 
+test "a width or a span can be 1 or the largest position, but not zero or less" {
+  expect Extent.of(1) == 1 and Extent.of(Int.max_value()) == Int.max_value()
+  expect Extent.of(each(0, -1, Int.min_value())) is none
+}
+
 test "clearances may reach past the ends of Int's range" {
   (least, most) = (Int.min_value(), Int.max_value())
   (first, last) = (label("first", least, most, most), label("last", most, most, most))

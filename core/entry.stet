@@ -1,5 +1,7 @@
 // An entry, and the rules that say when one entry hides another.
 
+import ./zoom { Zoom, unzoomed }
+
 pub type Clearance = Int where it >= 0
 
 // Entries sort by position and then by key, which is why those fields come first.
@@ -11,6 +13,11 @@ pub data Entry<K: Key + Ordered + Copy + Owned> {
 }
 
 Entry is Ordered
+
+// The entry's position and its clearance in one unit, which is a pixel divided by the span. Both
+// are whole numbers of those, so nothing is rounded.
+internal fn Entry.point(self, zoom: Zoom) -> i128 { i128(@position) * zoom.width }
+internal fn Entry.reach(self, zoom: Zoom) -> i128 { i128(@clearance) * zoom.span }
 
 // Where the entry's own clearance starts and ends. A neighbor may stand exactly there.
 internal fn Entry.start(self) -> i128 { i128(@position) - @clearance }
@@ -27,19 +34,21 @@ pub fn Entry.outranks(self, other: Entry<K>) -> Bool {
   @priority > other.priority or (@priority == other.priority and @key < other.key)
 }
 
-// Whether the two are closer than the larger of their clearances.
-pub fn Entry.is_too_close_to(self, other: Entry<K>) -> Bool {
+// Whether the two are drawn closer than the larger of their clearances.
+pub fn Entry.is_too_close_to(self, other: Entry<K>, zoom: Zoom = unzoomed) -> Bool {
   spec distance = max(@position, other.position) - min(@position, other.position)
 
-  claim result == (distance < @clearance or distance < other.clearance)
+  claim result == (distance * zoom.width < max(@clearance, other.clearance) * zoom.span)
 
-  offset = i128(@position) - i128(other.position)
-  needed = i128(max(@clearance, other.clearance))
+  offset = @point(zoom) - other.point(zoom)
+  needed = max(@reach(zoom), other.reach(zoom))
   -needed < offset < needed
 }
 
 // Whether `other` has to be hidden for as long as this entry is visible.
-pub fn Entry.hides(self, other: Entry<K>) -> Bool { @is_too_close_to(other) and @outranks(other) }
+pub fn Entry.hides(self, other: Entry<K>, zoom: Zoom = unzoomed) -> Bool {
+  @is_too_close_to(other, zoom) and @outranks(other)
+}
 
 // Whether the entries are in order, with none of them twice.
 pub spec fn is_ascending<K: Key + Ordered + Copy + Owned>(entries: [Entry<K>]) -> Bool {

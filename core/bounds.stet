@@ -9,37 +9,37 @@ const last_point: i128 = (1 << 64) - 1
 pub type Point = i128 where first_point <= it <= last_point
 
 // The points from `low` to `high`, inclusive.
-pub data Span { low: Point, high: Point }
+pub data Interval { low: Point, high: Point }
 
-fn Span.of(point: Point) -> Span { Span { low: point, high: point } }
+fn Interval.of(point: Point) -> Interval { Interval { low: point, high: point } }
 
-fn Span.is_empty(self) -> Bool { @high < @low }
+fn Interval.is_empty(self) -> Bool { @high < @low }
 
-fn Span.has(self, point: i128) -> Bool { @low <= point <= @high }
+fn Interval.has(self, point: i128) -> Bool { @low <= point <= @high }
 
-fn Span.hull(self, other: Span) -> Span {
-  Span { low: min(@low, other.low), high: max(@high, other.high) }
+fn Interval.hull(self, other: Interval) -> Interval {
+  Interval { low: min(@low, other.low), high: max(@high, other.high) }
 }
 
-fn Span.overlap(self, other: Span) -> Span {
-  Span { low: max(@low, other.low), high: min(@high, other.high) }
+fn Interval.overlap(self, other: Interval) -> Interval {
+  Interval { low: max(@low, other.low), high: min(@high, other.high) }
 }
 
-pub data Bounds { positions: Span, starts: Span, ends: Span }
+pub data Bounds { positions: Interval, starts: Interval, ends: Interval }
 
 // The bounds that have every entry.
 pub fn Bounds.widest() -> Bounds {
-  anywhere = Span { low: first_point, high: last_point }
-  positions = Span { low: Int.min_value(), high: Int.max_value() }
+  anywhere = Interval { low: first_point, high: last_point }
+  positions = Interval { low: Int.min_value(), high: Int.max_value() }
   Bounds { positions, starts: anywhere, ends: anywhere }
 }
 
 // The tightest bounds that have this entry.
 pub fn Bounds.of<K: Key + Ordered + Copy + Owned>(entry: Entry<K>) -> Bounds {
   Bounds {
-    positions: Span.of(entry.position),
-    starts: Span.of(entry.start()),
-    ends: Span.of(entry.end()),
+    positions: Interval.of(entry.position),
+    starts: Interval.of(entry.start()),
+    ends: Interval.of(entry.end()),
   }
 }
 

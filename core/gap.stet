@@ -1,7 +1,7 @@
 // The room that an entry leaves when it disappears, and what remains of it as others move in. A
 // plain range of positions is a gap with no center.
 
-import ./bounds { Bounds, Span }
+import ./bounds { Bounds, Interval }
 import ./entry { Entry }
 
 // A gap has the entries that are within `bounds`, and are too close to `center` if it has one.
@@ -12,7 +12,7 @@ pub fn Gap.around(center: Entry<K>) -> Gap<K> { Gap { center, bounds: Bounds.wid
 
 // The gap that has every entry whose position is from `low` to `high` inclusive.
 pub fn Gap.between(low: Int, high: Int) -> Gap<K> {
-  Gap { center: none, bounds: Bounds { ..Bounds.widest(), positions: Span { low, high } } }
+  Gap { center: none, bounds: Bounds { ..Bounds.widest(), positions: Interval { low, high } } }
 }
 
 pub fn Gap.has(self, entry: Entry<K>) -> Bool {

@@ -13,6 +13,7 @@ import ./core/entry {
 }
 import ./core/gap { Gap }
 import ./core/queue { Candidate, Queue }
+import ./core/zoom { Zoom }
 import ./tree { Tree }
 
 // What an edit did to the visible entries. Each list is in order of position, and then of key.
@@ -25,6 +26,8 @@ pub type Layout<K: Key + Ordered + Copy + Owned> {
   pub readonly visible: Tree<K>,
   pub readonly hidden: Tree<K>,
 }
+
+pub fn Layout.zoom(self) -> Zoom { @visible.zoom }
 
 pub spec fn Layout.holds(self, entry: Entry<K>) -> Bool {
   @visible.holds(entry) or @hidden.holds(entry)
@@ -43,15 +46,16 @@ spec fn Layout.is_sound(self) -> Bool {
 
   is_spaced = every a: Entry<K> {
     every b: Entry<K> {
-      if @visible.holds(a) and @visible.holds(b) and a != b { not a.is_too_close_to(b) }
+      if @visible.holds(a) and @visible.holds(b) and a != b { not a.is_too_close_to(b, @zoom()) }
     }
   }
 
-  is_divided and has_distinct_keys and is_spaced
+  @hidden.zoom == @zoom() and is_divided and has_distinct_keys and is_spaced
 }
 
 spec fn Layout.is_free(self, entry: Entry<K>) -> Bool {
-  @hidden.holds(entry) and not any other: Entry<K> { @visible.holds(other) and other.hides(entry) }
+  @hidden.holds(entry)
+    and not any other: Entry<K> { @visible.holds(other) and other.hides(entry, @zoom()) }
 }
 
 // What's true between edits.
@@ -62,6 +66,7 @@ pub spec fn Layout.is_settled(self) -> Bool {
 // Whether all the work that remains is in the queue.
 spec fn Layout.is_settled_but_for(self, queue: Queue<K>) -> Bool {
   @is_sound()
+    and queue.zoom == @zoom()
     and (every entry: Entry<K> {
       if @is_free(entry) { queue.covers(entry) }
     })
@@ -93,16 +98,16 @@ spec fn Layout.will_keep(self, changes: Changes<K>) -> Bool {
   })
     and every entry in changes.disappeared {
       if @holds(entry) {
-        any shown in changes.appeared { shown.hides(entry) }
+        any shown in changes.appeared { shown.hides(entry, @zoom()) }
       }
     }
 }
 
-pub fn Layout.new() -> Layout<K> {
-  claim result.is_settled() and result.size() == 0
+pub fn Layout.new(zoom: Zoom) -> Layout<K> {
+  claim result.is_settled() and result.size() == 0 and result.zoom() == zoom
   claim every entry: Entry<K> { not result.holds(entry) }
 
-  Layout { visible: Tree.new(), hidden: Tree.new() }
+  Layout { visible: Tree.new(zoom), hidden: Tree.new(zoom) }
 }
 
 // Returns all the entries whose positions are from `low` to `high` inclusive, in order.
@@ -127,9 +132,9 @@ pub fn Layout.between(self, low: Int, high: Int) -> List<Entry<K>> {
 
 // Returns the strongest of the visible entries that hide this one.
 pub fn Layout.hider_of(self, entry: Entry<K>) -> Entry<K>? {
-  claim if result is some(hider) { @visible.holds(hider) and hider.hides(entry) }
+  claim if result is some(hider) { @visible.holds(hider) and hider.hides(entry, @zoom()) }
   claim every other: Entry<K> {
-    if @visible.holds(other) and other.hides(entry) {
+    if @visible.holds(other) and other.hides(entry, @zoom()) {
       result is some(hider) and not other.outranks(hider)
     }
   }
@@ -156,7 +161,7 @@ internal fn Layout.exchange(
     }
   }
 
-  claim @is_settled()
+  claim @is_settled() and @zoom() == (old self).zoom()
   claim @size()
     == (old self).size()
       + Int(arriving is not none)
@@ -176,7 +181,7 @@ internal fn Layout.exchange(
   claim is_ascending(result.appeared) and is_ascending(result.disappeared)
   claim Tree.nearest_hider.calls.size <= patience + (old self).size() + 1
 
-  var queue = Queue<K>.new(), changes = Changes<K> {}
+  var queue = Queue<K>.new(@zoom()), changes = Changes<K> {}
   if leaving is some(entry) { @withdraw(entry, edit queue, edit changes) }
   if arriving is some(entry) {
     @hidden.add(entry)
@@ -185,7 +190,7 @@ internal fn Layout.exchange(
 
   spec start = self
   for taken in 0..patience {
-    invariant @is_settled_but_for(queue) and @size() == start.size()
+    invariant @is_settled_but_for(queue) and @size() == start.size() and @zoom() == start.zoom()
     invariant every entry: Entry<K> { @holds(entry) == start.holds(entry) }
     invariant @reflects(changes) and @will_keep(changes)
     invariant every entry: Entry<K> { @was_visible(entry, changes) == (old @visible).holds(entry) }
@@ -208,9 +213,9 @@ internal fn Layout.exchange(
 }
 
 fn Layout.withdraw(edit self, entry: Entry<K>, edit queue: Queue<K>, edit changes: Changes<K>) {
-  proved require @is_settled()
+  proved require @is_settled() and queue.zoom == @zoom()
   proved require every other: Entry<K> { not queue.offers(other) }
-  claim @is_settled_but_for(queue)
+  claim @is_settled_but_for(queue) and @zoom() == (old self).zoom()
   claim every other: Entry<K> {
     @holds(other) == ((old self).holds(other) and other != entry)
   }
@@ -240,6 +245,7 @@ fn Layout.decide(
   edit changes: Changes<K>,
 ) {
   proved require @is_sound() and @holds(candidate.entry) and @size() <= Size.max_items()
+  proved require queue.zoom == @zoom()
   proved require @reflects(changes) and @will_keep(changes)
   proved require every entry: Entry<K> {
     if @is_free(entry) { not entry.outranks(candidate.entry) }
@@ -250,10 +256,10 @@ fn Layout.decide(
   }
 
   proved require every entry: Entry<K> {
-    if @is_free(entry) { candidate.covers(entry) or queue.covers(entry) }
+    if @is_free(entry) { candidate.covers(entry, @zoom()) or queue.covers(entry) }
   }
 
-  claim @is_settled_but_for(queue) and @size() == (old self).size()
+  claim @is_settled_but_for(queue) and @size() == (old self).size() and @zoom() == (old self).zoom()
   claim every entry: Entry<K> { @holds(entry) == (old self).holds(entry) }
   claim @reflects(changes) and @will_keep(changes)
   claim every entry: Entry<K> {
@@ -273,7 +279,7 @@ fn Layout.decide(
     for at, weaker in displaced {
       invariant queue.grew_from(old queue, @hidden)
       invariant every entry: Entry<K> {
-        if @is_free(entry) and any done in displaced[..at] { done.hides(entry) } {
+        if @is_free(entry) and any done in displaced[..at] { done.hides(entry, @zoom()) } {
           queue.covers(entry)
         }
       }
@@ -291,7 +297,7 @@ fn Layout.decide(
 fn Layout.sweep(edit self, edit changes: Changes<K>) {
   proved require @is_sound() and @size() <= Size.max_items()
   proved require @reflects(changes) and @will_keep(changes)
-  claim @is_settled() and @size() == (old self).size()
+  claim @is_settled() and @size() == (old self).size() and @zoom() == (old self).zoom()
   claim every entry: Entry<K> { @holds(entry) == (old self).holds(entry) }
   claim @reflects(changes)
   claim every entry: Entry<K> {
@@ -313,7 +319,7 @@ fn Layout.sweep(edit self, edit changes: Changes<K>) {
   }
 
   for at, candidate in ranked {
-    invariant @is_sound() and @size() == (old self).size()
+    invariant @is_sound() and @size() == (old self).size() and @zoom() == (old self).zoom()
     invariant every entry: Entry<K> { @holds(entry) == (old self).holds(entry) }
     invariant @reflects(changes) and @will_keep(changes)
     invariant every entry: Entry<K> {
@@ -337,7 +343,10 @@ fn Layout.show(edit self, entry: Entry<K>, edit changes: Changes<K>) -> List<Ent
   }
 
   proved require @reflects(changes) and @will_keep(changes)
-  claim @is_sound() and @visible.holds(entry) and @size() == (old self).size()
+  claim @is_sound()
+    and @visible.holds(entry)
+    and @size() == (old self).size()
+    and @zoom() == (old self).zoom()
   claim changes.appeared == old changes.appeared + [entry]
   claim @reflects(changes) and @will_keep(changes)
   claim every other: Entry<K> {
@@ -347,14 +356,14 @@ fn Layout.show(edit self, entry: Entry<K>, edit changes: Changes<K>) -> List<Ent
   claim every other: Entry<K> { @holds(other) == (old self).holds(other) }
   claim every other: Entry<K> {
     if @is_free(other) {
-      (old self).is_free(other) or any weaker in result { weaker.hides(other) }
+      (old self).is_free(other) or any weaker in result { weaker.hides(other, @zoom()) }
     }
   }
 
   // This keeps the search short for an importer, who has none of the saved proofs.
   proof equal_entries_are_identical<K>()
   displaced = @visible.all_in(Gap.around(entry))
-  prove every weaker in displaced { entry.hides(weaker) }
+  prove every weaker in displaced { entry.hides(weaker, @zoom()) }
 
   // So whatever they were hiding is weaker than this entry too.
   prove every weaker in displaced {
@@ -365,6 +374,7 @@ fn Layout.show(edit self, entry: Entry<K>, edit changes: Changes<K>) -> List<Ent
 
   for at, weaker in displaced {
     invariant @size() == (old self).size()
+    invariant @zoom() == (old self).zoom() and @hidden.zoom == @zoom()
     invariant every other: Entry<K> {
       @visible.holds(other) == ((old @visible).holds(other) and not displaced[..at].has(other))
     }
@@ -383,7 +393,7 @@ fn Layout.show(edit self, entry: Entry<K>, edit changes: Changes<K>) -> List<Ent
   changes.disappeared.extend(displaced)
   prove every other: Entry<K> {
     if @is_free(other) {
-      (old self).is_free(other) or any weaker in displaced { weaker.hides(other) }
+      (old self).is_free(other) or any weaker in displaced { weaker.hides(other, @zoom()) }
     }
   }
 

@@ -1,26 +1,29 @@
 import random
+import ./core/zoom { unzoomed }
 import ./model
 
 // A layout beside a plain list of its entries.
 type Trial {
   patience: Size,
-  layout: Layout<Int> = Layout<Int>.new(),
+  layout: Layout<Int> = Layout<Int>.new(unzoomed),
   entries: List<Entry<Int>> = [],
 }
 
 // Makes an edit, and compares all that it does with the model.
 fn Trial.exchange(edit self, leaving: Entry<Int>?, arriving: Entry<Int>?) {
-  before = model.visible(@entries)
+  before = model.visible(@entries, @layout.zoom())
   if leaving is some(entry) { @entries.retain(other => other != entry) }
   if arriving is some(entry) { @entries.push(entry) }
-  after = model.visible(@entries)
+  after = model.visible(@entries, @layout.zoom())
 
   changes = @layout.exchange(leaving, arriving, @patience)
   expect changes.appeared == model.difference(after, before)
   expect changes.disappeared == model.difference(before, after)
   expect all_of(@layout.visible) == after
   expect all_of(@layout.hidden) == model.by_position(model.difference(@entries, after))
-  for entry in @entries { expect @layout.hider_of(entry) == model.hider(after, entry) }
+  for entry in @entries {
+    expect @layout.hider_of(entry) == model.hider(after, entry, @layout.zoom())
+  }
 }
 
 fn all_of(tree: Tree<Int>) -> List<Entry<Int>> { tree.between(Int.min_value(), Int.max_value()) }
@@ -48,7 +51,9 @@ test "any three small entries come and go as the model says" {
 
 test "a long run of edits agrees with the model, however crowded the line" {
   (width, priorities, patience) = (each(10, 200, 2000), each(1, 1000), each(patiences))
-  var rng = random.new(u64(width + priorities)), trial = Trial { patience }
+  zoom = each(unzoomed, Zoom { width: 7, span: 3 }, Zoom { width: 3, span: 7 })
+  var rng = random.new(u64(width + priorities))
+  var trial = Trial { patience, layout: Layout.new(zoom) }
   for _ in 0..500 {
     key = rng.below(150)
     leaving = trial.entries.first_where(entry => entry.key == key)

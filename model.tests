@@ -1,10 +1,12 @@
-// A slow version of the rules, written from SPEC.md. It calls none of the package's functions.
+// A slow version of the rules, written from SPEC.md and NOTES.md. It calls none of the package's
+// functions.
 
 import ./core/entry { Entry }
+import ./core/zoom { Zoom }
 
-fn are_too_close<K: Key + Ordered + Copy + Owned>(a: Entry<K>, b: Entry<K>) -> Bool {
+fn are_too_close<K: Key + Ordered + Copy + Owned>(a: Entry<K>, b: Entry<K>, zoom: Zoom) -> Bool {
   distance = (i128(a.position) - i128(b.position)).abs()
-  distance < a.clearance or distance < b.clearance
+  distance * zoom.width < i128(max(a.clearance, b.clearance)) * zoom.span
 }
 
 fn strongest_first<K: Key + Ordered + Copy + Owned>(entries: [Entry<K>]) -> List<Entry<K>> {
@@ -16,18 +18,22 @@ pub fn by_position<K: Key + Ordered + Copy + Owned>(entries: [Entry<K>]) -> List
 }
 
 // Admits the entries in priority order.
-pub fn visible<K: Key + Ordered + Copy + Owned>(entries: [Entry<K>]) -> List<Entry<K>> {
+pub fn visible<K: Key + Ordered + Copy + Owned>(entries: [Entry<K>], zoom: Zoom) -> List<Entry<K>> {
   var admitted = List<Entry<K>>()
   for entry in strongest_first(entries) {
-    if not admitted.any(other => are_too_close(entry, other)) { admitted.push(entry) }
+    if not admitted.any(other => are_too_close(entry, other, zoom)) { admitted.push(entry) }
   }
 
   by_position(admitted)
 }
 
-pub fn hider<K: Key + Ordered + Copy + Owned>(shown: [Entry<K>], entry: Entry<K>) -> Entry<K>? {
+pub fn hider<K: Key + Ordered + Copy + Owned>(
+  shown: [Entry<K>],
+  entry: Entry<K>,
+  zoom: Zoom,
+) -> Entry<K>? {
   if shown.has(entry) { return none }
-  strongest_first(shown.filter(other => are_too_close(entry, other)))[0]
+  strongest_first(shown.filter(other => are_too_close(entry, other, zoom)))[0]
 }
 
 pub fn difference<K: Key + Ordered + Copy + Owned>(

@@ -9,14 +9,15 @@ must terminate
 import ./spaced { Entry, SpacedMap }
 import ./tree { Tree }
 
-// No two visible entries are closer than the larger of their clearances.
+// No two visible entries are drawn closer than the larger of their clearances.
 pub proof fn visible_entries_keep_their_distance<K: Key + Ordered + Copy + Owned, V: Owned>(
   map: SpacedMap<K, V>,
 ) {
   claim if map.visible() returns shown {
     every j in 0..shown.size {
       every i in 0..j {
-        shown[j].position - shown[i].position >= max(shown[i].clearance, shown[j].clearance)
+        (shown[j].position - shown[i].position) * map.zoom().width
+          >= max(shown[i].clearance, shown[j].clearance) * map.zoom().span
       }
     }
   }
@@ -29,17 +30,17 @@ pub proof fn only_a_visible_entry_hides_another<K: Key + Ordered + Copy + Owned,
   claim every entry: Entry<K> {
     map.shows(entry)
       == (map.holds(entry) and not any other: Entry<K> {
-        map.shows(other) and other.is_too_close_to(entry) and other.outranks(entry)
+        map.shows(other) and other.is_too_close_to(entry, map.zoom()) and other.outranks(entry)
       })
   }
 }
 
-// Two maps with the same entries show the same ones, whatever edits led to them.
+// Two maps with the same entries and the same zoom show the same ones, whatever edits led to them.
 pub proof fn history_is_ignored<K: Key + Ordered + Copy + Owned, V: Owned>(
   a: SpacedMap<K, V>,
   b: SpacedMap<K, V>,
 ) {
-  claim if a.entries() == b.entries() { a.visible() == b.visible() } by {
+  claim if a.entries() == b.entries() and a.zoom() == b.zoom() { a.visible() == b.visible() } by {
     prove every entry: Entry<K> { a.shows(entry) == b.shows(entry) } by {
       agree_on(a, b, a.entries(), entry)
     }
@@ -55,6 +56,7 @@ proof fn agree_on<K: Key + Ordered + Copy + Owned, V: Owned>(
   all: [Entry<K>],
   entry: Entry<K>,
 ) {
+  require a.zoom() == b.zoom()
   require every other: Entry<K> {
     a.holds(other) == all.has(other) and b.holds(other) == all.has(other)
   }

@@ -7,7 +7,7 @@
 pub module
 
 import ./core/entry as entries { is_ascending }
-import ./core/zoom as zooms
+import ./core/zoom as zooms { unzoomed }
 import ./layout as layouts { Layout }
 
 // A `key`, with its `position`, `priority` and `clearance`. The higher priority outranks the lower,
@@ -66,16 +66,16 @@ pub spec fn SpacedMap.changed_by(self, changes: Changes<K>, before: SpacedMap<K,
 
 pub fn SpacedMap.new() -> SpacedMap<K, V> {
   claim every key: K { result.entry(key) is none }
-  claim result.size() == 0
+  claim result.size() == 0 and result.zoom() == Zoom { width: 1, span: 1 }
 
-  SpacedMap { slots: Map(), layout: Layout.new() }
+  SpacedMap { slots: Map(), layout: Layout.new(unzoomed) }
 }
 
 // Adds an entry and its value, in place of any that has the same key. If a visible entry is
 // replaced by a different one, the old one disappears, and the new one appears if there's room.
 pub fn SpacedMap.insert(edit self, entry: Entry<K>, take value: V) -> ignorable Changes<K> {
   claim @entry(entry.key) == entry and identical(@get(entry.key), some(old value))
-  claim @differs_only_at(entry.key, old self)
+  claim @differs_only_at(entry.key, old self) and @zoom() == (old self).zoom()
   claim @size() == (old self).size() + Int((old self).entry(entry.key) is none)
   claim @changed_by(result, old self)
 
@@ -87,13 +87,16 @@ pub fn SpacedMap.insert(edit self, entry: Entry<K>, take value: V) -> ignorable 
 // Removes the key's entry and value. If the key isn't in the map, nothing changes.
 pub fn SpacedMap.remove(edit self, key: K) -> ignorable Changes<K> {
   claim @entry(key) is none and @get(key) is none
-  claim @differs_only_at(key, old self)
+  claim @differs_only_at(key, old self) and @zoom() == (old self).zoom()
   claim @size() == (old self).size() - Int((old self).entry(key) is not none)
   claim @changed_by(result, old self)
 
   removed = @slots.swap_remove(key)?.entry
   @layout.exchange(removed, none, @slots.size)
 }
+
+// Returns the zoom. A new map's has a width of 1 and a span of 1.
+pub fn SpacedMap.zoom(self) -> Zoom { @layout.zoom() }
 
 // The number of entries, whether they're visible or hidden.
 pub fn SpacedMap.size(self) -> Size {
@@ -127,8 +130,8 @@ pub fn SpacedMap.is_visible(self, key: K) -> Bool {
 pub fn SpacedMap.hidden_by(self, key: K) -> Entry<K>? {
   claim (result is not none) == (@entry(key) is some(entry) and not @shows(entry))
   claim if result is some(hider) and @entry(key) is some(entry) {
-    @shows(hider) and hider.hides(entry) and every other: Entry<K> {
-      if @shows(other) and other.hides(entry) { not other.outranks(hider) }
+    @shows(hider) and hider.hides(entry, @zoom()) and every other: Entry<K> {
+      if @shows(other) and other.hides(entry, @zoom()) { not other.outranks(hider) }
     }
   }
 

@@ -103,7 +103,7 @@ fn Step.key_and_entry<K: Key + Ordered + Copy + Owned>(
 fn compare_with_model<K: Key + Ordered + Copy + Owned>(steps: [Step], key_of: fn(Int) -> K) {
   var map = SpacedMap<K, Int>.new(), kept = List<Entry<K>>(), values = Map<K, Int>()
   for value, step in steps {
-    before = model.visible(kept)
+    before = model.visible(kept, unzoomed)
     (key, arriving) = step.key_and_entry(key_of)
     kept.retain(entry => entry.key != key)
     changes = if arriving is some(entry) {
@@ -115,7 +115,7 @@ fn compare_with_model<K: Key + Ordered + Copy + Owned>(steps: [Step], key_of: fn
       map.remove(key)
     }
 
-    after = model.visible(kept)
+    after = model.visible(kept, unzoomed)
     expect changes.appeared == model.difference(after, before)
     expect changes.disappeared == model.difference(before, after)
     expect map.visible() == after and map.entries() == model.by_position(kept)
@@ -123,7 +123,7 @@ fn compare_with_model<K: Key + Ordered + Copy + Owned>(steps: [Step], key_of: fn
     for entry in kept {
       expect map.get(entry.key) == values.get(entry.key)
       expect map.is_visible(entry.key) == after.has(entry)
-      expect map.hidden_by(entry.key) == model.hider(after, entry)
+      expect map.hidden_by(entry.key) == model.hider(after, entry, unzoomed)
     }
   }
 }

@@ -1,4 +1,5 @@
-// A set of entries, in Z-order. It's an AVL tree whose leaves each hold a short sorted list.
+// A set of entries, in Z-order at one zoom. It's an AVL tree whose leaves each hold a short sorted
+// list.
 //
 // Each node knows its entries' bounds and the strongest of them. So a search for the strongest
 // entry in a gap can pass over a whole crowd, or answer for it, without looking inside.
@@ -7,13 +8,16 @@ import ./core/bounds { Bounds }
 import ./core/entry {
   Entry, entries_can_be_sorted, equal_entries_are_identical, has_no_repeats, is_ascending,
 }
+import ./core/footprint { Footprint }
 import ./core/gap { Gap }
 import ./core/z_order { is_z_ordered, precedes }
+import ./core/zoom { Zoom }
 
 // A leaf is split when it grows to this size.
 const full_leaf = 16
 
-pub type Tree<K: Key + Ordered + Copy + Owned> { root: Node<K>? }
+pub type Tree<K: Key + Ordered + Copy + Owned> { pub readonly zoom: Zoom, root: Node<K>? }
+  claim if @root is some(root) { root.zoom == @zoom }
 
 // A balanced tree this tall would have more than `Size.max_items()` entries.
 const max_height = 98
@@ -31,21 +35,26 @@ fn below(levels: Height) -> Height {
 // A node is never empty.
 type Node<K: Key + Ordered + Copy + Owned> {
   height: Height,
+  zoom: Zoom,
   bounds: Bounds,
+  footprint: Footprint,
   strongest: Entry<K>,
   content: Content<K>,
 }
   // The node is in order, and balanced.
   claim match @content {
-    :leaf(entries) => @height == 0 and is_z_ordered(entries)
+    :leaf(entries) => @height == 0 and is_z_ordered(entries, @zoom)
     :fork(left, divider, right) => @height == max(left.height, right.height) + 1
       and -1 <= left.height - right.height <= 1
+      and left.zoom == @zoom
       and divides(left, divider, right)
   }
   // What it knows about its entries is never out of date.
   claim @content.holds(@strongest)
   claim every entry: Entry<K> {
-    if @content.holds(entry) { @bounds.has(entry) and not entry.outranks(@strongest) }
+    if @content.holds(entry) {
+      @bounds.has(entry, @zoom) and @footprint.has(entry) and not entry.outranks(@strongest)
+    }
   }
 
 // A fork's left node has the entries that precede its divider, and its right node has the rest.
@@ -113,11 +122,12 @@ spec fn divides<K: Key + Ordered + Copy + Owned>(
   divider: Entry<K>,
   right: Node<K>,
 ) -> Bool {
-  (every entry: Entry<K> {
-    if left.holds(entry) { precedes(entry, divider) }
-  })
+  left.zoom == right.zoom
+    and (every entry: Entry<K> {
+      if left.holds(entry) { precedes(entry, divider, left.zoom) }
+    })
     and every entry: Entry<K> {
-      if right.holds(entry) { not precedes(entry, divider) }
+      if right.holds(entry) { not precedes(entry, divider, left.zoom) }
     }
 }
 
@@ -132,14 +142,15 @@ proof fn dividers_are_in_order<K: Key + Ordered + Copy + Owned>(
   require divides(left, first, middle), divides(middle, second, right)
   claim divides(left, first, right) and divides(left, second, right)
 
-  prove not precedes(middle.strongest, first) and precedes(middle.strongest, second)
+  prove not precedes(middle.strongest, first, middle.zoom)
+    and precedes(middle.strongest, second, middle.zoom)
 }
 
-pub fn Tree.new() -> Tree<K> {
+pub fn Tree.new(zoom: Zoom) -> Tree<K> {
   claim every entry: Entry<K> { not result.holds(entry) }
-  claim result.size() == 0
+  claim result.size() == 0 and result.zoom == zoom
 
-  Tree { root: none }
+  Tree { zoom, root: none }
 }
 
 // Adds the entry, unless it's in the tree already. Like Layout.exchange, this mustn't be `pub`.
@@ -151,7 +162,7 @@ internal fn Tree.add(edit self, entry: Entry<K>) {
   proof if @root is some(root) { height_needs_entries(root) }
   @root = match @root.take() {
     some(root) => root.with_entry(entry, max_height)
-    none => Node.leaf([entry])
+    none => Node.leaf([entry], @zoom)
   }
 }
 
@@ -180,12 +191,15 @@ pub fn Tree.between(self, low: Int, high: Int) -> List<Entry<K>> {
 
   claim is_ascending(result)
 
-  @all_in(Gap<K>.between(low, high))
+  @all_in(Gap<K>.between(low, high, @zoom))
 }
 
 // Returns the entries that are in the gap, in order.
 pub fn Tree.all_in(self, gap: Gap<K>) -> List<Entry<K>> {
-  claim every entry: Entry<K> { result.has(entry) == (@holds(entry) and gap.has(entry)) }
+  claim every entry: Entry<K> {
+    result.has(entry) == (@holds(entry) and gap.has(entry, @zoom))
+  }
+
   claim is_ascending(result)
 
   var found = List<Entry<K>>()
@@ -197,9 +211,11 @@ pub fn Tree.all_in(self, gap: Gap<K>) -> List<Entry<K>> {
 
 // Returns the entry that outranks all the others in the gap, or none if the gap has none.
 pub fn Tree.strongest_in(self, gap: Gap<K>) -> Entry<K>? {
-  claim if result is some(found) { @holds(found) and gap.has(found) }
+  claim if result is some(found) { @holds(found) and gap.has(found, @zoom) }
   claim every entry: Entry<K> {
-    if @holds(entry) and gap.has(entry) { result is some(found) and not entry.outranks(found) }
+    if @holds(entry) and gap.has(entry, @zoom) {
+      result is some(found) and not entry.outranks(found)
+    }
   }
 
   var best: Entry<K>? = none
@@ -209,9 +225,9 @@ pub fn Tree.strongest_in(self, gap: Gap<K>) -> Entry<K>? {
 
 // Of the entries that would hide this one, returns one of those that stand nearest to `target`.
 pub fn Tree.nearest_hider(self, entry: Entry<K>, target: Int) -> Entry<K>? {
-  claim if result is some(found) { @holds(found) and found.hides(entry) }
+  claim if result is some(found) { @holds(found) and found.hides(entry, @zoom) }
   claim every other: Entry<K> {
-    if @holds(other) and other.hides(entry) { result is not none }
+    if @holds(other) and other.hides(entry, @zoom) { result is not none }
   }
 
   var best: Entry<K>? = none
@@ -219,24 +235,34 @@ pub fn Tree.nearest_hider(self, entry: Entry<K>, target: Int) -> Entry<K>? {
   best
 }
 
-fn Node.leaf(take entries: List<Entry<K>>) -> Node<K> {
+fn Node.leaf(take entries: List<Entry<K>>, zoom: Zoom) -> Node<K> {
   require entries.size > 0
-  proved require is_z_ordered(entries)
+  proved require is_z_ordered(entries, zoom)
   claim every entry: Entry<K> { result.holds(entry) == entries.has(entry) }
-  claim result.height == 0 and result.size() == entries.size
+  claim result.height == 0 and result.size() == entries.size and result.zoom == zoom
 
   proof equal_entries_are_identical<K>()
-  var bounds = Bounds.of(entries[0]), strongest = 0
+  var bounds = Bounds.of(entries[0], zoom), footprint = Footprint.of(entries[0]), strongest = 0
   for at, entry in entries {
     invariant every done in 0..at {
-      bounds.has(entries[done]) and not entries[done].outranks(entries[strongest])
+      bounds.has(entries[done], zoom)
+        and footprint.has(entries[done])
+        and not entries[done].outranks(entries[strongest])
     }
 
-    bounds = bounds.hull(Bounds.of(entry))
+    bounds = bounds.hull(Bounds.of(entry, zoom))
+    footprint = footprint.hull(Footprint.of(entry))
     if entry.outranks(entries[strongest]) { strongest = at }
   }
 
-  Node { height: 0, bounds, strongest: entries[strongest], content: :leaf(entries) }
+  Node {
+    height: 0,
+    zoom,
+    bounds,
+    footprint,
+    strongest: entries[strongest],
+    content: :leaf(entries),
+  }
 }
 
 fn Node.fork(take left: Node<K>, take divider: Entry<K>, take right: Node<K>) -> Node<K> {
@@ -246,12 +272,14 @@ fn Node.fork(take left: Node<K>, take divider: Entry<K>, take right: Node<K>) ->
     result.holds(entry) == (left.holds(entry) or right.holds(entry))
   }
 
-  claim result.size() == left.size() + right.size()
+  claim result.size() == left.size() + right.size() and result.zoom == left.zoom
   claim result.height == max(left.height, right.height) + 1
 
   Node {
     height: max(left.height, right.height) + 1,
+    zoom: left.zoom,
     bounds: left.bounds.hull(right.bounds),
+    footprint: left.footprint.hull(right.footprint),
     strongest: if right.strongest.outranks(left.strongest) {
       right.strongest
     } else {
@@ -271,7 +299,7 @@ fn Node.balanced(take left: Node<K>, take divider: Entry<K>, take right: Node<K>
     result.holds(entry) == (left.holds(entry) or right.holds(entry))
   }
 
-  claim result.size() == left.size() + right.size()
+  claim result.size() == left.size() + right.size() and result.zoom == left.zoom
   claim taller <= result.height <= taller + 1
   claim if -1 <= left.height - right.height <= 1 { result.height == taller + 1 }
 
@@ -287,7 +315,7 @@ fn Node.rotated_right(take left: Node<K>, take divider: Entry<K>, take right: No
     result.holds(entry) == (left.holds(entry) or right.holds(entry))
   }
 
-  claim result.size() == left.size() + right.size()
+  claim result.size() == left.size() + right.size() and result.zoom == left.zoom
   claim left.height <= result.height <= left.height + 1
 
   (outer, first, inner) = left.into_parts()
@@ -308,7 +336,7 @@ fn Node.rotated_left(take left: Node<K>, take divider: Entry<K>, take right: Nod
     result.holds(entry) == (left.holds(entry) or right.holds(entry))
   }
 
-  claim result.size() == left.size() + right.size()
+  claim result.size() == left.size() + right.size() and result.zoom == left.zoom
   claim right.height <= result.height <= right.height + 1
 
   (inner, last, outer) = right.into_parts()
@@ -333,12 +361,12 @@ fn Node.with_entry(take self, entry: Entry<K>, levels: Height) -> Node<K> {
   proved require @height <= levels and @height < max_height
   decreases levels
   claim every other: Entry<K> { result.holds(other) == (@holds(other) or other == entry) }
-  claim result.size() == @size() + Int(not @holds(entry))
+  claim result.size() == @size() + Int(not @holds(entry)) and result.zoom == @zoom
   claim @height <= result.height <= @height + 1
 
   match take @content {
-    :leaf(entries) => Node.leaf_with(entries, entry)
-    :fork(left, divider, right) => if precedes(entry, divider) {
+    :leaf(entries) => Node.leaf_with(entries, entry, @zoom)
+    :fork(left, divider, right) => if precedes(entry, divider, @zoom) {
       Node.balanced(left.with_entry(entry, below(levels)), divider, right)
     } else {
       Node.balanced(left, divider, right.with_entry(entry, below(levels)))
@@ -346,32 +374,32 @@ fn Node.with_entry(take self, entry: Entry<K>, levels: Height) -> Node<K> {
   }
 }
 
-fn Node.leaf_with(take entries: List<Entry<K>>, entry: Entry<K>) -> Node<K> {
-  proved require is_z_ordered(entries)
+fn Node.leaf_with(take entries: List<Entry<K>>, entry: Entry<K>, zoom: Zoom) -> Node<K> {
+  proved require is_z_ordered(entries, zoom)
   claim every other: Entry<K> {
     result.holds(other) == (entries.has(other) or other == entry)
   }
 
   claim result.size() == entries.size + Int(not entries.has(entry))
-  claim result.height <= 1
+  claim result.height <= 1 and result.zoom == zoom
 
   // This keeps the search short for an importer, who has none of the saved proofs.
   proof equal_entries_are_identical<K>()
-  prove entries.is_partitioned(other => precedes(other, entry))
-  at = entries.partition_point(other => precedes(other, entry))
-  prove every i in at..entries.size { not precedes(entries[i], entry) }
-  prove every i in at + 1..entries.size { precedes(entry, entries[i]) }
+  prove entries.is_partitioned(other => precedes(other, entry, zoom))
+  at = entries.partition_point(other => precedes(other, entry, zoom))
+  prove every i in at..entries.size { not precedes(entries[i], entry, zoom) }
+  prove every i in at + 1..entries.size { precedes(entry, entries[i], zoom) }
   if at == entries.size or entries[at] != entry { entries.insert(at, entry) }
-  if entries.size < full_leaf { return Node.leaf(entries) }
+  if entries.size < full_leaf { return Node.leaf(entries, zoom) }
 
-  prove is_z_ordered(entries)
+  prove is_z_ordered(entries, zoom)
   upper = entries.split_off(full_leaf / 2)
   divider = upper[0]
 
   // The divider precedes the rest of its half.
-  prove every i in 1..upper.size { precedes(divider, upper[i]) }
-  prove every other in upper { not precedes(other, divider) }
-  Node.fork(Node.leaf(entries), divider, Node.leaf(upper))
+  prove every i in 1..upper.size { precedes(divider, upper[i], zoom) }
+  prove every other in upper { not precedes(other, divider, zoom) }
+  Node.fork(Node.leaf(entries, zoom), divider, Node.leaf(upper, zoom))
 }
 
 // Returns none if that was the node's only entry.
@@ -384,10 +412,11 @@ fn Node.without(take self, entry: Entry<K>, levels: Height) -> Node<K>? {
 
   claim (result?.size() else 0) == @size() - Int(@holds(entry))
   claim if result is some(node) { @height - 1 <= node.height <= @height } else { @height == 0 }
+  claim if result is some(node) { node.zoom == @zoom }
 
   match take @content {
-    :leaf(entries) => Node.leaf_without(entries, entry)
-    :fork(left, divider, right) => if precedes(entry, divider) {
+    :leaf(entries) => Node.leaf_without(entries, entry, @zoom)
+    :fork(left, divider, right) => if precedes(entry, divider, @zoom) {
       rest = left.without(entry, below(levels)) else return right
       Node.balanced(rest, divider, right)
     } else {
@@ -397,17 +426,17 @@ fn Node.without(take self, entry: Entry<K>, levels: Height) -> Node<K>? {
   }
 }
 
-fn Node.leaf_without(take entries: List<Entry<K>>, entry: Entry<K>) -> Node<K>? {
-  proved require is_z_ordered(entries)
+fn Node.leaf_without(take entries: List<Entry<K>>, entry: Entry<K>, zoom: Zoom) -> Node<K>? {
+  proved require is_z_ordered(entries, zoom)
   claim every other: Entry<K> {
     (result is some(node) and node.holds(other)) == (entries.has(other) and other != entry)
   }
 
   claim (result?.size() else 0) == entries.size - Int(entries.has(entry))
-  claim if result is some(node) { node.height == 0 }
+  claim if result is some(node) { node.height == 0 and node.zoom == zoom }
 
   if entries.find(entry) is some(at) { _ = entries.remove(at) }
-  if entries.is_empty() { none } else { Node.leaf(entries) }
+  if entries.is_empty() { none } else { Node.leaf(entries, zoom) }
 }
 
 fn Node.has(self, entry: Entry<K>, levels: Height) -> Bool {
@@ -417,7 +446,7 @@ fn Node.has(self, entry: Entry<K>, levels: Height) -> Bool {
 
   match @content {
     :leaf(entries) => entries.has(entry)
-    :fork(left, divider, right) => if precedes(entry, divider) {
+    :fork(left, divider, right) => if precedes(entry, divider, @zoom) {
       left.has(entry, below(levels))
     } else {
       right.has(entry, below(levels))
@@ -432,14 +461,14 @@ fn Node.collect(self, gap: Gap<K>, edit found: List<Entry<K>>, levels: Height) {
   proved require every earlier in found { not @holds(earlier) }
   claim has_no_repeats(found)
   claim every entry: Entry<K> {
-    found.has(entry) == ((old found).has(entry) or (@holds(entry) and gap.has(entry)))
+    found.has(entry) == ((old found).has(entry) or (@holds(entry) and gap.has(entry, @zoom)))
   }
 
-  if not gap.may_have_any(@bounds) { return }
+  if not gap.may_have_any(@bounds, @zoom) { return }
 
   prove if @content is :leaf(entries) { has_no_repeats(entries) }
   match @content {
-    :leaf(entries) => found.append(entries.filter(entry => gap.has(entry)))
+    :leaf(entries) => found.append(entries.filter(entry => gap.has(entry, @zoom)))
     :fork(left, _, right) => {
       left.collect(gap, edit found, below(levels))
       right.collect(gap, edit found, below(levels))
@@ -451,21 +480,21 @@ fn Node.collect(self, gap: Gap<K>, edit found: List<Entry<K>>, levels: Height) {
 fn Node.search(self, gap: Gap<K>, edit best: Entry<K>?, levels: Height) {
   proved require @height <= levels
   decreases levels
-  claim best == old best or (best is some(found) and @holds(found) and gap.has(found))
+  claim best == old best or (best is some(found) and @holds(found) and gap.has(found, @zoom))
   claim if (old best) is some(rival) { best is some(found) and not rival.outranks(found) }
   claim every entry: Entry<K> {
-    if @holds(entry) and gap.has(entry) { best is some(found) and not entry.outranks(found) }
+    if @holds(entry) and gap.has(entry, @zoom) { best is some(found) and not entry.outranks(found) }
   }
 
   if best is some(rival) and not @strongest.outranks(rival) { return }
-  if not gap.may_have_any(@bounds) { return }
-  if gap.has(@strongest) {
+  if not gap.may_have_any(@bounds, @zoom) { return }
+  if gap.has(@strongest, @zoom) {
     best = @strongest
     return
   }
 
   match @content {
-    :leaf(entries) => search_list(entries, gap, edit best)
+    :leaf(entries) => search_list(entries, gap, @zoom, edit best)
     // The stronger side goes first, since what's found there often rules out the other.
     :fork(left, _, right) => if right.strongest.outranks(left.strongest) {
       right.search(gap, edit best, below(levels))
@@ -480,17 +509,20 @@ fn Node.search(self, gap: Gap<K>, edit best: Entry<K>?, levels: Height) {
 fn search_list<K: Key + Ordered + Copy + Owned>(
   entries: [Entry<K>],
   gap: Gap<K>,
+  zoom: Zoom,
   edit best: Entry<K>?,
 ) {
-  claim best == old best or (best is some(found) and entries.has(found) and gap.has(found))
+  claim best == old best or (best is some(found) and entries.has(found) and gap.has(found, zoom))
   claim if (old best) is some(rival) { best is some(found) and not rival.outranks(found) }
   claim every entry: Entry<K> {
-    if entries.has(entry) and gap.has(entry) { best is some(found) and not entry.outranks(found) }
+    if entries.has(entry) and gap.has(entry, zoom) {
+      best is some(found) and not entry.outranks(found)
+    }
   }
 
   for entry in entries {
     if best is some(rival) and not entry.outranks(rival) { continue }
-    if gap.has(entry) { best = entry }
+    if gap.has(entry, zoom) { best = entry }
   }
 }
 
@@ -498,19 +530,20 @@ fn search_list<K: Key + Ordered + Copy + Owned>(
 fn Node.search_hiders(self, entry: Entry<K>, target: Int, edit best: Entry<K>?, levels: Height) {
   proved require @height <= levels
   decreases levels
-  claim best == old best or (best is some(found) and @holds(found) and found.hides(entry))
+  claim best == old best or (best is some(found) and @holds(found) and found.hides(entry, @zoom))
   claim every other: Entry<K> {
-    if @holds(other) and other.hides(entry) { best is not none }
+    if @holds(other) and other.hides(entry, @zoom) { best is not none }
   }
 
-  if not (@strongest.outranks(entry) and is_nearer(@bounds, best, target)) { return }
-  if not @bounds.may_be_too_close_to(entry) { return }
+  if not (@strongest.outranks(entry) and is_nearer(@footprint, best, target)) { return }
+  if not @bounds.may_be_too_close_to(entry, @zoom) { return }
 
   match @content {
     :leaf(entries) => for other in entries {
-      if other.hides(entry) and is_nearer(Bounds.of(other), best, target) { best = other }
+      if other.hides(entry, @zoom) and is_nearer(Footprint.of(other), best, target) { best = other }
     }
-    :fork(left, _, right) => if right.bounds.distance_to(target) < left.bounds.distance_to(target) {
+    :fork(left, _, right) => if right.footprint.distance_to(target)
+        < left.footprint.distance_to(target) {
       right.search_hiders(entry, target, edit best, below(levels))
       left.search_hiders(entry, target, edit best, below(levels))
     } else {
@@ -520,7 +553,11 @@ fn Node.search_hiders(self, entry: Entry<K>, target: Int, edit best: Entry<K>?, 
   }
 }
 
-fn is_nearer<K: Key + Ordered + Copy + Owned>(group: Bounds, best: Entry<K>?, target: Int) -> Bool {
+fn is_nearer<K: Key + Ordered + Copy + Owned>(
+  group: Footprint,
+  best: Entry<K>?,
+  target: Int,
+) -> Bool {
   rival = best else return true
-  group.distance_to(target) < Bounds.of(rival).distance_to(target)
+  group.distance_to(target) < Footprint.of(rival).distance_to(target)
 }

@@ -1,4 +1,7 @@
 import random
+import ./core/zoom { unzoomed }
+
+const zooms = [unzoomed, Zoom { width: 7, span: 3 }, Zoom { width: 3, span: 7 }]
 
 fn random_entry(edit rng: random.Rng, key: Int) -> Entry<Int> {
   Entry { key, position: rng.below(200), priority: rng.below(9), clearance: rng.below(30) }
@@ -17,7 +20,8 @@ fn Node.is_balanced(self) -> Bool {
 fn Tree.is_balanced(self) -> Bool { @root?.is_balanced() else true }
 
 test "a tree agrees with a plain list as it grows and then empties" {
-  var rng = random.new(each(1, 2, 3)), tree = Tree<Int>.new(), model = List<Entry<Int>>()
+  zoom = each(zooms)
+  var rng = random.new(each(1, 2, 3)), tree = Tree<Int>.new(zoom), model = List<Entry<Int>>()
   for step in 0..1500 {
     is_adding = model.is_empty() or rng.below(10) < if step < 600 { 8 } else { 2 }
     if is_adding {
@@ -36,15 +40,15 @@ test "a tree agrees with a plain list as it grows and then empties" {
     expect tree.is_balanced()
 
     whole = Gap.around(random_entry(edit rng, -1))
-    (before, after) = whole.split_at(random_entry(edit rng, -2))
+    (before, after) = whole.split_at(random_entry(edit rng, -2), zoom)
     for gap in [whole, before, after] {
-      inside = model.filter(entry => gap.has(entry))
+      inside = model.filter(entry => gap.has(entry, zoom))
       expect tree.strongest_in(gap) == inside.min_by(entry => (-entry.priority, entry.key))
     }
 
     (weak, target) = (random_entry(edit rng, -3), rng.below(200))
     distances =
-      model.filter(other => other.hides(weak)).map(other => (other.position - target).abs())
+      model.filter(other => other.hides(weak, zoom)).map(other => (other.position - target).abs())
     expect tree.nearest_hider(weak, target).map(hider => (hider.position - target).abs())
       == distances.min()
   }
@@ -59,7 +63,7 @@ test "entries that come and go in order leave the tree balanced" {
     clearance: 0,
   })
 
-  var tree = Tree<Int>.new()
+  var tree = Tree<Int>.new(unzoomed)
   for entry in entries { tree.add(entry) }
   for entry in entries {
     expect tree.is_balanced()
@@ -70,7 +74,7 @@ test "entries that come and go in order leave the tree balanced" {
 }
 
 test "an entry that's added twice is kept once" (entry: Entry<Int>) {
-  var tree = Tree<Int>.new()
+  var tree = Tree<Int>.new(unzoomed)
   tree.add(entry)
   tree.add(entry)
   expect tree.between(entry.position, entry.position) == [entry]

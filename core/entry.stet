@@ -20,8 +20,8 @@ internal fn Entry.point(self, zoom: Zoom) -> i128 { i128(@position) * zoom.width
 internal fn Entry.reach(self, zoom: Zoom) -> i128 { i128(@clearance) * zoom.span }
 
 // Where the entry's own clearance starts and ends. A neighbor may stand exactly there.
-internal fn Entry.start(self) -> i128 { i128(@position) - @clearance }
-internal fn Entry.end(self) -> i128 { i128(@position) + @clearance }
+internal fn Entry.start(self, zoom: Zoom) -> i128 { @point(zoom) - @reach(zoom) }
+internal fn Entry.end(self, zoom: Zoom) -> i128 { @point(zoom) + @reach(zoom) }
 
 // The higher priority wins, and in a tie the smaller key does.
 pub fn Entry.outranks(self, other: Entry<K>) -> Bool {

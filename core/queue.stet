@@ -3,6 +3,7 @@
 
 import ./entry { Entry, equal_entries_are_identical }
 import ./gap { Gap }
+import ./zoom { Zoom }
 import ../tree { Tree }
 
 // An entry that may have to appear. If it's the strongest in a gap, the others wait behind it.
@@ -14,27 +15,31 @@ proof fn candidates_can_be_sorted<K: Key + Ordered + Copy + Owned>(candidates: [
   claim is_strict_weak_order(candidates, (a, b) => a.goes_before(b))
 }
 
-pub type Queue<K: Key + Ordered + Copy + Owned> { heap: Heap<Candidate<K>> }
+pub type Queue<K: Key + Ordered + Copy + Owned> {
+  pub readonly zoom: Zoom,
+  heap: Heap<Candidate<K>>,
+}
   claim is_heap(@heap.items(), (a, b) => a.goes_before(b))
 
 // Whether the entry is this candidate, or waits behind it.
-pub spec fn Candidate.covers(self, entry: Entry<K>) -> Bool {
-  entry == @entry or (@gap is some(gap) and gap.has(entry) and not entry.outranks(@entry))
+pub spec fn Candidate.covers(self, entry: Entry<K>, zoom: Zoom) -> Bool {
+  entry == @entry or (@gap is some(gap) and gap.has(entry, zoom) and not entry.outranks(@entry))
 }
 
 proof fn covers_nothing_stronger<K: Key + Ordered + Copy + Owned>(
   later: Candidate<K>,
   first: Candidate<K>,
+  zoom: Zoom,
 ) {
   require not later.goes_before(first)
   claim every entry: Entry<K> {
-    if later.covers(entry) { not entry.outranks(first.entry) }
+    if later.covers(entry, zoom) { not entry.outranks(first.entry) }
   }
 }
 
 pub spec fn Queue.covers(self, entry: Entry<K>) -> Bool {
   opaque
-  any candidate in @heap.items() { candidate.covers(entry) }
+  any candidate in @heap.items() { candidate.covers(entry, @zoom) }
 }
 
 // Whether the entry is itself one of the candidates.
@@ -45,18 +50,20 @@ pub spec fn Queue.offers(self, entry: Entry<K>) -> Bool {
 
 // Whether the queue has lost nothing since `before`, and has gained only entries of `hidden`.
 pub spec fn Queue.grew_from(self, before: Queue<K>, hidden: Tree<K>) -> Bool {
-  (every entry: Entry<K> {
-    if before.covers(entry) { @covers(entry) }
-  })
+  @zoom == before.zoom
+    and (every entry: Entry<K> {
+      if before.covers(entry) { @covers(entry) }
+    })
     and every entry: Entry<K> {
       if @offers(entry) { before.offers(entry) or hidden.holds(entry) }
     }
 }
 
-pub fn Queue.new() -> Queue<K> {
+pub fn Queue.new(zoom: Zoom) -> Queue<K> {
+  claim result.zoom == zoom
   claim every entry: Entry<K> { not result.offers(entry) }
 
-  Queue { heap: Heap() }
+  Queue { zoom, heap: Heap() }
 }
 
 pub fn Queue.is_empty(self) -> Bool {
@@ -69,7 +76,7 @@ pub fn Queue.is_empty(self) -> Bool {
 
 pub fn Queue.push(edit self, take candidate: Candidate<K>) {
   claim every entry: Entry<K> {
-    if (old self).covers(entry) or candidate.covers(entry) { @covers(entry) }
+    if (old self).covers(entry) or candidate.covers(entry, @zoom) { @covers(entry) }
   }
 
   claim every entry: Entry<K> {
@@ -86,7 +93,7 @@ pub fn Queue.pop(edit self) -> Candidate<K>? {
     if (old self).covers(entry) {
       result is some(first)
         and not entry.outranks(first.entry)
-        and (first.covers(entry) or @covers(entry))
+        and (first.covers(entry, @zoom) or @covers(entry))
     }
   }
 
@@ -101,10 +108,10 @@ pub fn Queue.pop(edit self) -> Candidate<K>? {
   // Without this step, an importer's proof fails for some keys that hold a list.
   prove every candidate in (old @heap).items() {
     popped is some(first) and every entry: Entry<K> {
-      if candidate.covers(entry) { not entry.outranks(first.entry) }
+      if candidate.covers(entry, @zoom) { not entry.outranks(first.entry) }
     }
   } by {
-    if popped is some(first) { covers_nothing_stronger(candidate, first) }
+    if popped is some(first) { covers_nothing_stronger(candidate, first, @zoom) }
   }
 
   popped
@@ -114,7 +121,7 @@ pub fn Queue.pop(edit self) -> Candidate<K>? {
 pub fn Queue.add_gap(edit self, hidden: Tree<K>, take gap: Gap<K>) {
   claim @grew_from(old self, hidden)
   claim every entry: Entry<K> {
-    if hidden.holds(entry) and gap.has(entry) { @covers(entry) }
+    if hidden.zoom == @zoom and hidden.holds(entry) and gap.has(entry, @zoom) { @covers(entry) }
   }
 
   if hidden.strongest_in(gap) is some(entry) { @push(Candidate { entry, gap }) }
@@ -124,10 +131,15 @@ pub fn Queue.add_gap(edit self, hidden: Tree<K>, take gap: Gap<K>) {
 pub fn Queue.add_remainder(edit self, hidden: Tree<K>, gap: Gap<K>, wall: Entry<K>) {
   claim @grew_from(old self, hidden)
   claim every entry: Entry<K> {
-    if hidden.holds(entry) and gap.has(entry) and not wall.is_too_close_to(entry) { @covers(entry) }
+    if hidden.zoom == @zoom
+        and hidden.holds(entry)
+        and gap.has(entry, @zoom)
+        and not wall.is_too_close_to(entry, @zoom) {
+      @covers(entry)
+    }
   }
 
-  (before, after) = gap.split_at(wall)
+  (before, after) = gap.split_at(wall, @zoom)
   @add_gap(hidden, before)
   @add_gap(hidden, after)
 }

@@ -3,24 +3,59 @@
 // alone, wide and narrow entries would share each node, and its bounds would rule nothing out.
 
 import ./entry { Entry }
+import ./zoom { Zoom }
 
-pub fn precedes<K: Key + Ordered + Copy + Owned>(a: Entry<K>, b: Entry<K>) -> Bool {
-  (first, second) = (z_value(a.position, a.clearance), z_value(b.position, b.clearance))
-  first < second or (first == second and a < b)
+pub fn precedes<K: Key + Ordered + Copy + Owned>(a: Entry<K>, b: Entry<K>, zoom: Zoom) -> Bool {
+  spec first = z_value(a.position, a.clearance, zoom)
+  spec second = z_value(b.position, b.clearance, zoom)
+
+  claim result == (first < second or (first == second and a < b))
+
+  (here, there) = (Cell.of(a.position, a.clearance, zoom), Cell.of(b.position, b.clearance, zoom))
+  proof cells_are_in_order(here, there)
+  if here != there { return here.precedes(there) }
+
+  // Rounding can put wide and narrow entries in one cell, and they still mustn't be mixed.
+  if a.clearance != b.clearance { a.clearance < b.clearance } else { a < b }
 }
 
 // Whether the entries are in that order, with none of them twice.
-pub spec fn is_z_ordered<K: Key + Ordered + Copy + Owned>(entries: [Entry<K>]) -> Bool {
+pub spec fn is_z_ordered<K: Key + Ordered + Copy + Owned>(entries: [Entry<K>], zoom: Zoom) -> Bool {
   every j in 0..entries.size {
-    every i in 0..j { precedes(entries[i], entries[j]) }
+    every i in 0..j { precedes(entries[i], entries[j], zoom) }
   }
 }
 
 // Only the speed depends on this, since any values would give an order.
-fn z_value(position: Int, clearance: Int) -> (u64, u64) {
-  // Flipping the sign bit puts the negative positions first.
-  (x, y) = (u64.wrap(position) ^ (1 << 63), u64.wrap(clearance))
-  (interleave(u32.wrap(x >> 32), u32.wrap(y >> 32)), interleave(u32.wrap(x), u32.wrap(y)))
+spec fn z_value(position: Int, clearance: Int, zoom: Zoom) -> ((u64, u64), Int) {
+  opaque
+  (Cell.of(position, clearance, zoom).interleaved(), clearance)
+}
+
+// A position and a clearance, in the same unit.
+type Cell { x: u64, y: u64 }
+
+fn Cell.of(position: Int, clearance: Int, zoom: Zoom) -> Cell {
+  // This is the clearance in positions, to within a factor of two. Dividing would be slower.
+  reach = (i128(clearance) * zoom.span) >> (zoom.width - 1).bit_width()
+
+  // Flipping the sign bit puts the negative positions first. No distance is more than a u64 holds.
+  Cell { x: u64.wrap(position) ^ (1 << 63), y: u64.wrap(min(reach, u64.max_value())) }
+}
+
+// The highest bit that differs decides, so there's no need to interleave them.
+fn Cell.precedes(self, other: Cell) -> Bool {
+  (x_bits, y_bits) = (@x ^ other.x, @y ^ other.y)
+  if x_bits < (y_bits & ~x_bits) { @y < other.y } else { @x < other.x }
+}
+
+proof fn cells_are_in_order(a: Cell, b: Cell) {
+  claim a.precedes(b) == (a.interleaved() < b.interleaved()) by bits
+  claim (a == b) == (a.interleaved() == b.interleaved()) by bits
+}
+
+fn Cell.interleaved(self) -> (u64, u64) {
+  (interleave(u32.wrap(@x >> 32), u32.wrap(@y >> 32)), interleave(u32.wrap(@x), u32.wrap(@y)))
 }
 
 fn interleave(odd_bits: u32, even_bits: u32) -> u64 { (spread(odd_bits) <<% 1) | spread(even_bits) }

@@ -153,6 +153,18 @@ pub fn Tree.new(zoom: Zoom) -> Tree<K> {
   Tree { zoom, root: none }
 }
 
+// Builds a tree all at once, which is much faster than adding its entries one at a time.
+internal fn Tree.of(take entries: List<Entry<K>>, zoom: Zoom) -> Tree<K> {
+  proved require has_no_repeats(entries)
+  claim every entry: Entry<K> { result.holds(entry) == entries.has(entry) }
+  claim result.size() == entries.size and result.zoom == zoom
+
+  if entries.is_empty() { return Tree.new(zoom) }
+  entries.sort_with((a, b) => precedes(a, b, zoom))
+  height = ((entries.size - 1) / (full_leaf - 1)).bit_width()
+  Tree { zoom, root: Node.of(entries, zoom, height) }
+}
+
 // Adds the entry, unless it's in the tree already. Like Layout.exchange, this mustn't be `pub`.
 internal fn Tree.add(edit self, entry: Entry<K>) {
   proved require @size() <= Size.max_items()
@@ -233,6 +245,20 @@ pub fn Tree.nearest_hider(self, entry: Entry<K>, target: Int) -> Entry<K>? {
   var best: Entry<K>? = none
   if @root is some(root) { root.search_hiders(entry, target, edit best, max_height) }
   best
+}
+
+// Shares the entries evenly among leaves that are all `height` levels down.
+fn Node.of(entries: [Entry<K>], zoom: Zoom, height: Height) -> Node<K> {
+  proved require is_z_ordered(entries, zoom) and entries.size >= 1 << height
+  decreases height
+  claim every entry: Entry<K> { result.holds(entry) == entries.has(entry) }
+  claim result.height == height and result.size() == entries.size and result.zoom == zoom
+
+  if height == 0 { return Node.leaf(entries, zoom) }
+  half = entries.size / 2
+  left = Node.of(entries[..half], zoom, height - 1)
+  right = Node.of(entries[half..], zoom, height - 1)
+  Node.fork(left, entries[half], right)
 }
 
 fn Node.leaf(take entries: List<Entry<K>>, zoom: Zoom) -> Node<K> {

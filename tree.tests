@@ -73,6 +73,21 @@ test "entries that come and go in order leave the tree balanced" {
   expect tree.root is none
 }
 
+test "a tree that's built at once is balanced, and can be edited" {
+  (count, zoom) = (each(0..130), each(zooms))
+  var rng = random.new(u64(count)), entries = List<Entry<Int>>()
+  for key in 0..count { entries.push(random_entry(edit rng, key)) }
+
+  var tree = Tree.of(entries, zoom)
+  expect tree.between(0, 200) == entries.sorted()
+  for entry in entries {
+    expect tree.is_balanced() and tree.has(entry)
+    tree.remove(entry)
+  }
+
+  expect tree.root is none
+}
+
 test "an entry that's added twice is kept once" (entry: Entry<Int>) {
   var tree = Tree<Int>.new(unzoomed)
   tree.add(entry)

@@ -110,6 +110,34 @@ pub fn Layout.new(zoom: Zoom) -> Layout<K> {
   Layout { visible: Tree.new(zoom), hidden: Tree.new(zoom) }
 }
 
+// Lays the entries out all at once. They're admitted strongest first, so none is ever displaced.
+internal fn Layout.of(take entries: List<Entry<K>>, zoom: Zoom) -> Layout<K> {
+  proved require entries.all_distinct(entry => entry.key)
+  claim result.is_settled() and result.size() == entries.size and result.zoom() == zoom
+  claim every entry: Entry<K> { result.holds(entry) == entries.has(entry) }
+  claim Tree.nearest_hider.calls.size <= entries.size
+
+  entries.sort_with((a, b) => a.outranks(b))
+  var visible = Tree<K>.new(zoom), hidden = List<Entry<K>>()
+  for entry in take entries {
+    if visible.nearest_hider(entry, entry.position) is none {
+      visible.add(entry)
+    } else {
+      hidden.push(entry)
+    }
+  }
+
+  Layout { visible, hidden: Tree.of(hidden, zoom) }
+}
+
+// Returns what's visible here and wasn't `before`, and the reverse.
+pub fn Layout.changes_since(self, before: Layout<K>) -> Changes<K> {
+  Changes {
+    appeared: @visible.difference(before.visible),
+    disappeared: before.visible.difference(@visible),
+  }
+}
+
 // Returns all the entries whose positions are from `low` to `high` inclusive, in order.
 pub fn Layout.between(self, low: Int, high: Int) -> List<Entry<K>> {
   claim if @is_sound() { is_ascending(result) }

@@ -95,6 +95,22 @@ pub fn SpacedMap.remove(edit self, key: K) -> ignorable Changes<K> {
   @layout.exchange(removed, none, @slots.size)
 }
 
+// Sets the zoom, as one edit. Zooming in can hide an entry too, since a stronger one may come back
+// beside it.
+pub fn SpacedMap.set_zoom(edit self, zoom: Zoom) -> ignorable Changes<K> {
+  claim @zoom() == zoom
+  claim every key: K {
+    @entry(key) == (old self).entry(key) and identical(@get(key), (old self).get(key))
+  }
+
+  claim @size() == (old self).size()
+  claim @changed_by(result, old self)
+
+  if zoom == @zoom() { return Changes<K> {} }
+  before = replace(edit @layout, Layout.of(@slots.map((_, slot) => slot.entry), zoom))
+  @layout.changes_since(before)
+}
+
 // Returns the zoom. A new map's has a width of 1 and a span of 1.
 pub fn SpacedMap.zoom(self) -> Zoom { @layout.zoom() }
 

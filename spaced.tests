@@ -77,8 +77,82 @@ test "a range includes both of its ends" {
   expect map.entries_between(10, 0) == []
 }
 
+fn zoom_of(width: Extent, span: Extent) -> Zoom { Zoom { width, span } }
+
+test "a zoom reports just the entries that come or go" {
+  (a, b, c) = (label("a", 0, 3), label("b", 8, 2), label("c", 16, 1))
+  var map = map_of([a, b, c])
+  expect map.zoom() == zoom_of(1, 1) and map.visible() == [a, c]
+  expect map.set_zoom(zoom_of(1000, 800)) == Changes<Text> { appeared: [b] }
+  expect map.set_zoom(zoom_of(1000, 801)) == Changes<Text> { disappeared: [b] }
+  expect map.set_zoom(zoom_of(1000, 1600)) == Changes<Text> {}
+  expect map.set_zoom(zoom_of(1000, 1601)) == Changes<Text> { disappeared: [c] }
+  expect map.hidden_by("c") == a
+}
+
+test "zooming in can hide an entry, and the same ratio changes nothing" {
+  (a, b, c) = (label("a", 0, 3), label("b", 8, 2), label("c", 12, 1))
+  var map = map_of([a, b, c])
+  expect map.visible() == [a, c]
+  expect map.set_zoom(zoom_of(5, 4)) == Changes<Text> { appeared: [b], disappeared: [c] }
+  expect map.hidden_by("c") == b
+  expect map.set_zoom(zoom_of(10, 8)) == Changes<Text> {}
+  expect map.zoom() == zoom_of(10, 8)
+  expect map.set_zoom(zoom_of(1, 1)) == Changes<Text> { appeared: [c], disappeared: [b] }
+}
+
+test "an empty map keeps its zoom, and edits follow it" {
+  (a, b) = (label("a", 0, 2), label("b", 100, 1, 5))
+  var map = map_of([])
+  expect map.set_zoom(zoom_of(100, 1000)) == Changes<Text> {}
+  expect map.insert(a, 0) == Changes<Text> { appeared: [a] }
+  expect map.insert(label("b", 99, 1, 5), 0) == Changes<Text> {}
+  expect map.hidden_by("b") == a
+  expect map.insert(b, 0) == Changes<Text> { appeared: [b] }
+  expect map.visible_between(50, 100) == [b]
+  map.remove("a")
+  map.remove("b")
+  expect map.zoom() == zoom_of(100, 1000)
+}
+
+test "a zoom is exact across the whole range of positions" {
+  (least, most) = (Int.min_value(), Int.max_value())
+  (a, b) = (label("a", least, 2, 3), label("b", most, 1, 0))
+  var map = map_of([a, b])
+  expect map.set_zoom(zoom_of(1, 6148914691236517205)) == Changes<Text> {}
+  expect map.visible() == [a, b]
+  expect map.set_zoom(zoom_of(1, 6148914691236517206)) == Changes<Text> { disappeared: [b] }
+  expect map.set_zoom(zoom_of(most, most)) == Changes<Text> { appeared: [b] }
+}
+
+test "no zoom changes whether two entries can share a position" {
+  (wide, narrow, b) = (label("a", 5, 1, 1), label("a", 5, 1, 0), label("b", 5, 1, 0))
+  var map = map_of([wide, b])
+  expect map.set_zoom(zoom_of(Int.max_value(), 1)) == Changes<Text> {}
+  expect map.hidden_by("b") == wide
+  expect map.insert(narrow, 0) == Changes<Text> { appeared: [narrow, b], disappeared: [wide] }
+  expect map.set_zoom(zoom_of(1, Int.max_value())) == Changes<Text> {}
+}
+
+test "one zoom shows half of 100,000 entries, and zooming back hides them" {
+  row = List.filled_by(100_000, key => Entry<Int> {
+    key,
+    position: 10 * key,
+    priority: key,
+    clearance: 15,
+  })
+
+  evens = row.filter(entry => entry.key % 2 == 0)
+  var map = SpacedMap<Int, ()>.new()
+  for _, entry in reverse row { map.insert(entry, ()) }
+  expect map.visible() == row.filter(entry => entry.key % 2 == 1)
+  expect map.set_zoom(zoom_of(3, 2)) == Changes<Int> { appeared: evens }
+  expect map.set_zoom(zoom_of(1, 1)) == Changes<Int> { disappeared: evens }
+}
+
 type FewKeys = Int where 0 <= it < 8
 type Small = Int where 0 <= it < 12
+type SmallExtent = Int where 1 <= it < 8
 
 // The numbers after a key are a position, a priority and a clearance. Small ones often collide, and
 // the others reach the ends of their ranges.
@@ -86,44 +160,57 @@ type Step =
   | insert_small(FewKeys, Small, Small, Small)
   | insert_any(FewKeys, Int, Int, Clearance)
   | remove(FewKeys)
+  | zoom_small(SmallExtent, SmallExtent)
+  | zoom_any(Extent, Extent)
 
-fn Step.key_and_entry<K: Key + Ordered + Copy + Owned>(
-  self,
-  key_of: fn(Int) -> K,
-) -> (K, Entry<K>?) {
+type Edit<K: Key + Ordered + Copy + Owned> = insert(Entry<K>) | remove(K) | set_zoom(Zoom)
+
+fn Step.to_edit<K: Key + Ordered + Copy + Owned>(self, key_of: fn(Int) -> K) -> Edit<K> {
   match self {
     :insert_small(n, position, priority, clearance) =>
-      (key_of(n), Entry<K> { key: key_of(n), position, priority, clearance })
+      :insert(Entry<K> { key: key_of(n), position, priority, clearance })
     :insert_any(n, position, priority, clearance) =>
-      (key_of(n), Entry<K> { key: key_of(n), position, priority, clearance })
-    :remove(n) => (key_of(n), none)
+      :insert(Entry<K> { key: key_of(n), position, priority, clearance })
+    :remove(n) => :remove(key_of(n))
+    :zoom_small(width, span) => :set_zoom(Zoom { width, span })
+    :zoom_any(width, span) => :set_zoom(Zoom { width, span })
   }
 }
 
 fn compare_with_model<K: Key + Ordered + Copy + Owned>(steps: [Step], key_of: fn(Int) -> K) {
   var map = SpacedMap<K, Int>.new(), kept = List<Entry<K>>(), values = Map<K, Int>()
+  var zoom = Zoom { width: 1, span: 1 }
   for value, step in steps {
-    before = model.visible(kept, unzoomed)
-    (key, arriving) = step.key_and_entry(key_of)
-    kept.retain(entry => entry.key != key)
-    changes = if arriving is some(entry) {
-      kept.push(entry)
-      values[key] = value
-      map.insert(entry, value)
-    } else {
-      _ = values.swap_remove(key)
-      map.remove(key)
+    before = model.visible(kept, zoom)
+    changes = match step.to_edit(key_of) {
+      :insert(entry) => {
+        kept.retain(other => other.key != entry.key)
+        kept.push(entry)
+        values[entry.key] = value
+        map.insert(entry, value)
+      }
+      :remove(key) => {
+        kept.retain(other => other.key != key)
+        _ = values.swap_remove(key)
+        removal = map.remove(key)
+        expect map.entry(key) is none
+        removal
+      }
+      :set_zoom(next) => {
+        zoom = next
+        map.set_zoom(next)
+      }
     }
 
-    after = model.visible(kept, unzoomed)
+    after = model.visible(kept, zoom)
     expect changes.appeared == model.difference(after, before)
     expect changes.disappeared == model.difference(before, after)
     expect map.visible() == after and map.entries() == model.by_position(kept)
-    expect map.size() == kept.size and map.entry(key) == arriving
+    expect map.size() == kept.size and map.zoom() == zoom
     for entry in kept {
-      expect map.get(entry.key) == values.get(entry.key)
+      expect map.entry(entry.key) == entry and map.get(entry.key) == values.get(entry.key)
       expect map.is_visible(entry.key) == after.has(entry)
-      expect map.hidden_by(entry.key) == model.hider(after, entry, unzoomed)
+      expect map.hidden_by(entry.key) == model.hider(after, entry, zoom)
     }
   }
 }

@@ -206,6 +206,17 @@ pub fn Tree.between(self, low: Int, high: Int) -> List<Entry<K>> {
   @all_in(Gap<K>.between(low, high, @zoom))
 }
 
+// Returns the entries that the other tree doesn't have, in order.
+pub fn Tree.difference(self, other: Tree<K>) -> List<Entry<K>> {
+  claim every entry: Entry<K> {
+    result.has(entry) == (@holds(entry) and not other.holds(entry))
+  }
+
+  claim is_ascending(result)
+
+  @between(Int.min_value(), Int.max_value()).filter(entry => not other.has(entry))
+}
+
 // Returns the entries that are in the gap, in order.
 pub fn Tree.all_in(self, gap: Gap<K>) -> List<Entry<K>> {
   claim every entry: Entry<K> {

@@ -13,7 +13,7 @@ import ./core/entry {
 }
 import ./core/gap { Gap }
 import ./core/queue { Candidate, Queue }
-import ./core/zoom { Zoom }
+import ./core/zoom { Extent, Zoom }
 import ./tree { Tree }
 
 // What an edit did to the visible entries. Each list is in order of position, and then of key.
@@ -169,6 +169,14 @@ pub fn Layout.hider_of(self, entry: Entry<K>) -> Entry<K>? {
 
   neighbor = try @visible.strongest_in(Gap.around(entry))
   if neighbor.outranks(entry) { neighbor } else { none }
+}
+
+// Returns the largest span, up to the current one, at which no entry could hide this one.
+pub fn Layout.clear_span(self, entry: Entry<K>) -> Extent? {
+  var span: Int = @zoom().span
+  @visible.narrow_span(entry, edit span)
+  @hidden.narrow_span(entry, edit span)
+  Extent.of(span)
 }
 
 // Takes one entry out and puts another in, as a single edit. No entry that stays may have the

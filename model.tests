@@ -36,6 +36,26 @@ pub fn hider<K: Key + Ordered + Copy + Owned>(
   strongest_first(shown.filter(other => are_too_close(entry, other, zoom)))[0]
 }
 
+// Finds the span by trial and error, so that it shares no division with the package.
+pub fn clear_span<K: Key + Ordered + Copy + Owned>(
+  entries: [Entry<K>],
+  entry: Entry<K>,
+  zoom: Zoom,
+) -> Int? {
+  ranked = strongest_first(entries)
+  stronger = ranked[..try ranked.find(entry)]
+  var largest = 0
+  for bit in reverse 0..63 {
+    span = largest + (1 << bit)
+    trial = Zoom { width: zoom.width, span }
+    if span <= zoom.span and not stronger.any(other => are_too_close(entry, other, trial)) {
+      largest = span
+    }
+  }
+
+  if largest == 0 { none } else { largest }
+}
+
 pub fn difference<K: Key + Ordered + Copy + Owned>(
   these: [Entry<K>],
   those: [Entry<K>],

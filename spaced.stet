@@ -48,6 +48,14 @@ pub spec fn SpacedMap.holds(self, entry: Entry<K>) -> Bool { @entry(entry.key) =
 // Whether this very entry is in the map, and is visible.
 pub spec fn SpacedMap.shows(self, entry: Entry<K>) -> Bool { @layout.visible.holds(entry) }
 
+// Whether the key has an entry that no stronger one would be too close to, at the current width and
+// this span.
+pub spec fn SpacedMap.is_clear_at(self, key: K, span: Extent) -> Bool {
+  @entry(key) is some(entry) and every other: Entry<K> {
+    if @holds(other) { not other.hides(entry, Zoom { width: @zoom().width, span }) }
+  }
+}
+
 // Whether every key but this one has the entry and the value that it had before.
 pub spec fn SpacedMap.differs_only_at(self, key: K, before: SpacedMap<K, V>) -> Bool {
   every other: K {
@@ -152,6 +160,19 @@ pub fn SpacedMap.hidden_by(self, key: K) -> Entry<K>? {
   }
 
   @layout.hider_of(try @entry(key))
+}
+
+// Says how far to zoom in to be sure of seeing the key's entry. That's the largest span, up to the
+// current one, at which no stronger entry is too close to it at the current width. Hidden entries
+// count too, since zooming in may bring them back.
+//
+// Returns none if the key isn't in the map, or if even a span of 1 won't do.
+pub fn SpacedMap.clear_span(self, key: K) -> Extent? {
+  claim every span: Extent {
+    (result is some(clear) and span <= clear) == (span <= @zoom().span and @is_clear_at(key, span))
+  }
+
+  @layout.clear_span(try @entry(key))
 }
 
 // Returns the visible entries, in order.

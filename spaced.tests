@@ -1,3 +1,4 @@
+import random
 import ./model
 
 fn label(key: Str, position: Int, priority: Int, clearance: Clearance = 10) -> Entry<Text> {
@@ -122,16 +123,31 @@ test "a zoom is exact across the whole range of positions" {
   expect map.set_zoom(zoom_of(1, 6148914691236517205)) == Changes<Text> {}
   expect map.visible() == [a, b]
   expect map.set_zoom(zoom_of(1, 6148914691236517206)) == Changes<Text> { disappeared: [b] }
+  expect map.clear_span("b") == 6148914691236517205
   expect map.set_zoom(zoom_of(most, most)) == Changes<Text> { appeared: [b] }
+}
+
+test "a clear span counts the stronger entries that are hidden too" {
+  (a, b, c) = (label("a", 0, 3), label("b", 8, 2), label("c", 12, 1))
+  var map = map_of([a, b, c])
+  map.set_zoom(zoom_of(1000, 2000))
+  expect map.visible() == [a]
+  expect map.clear_span("a") == 2000 and map.clear_span("b") == 800 and map.clear_span("c") == 400
+  expect map.clear_span("nowhere") is none
+  map.set_zoom(zoom_of(1001, 1001))
+  expect map.is_visible("c") and map.clear_span("b") == 800 and map.clear_span("c") == 400
+  map.set_zoom(zoom_of(1, 1))
+  expect map.clear_span("b") is none
 }
 
 test "no zoom changes whether two entries can share a position" {
   (wide, narrow, b) = (label("a", 5, 1, 1), label("a", 5, 1, 0), label("b", 5, 1, 0))
   var map = map_of([wide, b])
   expect map.set_zoom(zoom_of(Int.max_value(), 1)) == Changes<Text> {}
-  expect map.hidden_by("b") == wide
+  expect map.hidden_by("b") == wide and map.clear_span("b") is none
   expect map.insert(narrow, 0) == Changes<Text> { appeared: [narrow, b], disappeared: [wide] }
   expect map.set_zoom(zoom_of(1, Int.max_value())) == Changes<Text> {}
+  expect map.clear_span("b") == Int.max_value()
 }
 
 test "one zoom shows half of 100,000 entries, and zooming back hides them" {
@@ -177,12 +193,12 @@ fn Step.to_edit<K: Key + Ordered + Copy + Owned>(self, key_of: fn(Int) -> K) -> 
   }
 }
 
-fn compare_with_model<K: Key + Ordered + Copy + Owned>(steps: [Step], key_of: fn(Int) -> K) {
+fn compare_with_model<K: Key + Ordered + Copy + Owned>(edits: [Edit<K>]) {
   var map = SpacedMap<K, Int>.new(), kept = List<Entry<K>>(), values = Map<K, Int>()
   var zoom = Zoom { width: 1, span: 1 }
-  for value, step in steps {
+  for value, step in edits {
     before = model.visible(kept, zoom)
-    changes = match step.to_edit(key_of) {
+    changes = match step {
       :insert(entry) => {
         kept.retain(other => other.key != entry.key)
         kept.push(entry)
@@ -211,16 +227,42 @@ fn compare_with_model<K: Key + Ordered + Copy + Owned>(steps: [Step], key_of: fn
       expect map.entry(entry.key) == entry and map.get(entry.key) == values.get(entry.key)
       expect map.is_visible(entry.key) == after.has(entry)
       expect map.hidden_by(entry.key) == model.hider(after, entry, zoom)
+      expect map.clear_span(entry.key) == model.clear_span(kept, entry, zoom)
     }
   }
 }
 
 test "the map agrees with the model after every step" (steps: List<Step>) {
-  compare_with_model(steps, n => n)
+  compare_with_model(steps.map(step => step.to_edit(n => n)))
+}
+
+// Positions and spans are multiples of `unit`, and clearances and widths are multiples of `pixel`.
+fn random_edit(edit rng: random.Rng, unit: Int, pixel: Int) -> Edit<Int> {
+  key = rng.below(120)
+  match rng.below(10) {
+    0 => :set_zoom(
+      zoom_of((1 + rng.below(1000)) * pixel, (1 + rng.below(1 << rng.below(10))) * unit)
+    )
+    1 | 2 => :remove(key)
+    else => :insert(Entry<Int> {
+      key,
+      position: (rng.below(2001) - 1000) * unit,
+      priority: rng.below(20),
+      clearance: rng.below(1 << rng.below(10)) * pixel,
+    })
+  }
+}
+
+test "a map with many leaves agrees with the model as it's zoomed, in small units or huge ones" {
+  huge = Int.max_value() / 1000
+  (unit, pixel) = (each(1, huge), each(1, huge))
+  var rng = random.new(each(1, 2)), edits = List<Edit<Int>>()
+  for _ in 0..300 { edits.push(random_edit(edit rng, unit, pixel)) }
+  compare_with_model(edits)
 }
 
 test "a map with tuples for keys agrees with the model" (steps: List<Step>) {
-  compare_with_model(steps, n => (n % 2, "row {n / 2}"))
+  compare_with_model(steps.map(step => step.to_edit(n => (n % 2, "row {n / 2}"))))
 }
 
 data Section { book: Text, numbers: List<Int> }
@@ -228,7 +270,10 @@ data Section { book: Text, numbers: List<Int> }
 Section is Ordered
 
 test "a map with records for keys agrees with the model" (steps: List<Step>) {
-  compare_with_model(steps, n => Section { book: "book {n % 2}", numbers: List.filled(n / 2, 1) })
+  compare_with_model(steps.map(step => step.to_edit(n => Section {
+    book: "book {n % 2}",
+    numbers: List.filled(n / 2, 1),
+  })))
 }
 
 test "a tie between tuples goes by their first parts, and then by the next" {

@@ -8,7 +8,7 @@ import ./core/bounds { Bounds }
 import ./core/entry {
   Entry, entries_can_be_sorted, equal_entries_are_identical, has_no_repeats, is_ascending,
 }
-import ./core/footprint { Footprint }
+import ./core/footprint { Footprint, safe_span }
 import ./core/gap { Gap }
 import ./core/z_order { is_z_ordered, precedes }
 import ./core/zoom { Zoom }
@@ -256,6 +256,11 @@ pub fn Tree.nearest_hider(self, entry: Entry<K>, target: Int) -> Entry<K>? {
   var best: Entry<K>? = none
   if @root is some(root) { root.search_hiders(entry, target, edit best, max_height) }
   best
+}
+
+// Lowers `span` just until none of the entries could hide this one, or to 0 if that's impossible.
+pub fn Tree.narrow_span(self, entry: Entry<K>, edit span: Int) {
+  if @root is some(root) { root.narrow_span(entry, edit span, max_height) }
 }
 
 // Shares the entries evenly among leaves that are all `height` levels down.
@@ -597,4 +602,34 @@ fn is_nearer<K: Key + Ordered + Copy + Owned>(
 ) -> Bool {
   rival = best else return true
   group.distance_to(target) < Footprint.of(rival).distance_to(target)
+}
+
+fn Node.narrow_span(self, entry: Entry<K>, edit span: Int, levels: Height) {
+  proved require @height <= levels
+  decreases levels
+  claim span <= old span
+  claim span == old span
+    or any rival: Entry<K> { @holds(rival) and span == safe_span(entry, rival, @zoom) }
+  claim every rival: Entry<K> {
+    if @holds(rival) and rival.outranks(entry) { span <= safe_span(entry, rival, @zoom) }
+  }
+
+  if not @strongest.outranks(entry) or @footprint.clear_span(entry, @zoom) >= span { return }
+
+  match @content {
+    :leaf(entries) => for rival in entries {
+      if rival.outranks(entry) {
+        span = min(span, Footprint.of(rival).clear_span(entry, @zoom))
+      }
+    }
+    // The side that may need the smaller span goes first, since that often rules out the other.
+    :fork(left, _, right) => if right.footprint.clear_span(entry, @zoom)
+        < left.footprint.clear_span(entry, @zoom) {
+      right.narrow_span(entry, edit span, below(levels))
+      left.narrow_span(entry, edit span, below(levels))
+    } else {
+      left.narrow_span(entry, edit span, below(levels))
+      right.narrow_span(entry, edit span, below(levels))
+    }
+  }
 }

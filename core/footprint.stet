@@ -1,23 +1,50 @@
-// Where a group of entries stand. Unlike their Bounds, it's the same at every zoom.
+// Where a group of entries stand, and their widest clearance. Unlike their Bounds, it's the same at
+// every zoom.
 
-import ./entry { Entry }
+import ./entry { Clearance, Entry }
+import ./zoom { Zoom }
 
-pub data Footprint { first: Int, last: Int }
+pub data Footprint { first: Int, last: Int, widest: Clearance }
 
 pub fn Footprint.of<K: Key + Ordered + Copy + Owned>(entry: Entry<K>) -> Footprint {
-  Footprint { first: entry.position, last: entry.position }
+  Footprint { first: entry.position, last: entry.position, widest: entry.clearance }
 }
 
 pub spec fn Footprint.has<K: Key + Ordered + Copy + Owned>(self, entry: Entry<K>) -> Bool {
-  @first <= entry.position <= @last
+  @first <= entry.position <= @last and entry.clearance <= @widest
 }
 
 // The smallest footprint that has all the entries of both.
 pub fn Footprint.hull(self, other: Footprint) -> Footprint {
-  Footprint { first: min(@first, other.first), last: max(@last, other.last) }
+  Footprint {
+    first: min(@first, other.first),
+    last: max(@last, other.last),
+    widest: max(@widest, other.widest),
+  }
 }
 
 // None of the entries stands nearer to the position than this.
 pub fn Footprint.distance_to(self, position: Int) -> i128 {
   max(0, max(i128(@first) - position, i128(position) - @last))
+}
+
+// The largest span, up to the zoom's, at which none of the entries can be too close to this one.
+// It's 0 if there's no such span.
+pub fn Footprint.clear_span<K: Key + Ordered + Copy + Owned>(
+  self,
+  entry: Entry<K>,
+  zoom: Zoom,
+) -> Int {
+  needed = max(@widest, entry.clearance)
+  if needed == 0 { return zoom.span }
+  Int(min(@distance_to(entry.position) * zoom.width / needed, zoom.span))
+}
+
+// The largest span, up to the zoom's, at which `rival` couldn't hide the entry, or else 0.
+pub spec fn safe_span<K: Key + Ordered + Copy + Owned>(
+  entry: Entry<K>,
+  rival: Entry<K>,
+  zoom: Zoom,
+) -> Int {
+  if rival.outranks(entry) { Footprint.of(rival).clear_span(entry, zoom) } else { zoom.span }
 }

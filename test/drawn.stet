@@ -2,7 +2,7 @@
 // growth.sh can compare the work at two sizes, in shapes that nobody thought of.
 
 import random
-import spaced { Changes, Entry, SpacedMap }
+import spaced { Changes, Entry, Extent, SpacedMap, Zoom }
 
 // How a field varies along a crowd: from `first`, by `step` for each entry, plus up to `noise`.
 type Series { first: Int, step: Int = 0, noise: Int = 0 }
@@ -50,16 +50,21 @@ fn drawn_entries(seed: u64, count: Int) -> List<Entry<Int>> {
 
 fn size_of(changes: Changes<Int>) -> Int { changes.appeared.size + changes.disappeared.size }
 
-// Takes visible entries out and puts them back, until `count` have appeared or disappeared.
-pub fn drawn(seed: u64, count: Int) {
+// Takes visible entries out and puts them back, until `count` have appeared or disappeared. With a
+// `scale`, it spreads the positions by that much and zooms out to match, which is the same shape.
+pub fn drawn(seed: u64, count: Int, scale: Extent = 1) {
   var map = SpacedMap<Int, ()>.new(), rng = random.new(seed), changed = 0
+  map.set_zoom(Zoom { width: 1, span: scale })
 
   // The strongest go in first, so that building the map has no knock-on effects.
   for entry in drawn_entries(seed, count).sorted_by(entry => -entry.priority) {
-    map.insert(entry, ())
+    map.insert(Entry<Int> { ..entry, position: entry.position * scale }, ())
   }
 
   shown = map.visible()
+
+  // This has the same ratio, but lays a scaled map out again.
+  map.set_zoom(Zoom { width: scale, span: scale * scale })
   while changed < count {
     entry = shown[rng.below(shown.size)]
     changed += size_of(map.remove(entry.key))

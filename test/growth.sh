@@ -21,11 +21,16 @@ check() {
 
 # Work usually grows about 20 times, and quadratic work would grow 256 times.
 status=0
-for shape in scattered pile dominoes blanket thicket stack timeline ladder; do
+for shape in scattered pile dominoes blanket thicket stack timeline ladder searching; do
   check test/scale.stet "$shape(COUNT)" 1000 32 || status=1
 done
 
 check test/drawn.stet "drawn(u64(each(0..1000)), COUNT)" 250 32 || status=1
+check test/drawn.stet "drawn(u64(each(0..300)), COUNT, 1_000_000)" 250 32 || status=1
+
+for events in scattered_events row_of_events; do
+  check test/scale.stet "zooming(\"\", $events(COUNT))" 1000 32 || status=1
+done
 
 # Here a search can cost the square root of the entries, which makes the work grow 64 times.
 check test/scale.stet "ragged(COUNT)" 1000 64 || status=1

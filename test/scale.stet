@@ -2,7 +2,7 @@
 // times. Its argument, if it has one, is the number of entries. growth.sh limits each shape's work.
 
 import random
-import spaced { Entry, SpacedMap }
+import spaced { Entry, SpacedMap, Zoom }
 
 type Markers = SpacedMap<Int, ()>
 
@@ -197,6 +197,61 @@ fn ladder(count: Size) {
   })
 }
 
+fn scattered_events(count: Size) -> List<Entry<Int>> {
+  var rng = random.new(4), events = List<Entry<Int>>()
+  for key in 0..count {
+    (position, priority) = (rng.below(count * 1000), rng.below(1000))
+    events.push(Entry<Int> { key, position, priority, clearance: 20 + rng.below(100) })
+  }
+
+  events
+}
+
+// Each entry is too close to the next until the map is zoomed in. The strongest comes first.
+fn row_of_events(count: Size) -> List<Entry<Int>> {
+  List
+    .filled_by(count, key => Entry<Int> { key, position: 10 * key, priority: key, clearance: 15 })
+    .reversed()
+}
+
+// Zooms until nearly all, some and just one of the entries are visible. Then it zooms the slow way,
+// by inserting each again with a new clearance.
+fn zooming(title: Str, events: [Entry<Int>]) {
+  var map = Markers.new()
+  timed("{title}: insert each", () => for entry in events { map.insert(entry, ()) })
+
+  shown = map.visible()
+  for (width, span) in [(1000, 1), (1, 30), (1, 1_000_000_000), (1, 1)] {
+    timed("{title}: zoom to width {width}, span {span}", () => {
+      map.set_zoom(Zoom { width, span })
+    })
+  }
+
+  confirm(map.visible() == shown)
+
+  // In the other order, each insert would flip the rest of a row.
+  timed(
+    "{title}: insert each again",
+    () => for _, entry in reverse events {
+      map.insert(Entry<Int> { ..entry, clearance: entry.clearance / 2 }, ())
+    },
+  )
+}
+
+// Asks how far to zoom in, with the whole line drawn across many screens and then across just one.
+fn searching(count: Size) {
+  var map = Markers.new()
+  for entry in scattered_events(count) { map.insert(entry, ()) }
+  span = 1000 * count + 1
+  for width in [100 * count + 1, 1000] {
+    map.set_zoom(Zoom { width, span })
+    timed(
+      "searching: ask for each clear span at width {width}",
+      () => for key in 0..count { confirm(map.clear_span(key) != span or map.is_visible(key)) },
+    )
+  }
+}
+
 fn requested_count() -> Size? {
   match Env.args() {
     [] => 50_000
@@ -220,5 +275,8 @@ fn main() -> u8 {
   stack(count)
   timeline(count)
   ladder(count)
+  zooming("events", scattered_events(count))
+  zooming("row", row_of_events(count))
+  searching(count)
   0
 }

@@ -1,8 +1,10 @@
-// A timeline of spaceflight with more labels than room. Each year is one column wide.
+// A timeline of spaceflight with more labels than room. A column stands for a pixel, and at first
+// each year is one column wide.
 
-import spaced { Changes, Entry, SpacedMap }
+import spaced { Changes, Entry, SpacedMap, Zoom }
 
 const first_year = 1955
+const columns = 60
 
 // An event's key is its label, and its value says what happened.
 type Timeline = SpacedMap<Text, Text>
@@ -13,9 +15,10 @@ fn event(label: Str, year: Int, priority: Int) -> Entry<Text> {
 }
 
 fn draw(timeline: Timeline) {
+  zoom = timeline.zoom()
   var labels = "", years = ""
   for entry in timeline.visible() {
-    column = entry.position - first_year
+    column = (entry.position - first_year) * zoom.width / zoom.span
     labels = "{labels.pad_end(column)}|{entry.key}"
     years = "{years.pad_end(column, '-')}{entry.position}"
   }
@@ -34,6 +37,16 @@ fn report(action: Str, changes: Changes<Text>) {
   Console.print("\n{action}: {(disappeared + appeared).join(" ")}")
 }
 
+// Zooms in until nothing could hide the event.
+fn zoom_to(edit timeline: Timeline, label: Str) {
+  if timeline.clear_span(label) is some(span) {
+    changes = timeline.set_zoom(Zoom { ..timeline.zoom(), span })
+    report("Zoom in to {span} years for {label}", changes)
+  } else {
+    Console.print("\nNo span is sure to show {label}")
+  }
+}
+
 fn main() {
   var timeline = Timeline.new()
   timeline.insert(event("Sputnik", 1957, 7), "the first satellite")
@@ -49,5 +62,11 @@ fn main() {
   draw(timeline)
 
   report("Insert Apollo", timeline.insert(event("Apollo", 1969, 9), "the first people on the Moon"))
+  draw(timeline)
+
+  report("Zoom out to 90 years", timeline.set_zoom(Zoom { width: columns, span: 90 }))
+  draw(timeline)
+
+  zoom_to(edit timeline, "Viking")
   draw(timeline)
 }

@@ -1,10 +1,21 @@
 import system { FakeLog, FakeStdout }
 
-test "the demo shows an edit's knock-on effects" {
+fn printed() -> Text {
   var screen = FakeStdout.new()
   _ = with Console = edit screen, Log = FakeLog.new() { main() }
-  text = screen.out.utf8_lossy()
+  screen.out.utf8_lossy()
+}
+
+test "the demo shows an edit's knock-on effects" {
+  text = printed()
   expect text.lines().has("Remove Vostok: -Vostok -Salyut +Sputnik +Luna +Viking")
   expect text.lines().has("Insert Apollo: -Luna -Viking +Apollo")
   expect text.lines().has("  |Sputnik    |Apollo              |Hubble")
+}
+
+test "the demo zooms out, and then in to a hidden event" {
+  text = printed()
+  expect text.lines().has("Zoom out to 90 years: -Sputnik")
+  expect text.lines().has("         |Apollo       |Hubble")
+  expect text.lines().has("Zoom in to 37 years for Viking: +Sputnik +Viking")
 }

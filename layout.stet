@@ -10,7 +10,9 @@
 
 import ./core/entry {
   Entry, entries_can_be_sorted, equal_entries_are_identical, has_no_repeats, is_ascending,
+  outranks_is_transitive,
 }
+import ./core/footprint { safe_span_is_exact }
 import ./core/gap { Gap }
 import ./core/queue { Candidate, Queue }
 import ./core/zoom { Extent, Zoom }
@@ -35,6 +37,14 @@ pub spec fn Layout.holds(self, entry: Entry<K>) -> Bool {
 
 pub spec fn Layout.size(self) -> Int { @visible.size() + @hidden.size() }
 
+spec fn is_spaced<K: Key + Ordered + Copy + Owned>(tree: Tree<K>) -> Bool {
+  every a: Entry<K> {
+    every b: Entry<K> {
+      if tree.holds(a) and tree.holds(b) and a != b { not a.is_too_close_to(b, tree.zoom) }
+    }
+  }
+}
+
 // What's true even in the middle of an edit.
 spec fn Layout.is_sound(self) -> Bool {
   is_divided = every entry: Entry<K> { not (@visible.holds(entry) and @hidden.holds(entry)) }
@@ -44,13 +54,7 @@ spec fn Layout.is_sound(self) -> Bool {
     }
   }
 
-  is_spaced = every a: Entry<K> {
-    every b: Entry<K> {
-      if @visible.holds(a) and @visible.holds(b) and a != b { not a.is_too_close_to(b, @zoom()) }
-    }
-  }
-
-  @hidden.zoom == @zoom() and is_divided and has_distinct_keys and is_spaced
+  @hidden.zoom == @zoom() and is_divided and has_distinct_keys and is_spaced(@visible)
 }
 
 spec fn Layout.is_free(self, entry: Entry<K>) -> Bool {
@@ -117,9 +121,29 @@ internal fn Layout.of(take entries: List<Entry<K>>, zoom: Zoom) -> Layout<K> {
   claim every entry: Entry<K> { result.holds(entry) == entries.has(entry) }
   claim Tree.nearest_hider.calls.size <= entries.size
 
+  proof equal_entries_are_identical<K>()
+  proof entries_can_be_sorted(entries)
   entries.sort_with((a, b) => a.outranks(b))
+  prove entries.all_distinct(entry => entry.key)
+  prove every j in 0..entries.size {
+    every i in 0..j { entries[i].outranks(entries[j]) }
+  }
+
   var visible = Tree<K>.new(zoom), hidden = List<Entry<K>>()
-  for entry in take entries {
+  for at, entry in entries {
+    invariant visible.zoom == zoom and visible.size() + hidden.size == at
+    invariant every other: Entry<K> {
+      entries[..at].has(other) == (visible.holds(other) or hidden.has(other))
+    }
+
+    invariant has_no_repeats(hidden) and is_spaced(visible)
+    invariant every other in hidden {
+      any hider: Entry<K> { visible.holds(hider) and hider.hides(other, zoom) }
+    }
+
+    invariant Tree.nearest_hider.calls.size <= at
+
+    prove every other in entries[..at] { other.outranks(entry) }
     if visible.nearest_hider(entry, entry.position) is none {
       visible.add(entry)
     } else {
@@ -173,6 +197,18 @@ pub fn Layout.hider_of(self, entry: Entry<K>) -> Entry<K>? {
 
 // Returns the largest span, up to the current one, at which no entry could hide this one.
 pub fn Layout.clear_span(self, entry: Entry<K>) -> Extent? {
+  claim if @is_sound() {
+    every trial: Extent {
+      (result is some(clear) and trial <= clear)
+        == (trial <= @zoom().span and every other: Entry<K> {
+          if @holds(other) {
+            not other.hides(entry, Zoom { width: @zoom().width, span: trial })
+          }
+        })
+    }
+  }
+
+  proof safe_span_is_exact(entry, @zoom())
   var span: Int = @zoom().span
   @visible.narrow_span(entry, edit span)
   @hidden.narrow_span(entry, edit span)
@@ -435,6 +471,15 @@ fn Layout.show(edit self, entry: Entry<K>, edit changes: Changes<K>) -> List<Ent
 
   prove every other: Entry<K> {
     if @is_free(other) { entry.outranks(other) }
+  }
+
+  prove every shown in old changes.appeared { shown.outranks(entry) }
+  prove every shown in changes.appeared {
+    every other: Entry<K> {
+      if @is_free(other) { shown.outranks(other) }
+    }
+  } by {
+    outranks_is_transitive(entry)
   }
 
   displaced

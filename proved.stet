@@ -1,12 +1,12 @@
-// SPEC.md's three rules, and laws about order, `get` and an edit's work, proved of every map. This
-// file is only here for its proofs.
+// SPEC.md's three rules, and laws about zooming, order, `get` and an edit's work, proved of every
+// map. This file is only here for its proofs.
 
 // These cover the whole package. In spaced.stet, `must not panic` would make each importer's
 // release prove the claims again for its own keys, which can fail.
 must not panic
 must terminate
 
-import ./spaced { Entry, SpacedMap }
+import ./spaced { Entry, Extent, SpacedMap, Zoom }
 import ./tree { Tree }
 
 // No two visible entries are drawn closer than the larger of their clearances.
@@ -85,6 +85,32 @@ proof fn fewer_outrank<K: Key + Ordered + Copy + Owned>(
     <= all.count(other => other.outranks(weaker))
 }
 
+// Zooming away and back shows exactly what was there before.
+fn zoom_away_and_back<K: Key + Ordered + Copy + Owned, V: Owned>(
+  edit map: SpacedMap<K, V>,
+  away: Zoom,
+) {
+  claim every entry: Entry<K> { map.shows(entry) == (old map).shows(entry) }
+
+  (home, all) = (map.zoom(), map.entries())
+  map.set_zoom(away)
+  map.set_zoom(home)
+  prove every entry: Entry<K> { map.shows(entry) == (old map).shows(entry) } by {
+    agree_on(map, old map, all, entry)
+  }
+}
+
+// At the same width, an entry is visible at its clear span and at every smaller span.
+fn zoom_to<K: Key + Ordered + Copy + Owned, V: Owned>(
+  edit map: SpacedMap<K, V>,
+  key: K,
+  span: Extent,
+) {
+  claim if (old map).clear_span(key) is some(clear) and span <= clear { map.is_visible(key) }
+
+  map.set_zoom(Zoom { ..map.zoom(), span })
+}
+
 // What the other claims mean by a list's being in order: by position, and then by key.
 pub proof fn order_is_by_position_and_key<K: Key + Ordered + Copy + Owned>(
   a: Entry<K>,
@@ -109,6 +135,7 @@ fn edit_through_get<K: Key + Ordered + Copy + Owned, V: Owned>(
 
   claim map.differs_only_at(key, old map)
   claim map.entry(key) == (old map).entry(key) and map.size() == (old map).size()
+  claim map.zoom() == (old map).zoom()
   claim every entry: Entry<K> { map.shows(entry) == (old map).shows(entry) }
 
   if edit map.get(key) is some(place) { place = value }
@@ -125,6 +152,13 @@ fn edit_once<K: Key + Ordered + Copy + Owned, V: Owned>(
   claim Tree.nearest_hider.calls.size <= 2 * ((old map).size() + 1)
 
   if is_removal { map.remove(entry.key) } else { map.insert(entry, value) }
+}
+
+// Setting the zoom looks for a hider at most once for each entry.
+fn zoom_once<K: Key + Ordered + Copy + Owned, V: Owned>(edit map: SpacedMap<K, V>, zoom: Zoom) {
+  claim Tree.nearest_hider.calls.size <= (old map).size()
+
+  map.set_zoom(zoom)
 }
 
 pub data RecordKey { name: Text, number: Int }
@@ -161,6 +195,7 @@ pub data Sample<K: Key + Ordered + Copy + Owned, V: Copy + Owned> {
   low: Int,
   high: Int,
   is_removal: Bool,
+  zoom: Zoom,
 }
 
 fn Sample.use_every_call(edit self) {
@@ -172,6 +207,10 @@ fn Sample.use_every_call(edit self) {
   _ = (@map.entries(), @map.entries_between(@low, @high))
   @map.remove(@key)
   edit_once(edit @map, @entry, @value, @is_removal)
+  _ = @map.clear_span(@key)
+  zoom_away_and_back(edit @map, @zoom)
+  zoom_to(edit @map, @key, @zoom.span)
+  zoom_once(edit @map, @zoom)
 
   // Citing the rules has them proved for this type of key.
   proof {

@@ -8,9 +8,9 @@ import ./core/bounds { Bounds }
 import ./core/entry {
   Entry, entries_can_be_sorted, equal_entries_are_identical, has_no_repeats, is_ascending,
 }
-import ./core/footprint { Footprint, safe_span }
+import ./core/footprint { Footprint, clear_span_suits_each, safe_span }
 import ./core/gap { Gap }
-import ./core/z_order { is_z_ordered, precedes }
+import ./core/z_order { is_z_ordered, precedes, precedes_is_transitive }
 import ./core/zoom { Zoom }
 
 // A leaf is split when it grows to this size.
@@ -144,6 +144,9 @@ proof fn dividers_are_in_order<K: Key + Ordered + Copy + Owned>(
 
   prove not precedes(middle.strongest, first, middle.zoom)
     and precedes(middle.strongest, second, middle.zoom)
+
+  equal_entries_are_identical<K>()
+  precedes_is_transitive(first, second, middle.zoom)
 }
 
 pub fn Tree.new(zoom: Zoom) -> Tree<K> {
@@ -260,6 +263,13 @@ pub fn Tree.nearest_hider(self, entry: Entry<K>, target: Int) -> Entry<K>? {
 
 // Lowers `span` just until none of the entries could hide this one, or to 0 if that's impossible.
 pub fn Tree.narrow_span(self, entry: Entry<K>, edit span: Int) {
+  claim span <= old span
+  claim span == old span
+    or any rival: Entry<K> { @holds(rival) and span == safe_span(entry, rival, @zoom) }
+  claim every rival: Entry<K> {
+    if @holds(rival) and rival.outranks(entry) { span <= safe_span(entry, rival, @zoom) }
+  }
+
   if @root is some(root) { root.narrow_span(entry, edit span, max_height) }
 }
 
@@ -614,6 +624,7 @@ fn Node.narrow_span(self, entry: Entry<K>, edit span: Int, levels: Height) {
     if @holds(rival) and rival.outranks(entry) { span <= safe_span(entry, rival, @zoom) }
   }
 
+  proof clear_span_suits_each(@footprint, entry, @zoom)
   if not @strongest.outranks(entry) or @footprint.clear_span(entry, @zoom) >= span { return }
 
   match @content {

@@ -70,6 +70,14 @@ pub proof fn equal_entries_are_identical<K: Key + Ordered + Copy + Owned>() {
   }
 }
 
+pub proof fn outranks_is_transitive<K: Key + Ordered + Copy + Owned>(middle: Entry<K>) {
+  claim every a: Entry<K> {
+    every b: Entry<K> {
+      if a.outranks(middle) and middle.outranks(b) { a.outranks(b) }
+    }
+  }
+}
+
 pub proof fn entries_can_be_sorted<K: Key + Ordered + Copy + Owned>(entries: [Entry<K>]) {
   claim is_strict_weak_order(entries, (a, b) => a < b)
   claim is_strict_weak_order(entries, (a, b) => a.outranks(b))

@@ -2,7 +2,7 @@
 // every zoom.
 
 import ./entry { Clearance, Entry }
-import ./zoom { Zoom }
+import ./zoom { Extent, Zoom }
 
 pub data Footprint { first: Int, last: Int, widest: Clearance }
 
@@ -47,4 +47,25 @@ pub spec fn safe_span<K: Key + Ordered + Copy + Owned>(
   zoom: Zoom,
 ) -> Int {
   if rival.outranks(entry) { Footprint.of(rival).clear_span(entry, zoom) } else { zoom.span }
+}
+
+pub proof fn clear_span_suits_each<K: Key + Ordered + Copy + Owned>(
+  group: Footprint,
+  entry: Entry<K>,
+  zoom: Zoom,
+) {
+  claim every rival: Entry<K> {
+    if group.has(rival) {
+      group.clear_span(entry, zoom) <= safe_span(entry, rival, zoom)
+    }
+  }
+}
+
+pub proof fn safe_span_is_exact<K: Key + Ordered + Copy + Owned>(entry: Entry<K>, zoom: Zoom) {
+  claim every rival: Entry<K> {
+    every span: Extent {
+      (span <= safe_span(entry, rival, zoom))
+        == (span <= zoom.span and not rival.hides(entry, Zoom { width: zoom.width, span }))
+    }
+  }
 }

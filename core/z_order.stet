@@ -26,6 +26,17 @@ pub spec fn is_z_ordered<K: Key + Ordered + Copy + Owned>(entries: [Entry<K>], z
   }
 }
 
+pub proof fn precedes_is_transitive<K: Key + Ordered + Copy + Owned>(
+  a: Entry<K>,
+  b: Entry<K>,
+  zoom: Zoom,
+) {
+  require precedes(a, b, zoom)
+  claim every entry: Entry<K> {
+    if precedes(entry, a, zoom) { precedes(entry, b, zoom) }
+  }
+}
+
 // Only the speed depends on this, since any values would give an order.
 spec fn z_value(position: Int, clearance: Int, zoom: Zoom) -> ((u64, u64), Int) {
   opaque

@@ -164,8 +164,7 @@ internal fn Tree.of(take entries: List<Entry<K>>, zoom: Zoom) -> Tree<K> {
 
   if entries.is_empty() { return Tree.new(zoom) }
   entries.sort_with((a, b) => precedes(a, b, zoom))
-  height = ((entries.size - 1) / (full_leaf - 1)).bit_width()
-  Tree { zoom, root: Node.of(entries, zoom, height) }
+  Tree { zoom, root: Node.of(entries, zoom, max_height) }
 }
 
 // Adds the entry, unless it's in the tree already. Like Layout.exchange, this mustn't be `pub`.
@@ -273,17 +272,25 @@ pub fn Tree.narrow_span(self, entry: Entry<K>, edit span: Int) {
   if @root is some(root) { root.narrow_span(entry, edit span, max_height) }
 }
 
-// Shares the entries evenly among leaves that are all `height` levels down.
-fn Node.of(entries: [Entry<K>], zoom: Zoom, height: Height) -> Node<K> {
-  proved require is_z_ordered(entries, zoom) and entries.size >= 1 << height
-  decreases height
-  claim every entry: Entry<K> { result.holds(entry) == entries.has(entry) }
-  claim result.height == height and result.size() == entries.size and result.zoom == zoom
+// The most entries that fit in a node of this height.
+spec fn capacity(height: Int) -> Int {
+  if height <= 0 { full_leaf - 1 } else { (full_leaf - 1) * (1 << height) }
+}
 
-  if height == 0 { return Node.leaf(entries, zoom) }
+// Halves the entries until they fit in leaves, so the node is as short as it can be.
+fn Node.of(entries: [Entry<K>], zoom: Zoom, levels: Height) -> Node<K> {
+  require entries.size > 0
+  proved require is_z_ordered(entries, zoom) and entries.size <= capacity(levels)
+  decreases levels
+  claim every entry: Entry<K> { result.holds(entry) == entries.has(entry) }
+  claim result.height <= levels and result.size() == entries.size and result.zoom == zoom
+  claim entries.size <= capacity(result.height)
+  claim result.height == 0 or entries.size > capacity(result.height - 1)
+
+  if entries.size < full_leaf { return Node.leaf(entries, zoom) }
   half = entries.size / 2
-  left = Node.of(entries[..half], zoom, height - 1)
-  right = Node.of(entries[half..], zoom, height - 1)
+  left = Node.of(entries[..half], zoom, below(levels))
+  right = Node.of(entries[half..], zoom, below(levels))
   Node.fork(left, entries[half], right)
 }
 

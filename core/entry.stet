@@ -42,7 +42,7 @@ pub fn Entry.is_too_close_to(self, other: Entry<K>, zoom: Zoom = unzoomed) -> Bo
 
   offset = @point(zoom) - other.point(zoom)
   needed = max(@reach(zoom), other.reach(zoom))
-  -needed < offset < needed
+  offset.abs() < needed
 }
 
 // Whether `other` has to be hidden for as long as this entry is visible.

@@ -361,7 +361,24 @@ fn Layout.decide(
   }
 
   if candidate.gap is some(gap) {
-    queue.add_remainder(@hidden, gap, hider else candidate.entry)
+    wall = hider else candidate.entry
+
+    // The wall outranks what's still free behind the candidate, so none of that is too close to it.
+    prove @visible.holds(wall) and (wall == candidate.entry or wall.outranks(candidate.entry))
+    prove every entry: Entry<K> {
+      if @is_free(entry) and not entry.outranks(candidate.entry) { wall.outranks(entry) }
+    } by {
+      equal_entries_are_identical<K>()
+      outranks_is_transitive(candidate.entry)
+    }
+
+    prove every entry: Entry<K> {
+      if @is_free(entry) and not queue.covers(entry) {
+        gap.has(entry, @zoom()) and not wall.is_too_close_to(entry, @zoom())
+      }
+    }
+
+    queue.add_remainder(@hidden, gap, wall)
   }
 }
 

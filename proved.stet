@@ -6,6 +6,7 @@
 must not panic
 must terminate
 
+import ./core/entry { is_ascending }
 import ./spaced { Entry, Extent, SpacedMap, Zoom }
 import ./tree { Tree }
 
@@ -45,6 +46,7 @@ pub proof fn history_is_ignored<K: Key + Ordered + Copy + Owned, V: Owned>(
       agree_on(a, b, a.entries(), entry)
     }
 
+    prove is_ascending(a.visible()) and is_ascending(b.visible())
     same_members_sorted(a.visible(), b.visible(), (x, y) => x < y)
   }
 }

@@ -10,7 +10,7 @@ import ./core/entry {
 }
 import ./core/footprint { Footprint, clear_span_suits_each, safe_span }
 import ./core/gap { Gap }
-import ./core/z_order { is_z_ordered, precedes, precedes_is_transitive }
+import ./core/z_order { entries_can_be_z_ordered, is_z_ordered, precedes, precedes_is_transitive }
 import ./core/zoom { Zoom }
 
 // A leaf is split when it grows to this size.
@@ -163,7 +163,15 @@ internal fn Tree.of(take entries: List<Entry<K>>, zoom: Zoom) -> Tree<K> {
   claim result.size() == entries.size and result.zoom == zoom
 
   if entries.is_empty() { return Tree.new(zoom) }
+
+  // Without this, an importer's proof fails for some keys that hold a list.
+  proof {
+    equal_entries_are_identical<K>()
+    entries_can_be_z_ordered(entries, zoom)
+  }
+
   entries.sort_with((a, b) => precedes(a, b, zoom))
+  prove has_no_repeats(entries)
   Tree { zoom, root: Node.of(entries, zoom, max_height) }
 }
 

@@ -2,7 +2,7 @@
 // so entries that are near each other in the order tend to be alike in both. In order of position
 // alone, wide and narrow entries would share each node, and its bounds would rule nothing out.
 
-import ./entry { Entry }
+import ./entry { Entry, entries_can_be_sorted, equal_entries_are_identical }
 import ./zoom { Zoom }
 
 pub fn precedes<K: Key + Ordered + Copy + Owned>(a: Entry<K>, b: Entry<K>, zoom: Zoom) -> Bool {
@@ -35,6 +35,16 @@ pub proof fn precedes_is_transitive<K: Key + Ordered + Copy + Owned>(
   claim every entry: Entry<K> {
     if precedes(entry, a, zoom) { precedes(entry, b, zoom) }
   }
+}
+
+pub proof fn entries_can_be_z_ordered<K: Key + Ordered + Copy + Owned>(
+  entries: [Entry<K>],
+  zoom: Zoom,
+) {
+  claim is_strict_weak_order(entries, (a, b) => precedes(a, b, zoom))
+
+  equal_entries_are_identical<K>()
+  entries_can_be_sorted(entries)
 }
 
 // Only the speed depends on this, since any values would give an order.

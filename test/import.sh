@@ -25,7 +25,7 @@ grep -qF 'has 1 call of `panic` and 2 unproved guards that could panic.' ../adde
 cat > src/main.stet <<'END'
 must terminate
 
-import local/spaced { Entry, SpacedMap }
+import local/spaced { Entry, SpacedMap, Zoom }
 
 data Section { book: Text, numbers: List<Int> }
 
@@ -46,6 +46,8 @@ fn works_with<K: Key + Ordered + Copy + Owned>(smaller: K, larger: K) -> Bool {
     and (map.is_visible(smaller) and map.hidden_by(larger) == winner)
     and (map.visible() == [winner] and map.visible_between(0, 4) == [])
     and (map.entries() == [loser, winner] and map.entries_between(0, 4) == [loser])
+    and (map.set_zoom(Zoom { width: 8, span: 5 }).appeared == [] and map.clear_span(larger) == 4)
+    and map.zoom() == Zoom { width: 8, span: 5 }
     and map.remove(smaller).appeared == [loser]
 }
 
@@ -75,6 +77,18 @@ pub fn forget(edit map: SpacedMap<List<Text>, Int>, path: List<Text>) {
 END
 
 stet prove --thorough || fail "an importer can't prove a claim about a map whose key is a list"
+
+# A zoom with a number below 1 can't be built, so it can never reach a map.
+cat > src/zoom.stet <<'END'
+import local/spaced { Zoom }
+
+pub fn zoom_of(width: Int, span: Int) -> Zoom { Zoom { width, span } }
+END
+
+for numbers in "0, 1" "1, 0" "-1, -1"; do
+  stet eval src/zoom.stet "zoom_of($numbers)" | grep -qF '=> PANIC: Where' \
+    || fail "a zoom of $numbers was allowed"
+done
 
 # Callers copy README.md's example, so it has to work in their project.
 sed -n '/^```stet$/,/^```$/{/^```/!p;}' "$package/README.md" > src/example.stet

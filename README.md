@@ -6,7 +6,7 @@ stronger visible one, and brings them back when there's room again.
 Add it to your project with `stet add PATH/TO/THIS/FOLDER local/spaced`.
 
 ```stet
-import local/spaced { Entry, SpacedMap }
+import local/spaced { Entry, Extent, SpacedMap, Zoom }
 
 test "a city hides a town" {
   town = Entry<Text> { key: "Bath", position: 104, priority: 1, clearance: 3 }
@@ -21,25 +21,56 @@ test "a city hides a town" {
 
   expect populations.remove("Bristol").appeared == [town]
 }
+
+test "a search zooms in to a hidden event" {
+  launch = Entry<Text> { key: "launch", position: 0, priority: 2, clearance: 10 }
+  orbit = Entry<Text> { key: "orbit", position: 8, priority: 1, clearance: 10 }
+
+  // 2,000 minutes are drawn across 1,000 pixels.
+  var timeline = SpacedMap<Text, ()>.new()
+  timeline.set_zoom(Zoom { width: 1000, span: 2000 })
+  timeline.insert(launch, ())
+  timeline.insert(orbit, ())
+  expect timeline.hidden_by("orbit") == launch
+
+  if timeline.clear_span("orbit") is some(span) {
+    expect timeline.set_zoom(Zoom { ..timeline.zoom(), span }).appeared == [orbit]
+  }
+
+  expect timeline.zoom() == Zoom { width: 1000, span: 800 }
+
+  // This checks a width or a span that comes from outside.
+  expect Extent.of(640) == 640 and Extent.of(0) is none
+}
 ```
 
-demo/main.stet draws a timeline. Run it with `stet build demo/main.stet -o tmp/demo && tmp/demo`.
+demo/main.stet draws a timeline, and zooms it. Run it with
+`stet build demo/main.stet -o tmp/demo && tmp/demo`.
 
 ## How it behaves
-- Two entries are *too close* if their distance is less than the larger of their clearances. Exactly
-  that far is far enough.
+- The map's *zoom* draws a `span` of positions across a `width` of pixels, and clearances are in
+  pixels. In a new map both are 1, so a pixel is a position.
+- Two entries are *too close* if their distance times the width is less than the larger of their
+  clearances times the span. Equal is far enough, and no rounding or overflow decides it.
 - The higher priority *outranks* the lower, and in a tie the smaller key wins.
 - The visible entries are those that you'd get by admitting them in order of rank, and passing over
   each that's too close to one already admitted. A hidden entry hides nothing.
 - Positions and priorities are any Ints, and a clearance is any Int from 0 up. A key can be of any
   type that can be ordered, hashed and copied, such as an Int, a Text or a tuple. If you have no
   values, use `()`.
+- A width or a span is any Int from 1 up. Ranges are in positions at every zoom, and entries are
+  returned as you inserted them.
+- Zooming in can hide an entry, since a stronger one may come back beside it. That's why
+  `clear_span` counts hidden entries too, even for a key that's visible now.
 - Every list is in order of position, and then of key.
 
 | Call | What it does |
 |-|-|
 | `insert(entry, value)` | Adds an entry, or replaces the one with the same key. Returns what `appeared` and `disappeared`. |
 | `remove(key)` | Removes an entry, if there is one. Returns the same two lists. |
+| `set_zoom(zoom)` | Sets the zoom, as one edit. Returns the same two lists. |
+| `zoom()` | Returns the zoom, just as it was set. |
+| `clear_span(key)` | Returns the largest span, up to the current one, at which no stronger entry is too close to this one at the current width. It's none if the key is absent, or if even 1 won't do. |
 | `hidden_by(key)` | Returns the strongest visible entry that hides this one, or none if it's visible or absent. |
 | `is_visible(key)` | Says whether the key has a visible entry. |
 | `entry(key)`, `get(key)` | Return the key's entry, or its value, which you can edit in place. |
@@ -51,13 +82,29 @@ To move an entry, or change its priority or clearance, insert it again. If it wa
 form is in `disappeared`, and if it's visible now, its new form is in `appeared`. So to keep a screen
 up to date, erase what disappeared and then draw what appeared. A new value alone isn't reported.
 
+An entry doesn't know its map's zoom, so pass that when you compare two yourself, as in
+`a.is_too_close_to(b, map.zoom())` or `a.hides(b, map.zoom())`. Without it they use a new map's.
+
 ## Speed
 An edit searches the gaps that it opens. With a million entries and Int keys, an insert or a removal
-took 3 to 5 microseconds, whether they were scattered or all in one pile, in about 250 MB. An edit
+took 4 to 7 microseconds, whether they were scattered or all in one pile, in about 250 MB. An edit
 with knock-on effects took 1 to 4 microseconds for each entry that appeared or disappeared.
 test/scale.stet measures these, and test/growth.sh fails if one of its shapes becomes quadratic.
 
-That isn't a guarantee. These cost more:
+Setting the zoom sorts the entries and lays them all out again, however few of them change. It takes
+longer the more are visible afterward, and can double the map's memory while it runs. These times
+are for scattered events with clearances of 20 to 120 pixels:
+
+| | 100,000 entries | A million |
+|-|-|-|
+| `set_zoom`, until one is visible | 22 ms | 0.3 s |
+| `set_zoom`, until some are visible | 87 ms | 1.7 s |
+| `set_zoom`, until nearly all are visible | 178 ms | 3.7 s |
+| Inserting every entry again, with a new clearance | 506 ms | 12.4 s |
+| `clear_span`, with 100 pixels for each entry | 2 microseconds | 5 microseconds |
+| `clear_span`, with the whole line in 1,000 pixels | 10 microseconds | 110 microseconds |
+
+None of that is a guarantee. These cost more:
 - **An edit among clearances of every scale,** up to the length of the whole line. Its cost grows
   about as the square root of the entries, and was 11 microseconds a change at 96,000.
 - **An edit within reach of many hidden entries that share no hider.** It weighs each of them, even
@@ -65,28 +112,38 @@ That isn't a guarantee. These cost more:
   edit stops searching and goes through the whole map once.
 - **`entries_between`, if hidden entries' clearances vary widely.** At a million entries, a narrow
   range took 4 microseconds with short clearances, 0.3 milliseconds with any up to the line's
-  length, and 40 milliseconds with any up to 2^62. This doesn't affect `visible_between`.
+  length, and 40 milliseconds with any up to 2^62. Zooming out widens every clearance, so with
+  those events all in 1,000 pixels it took 40 microseconds. This doesn't affect `visible_between`.
+- **`clear_span`, when zoomed far out.** It may search once for each different clearance.
 
 ## What's proved
-These hold after any sequence of edits. The claims are in proved.stet and spaced.stet.
-- No two visible entries are closer than the larger of their clearances.
+These hold after any sequence of edits, at every zoom. The claims are in proved.stet and
+spaced.stet.
+- No two visible entries are drawn closer than the larger of their clearances.
 - An entry is hidden exactly when it's too close to a visible one that outranks it.
-- Two maps with the same entries show the same ones, whatever edits led to them.
-- An edit lists exactly the entries that appeared and disappeared, once each and in order.
-- An edit stores or removes its own key's entry and value, and leaves every other key's alone.
+- Two maps with the same entries and the same zoom show the same ones, whatever edits led to them.
+- An insert, a removal or a zoom lists exactly the entries that appeared and disappeared, once each
+  and in order.
+- An insert or a removal stores or removes its own key's entry and value, and leaves the zoom and
+  every other key's alone.
+- The zoom reads back as it was set. Setting it changes no entry or value, and zooming away and back
+  shows exactly what was there before.
+- `clear_span` returns just what the table above says. At the same width, an entry is visible at its
+  clear span and at every smaller span.
 - An edit through `get` changes that key's value, and no other value or entry, nor what's visible.
 - Every hidden entry names the strongest visible one that hides it, and no other entry names one.
 - `is_visible` and the four lists agree with all of that, and the lists are in order.
 - `size` is the number of entries that `entries` lists.
 - Every call returns. None panics or loops forever, and no recursion is more than 99 calls deep.
-- An edit to a map of n entries looks for a hider at most 2n + 2 times.
+- An edit to a map of n entries looks for a hider at most 2n + 2 times, and a zoom at most n.
 
 The proofs stop here:
 - They're for six types of key, each with one type of value: Int, Text, `(Int, Text)`, `List<Text>`,
   a record of a Text and an Int, and a record that holds a list. Other types run the same code.
 - They don't cover running out of memory, a Map's limit of 2^32 - 1 keys, or how long a search takes.
 - A negative clearance is refused where the Entry is built, by the compiler or by a panic in your
-  code, so check one from outside with `Clearance.of(n)`.
+  code, so check one from outside with `Clearance.of(n)`. A width or a span of zero or less is
+  refused in the same way where the Zoom is built, and `Extent.of(n)` checks one.
 
 ## Proofs in your own project
 - If you claim nothing about a map, your release proves none of the package's claims.
@@ -100,8 +157,9 @@ The proofs stop here:
 ## What's only tested
 - That a program with a record or a tuple for its key can add the package and be released under
   `must terminate`, and that one with a list for its key can prove a claim (test/import.sh).
-- That 16 times the entries take at most 32 times the work, in eight of scale.stet's shapes and in
+- That 16 times the entries take at most 32 times the work, in eleven of scale.stet's shapes and in
   the costliest of 1,000 that are drawn at random, and at most 64 times with clearances of every
-  scale (test/growth.sh).
+  scale (test/growth.sh). That includes setting the zoom, asking for clear spans, and editing 300 of
+  the drawn shapes while zoomed out.
 
 The tests also compare the map with a slow model that admits the entries one at a time.

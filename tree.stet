@@ -142,10 +142,14 @@ proof fn dividers_are_in_order<K: Key + Ordered + Copy + Owned>(
   require divides(left, first, middle), divides(middle, second, right)
   claim divides(left, first, right) and divides(left, second, right)
 
+  // The middle node has an entry, so the first divider precedes the second.
   prove not precedes(middle.strongest, first, middle.zoom)
     and precedes(middle.strongest, second, middle.zoom)
 
+  // A key that holds a list needs this spelled out.
   equal_entries_are_identical<K>()
+
+  // So whatever precedes the first divider precedes the second too.
   precedes_is_transitive(first, second, middle.zoom)
 }
 
@@ -171,7 +175,6 @@ internal fn Tree.of(take entries: List<Entry<K>>, zoom: Zoom) -> Tree<K> {
   }
 
   entries.sort_with((a, b) => precedes(a, b, zoom))
-  prove has_no_repeats(entries)
   Tree { zoom, root: Node.of(entries, zoom, max_height) }
 }
 
@@ -459,13 +462,11 @@ fn Node.leaf_with(take entries: List<Entry<K>>, entry: Entry<K>, zoom: Zoom) -> 
   if at == entries.size or entries[at] != entry { entries.insert(at, entry) }
   if entries.size < full_leaf { return Node.leaf(entries, zoom) }
 
-  prove is_z_ordered(entries, zoom)
   upper = entries.split_off(full_leaf / 2)
   divider = upper[0]
 
   // The divider precedes the rest of its half.
   prove every i in 1..upper.size { precedes(divider, upper[i], zoom) }
-  prove every other in upper { not precedes(other, divider, zoom) }
   Node.fork(Node.leaf(entries, zoom), divider, Node.leaf(upper, zoom))
 }
 

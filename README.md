@@ -140,7 +140,8 @@ spaced.stet.
 The proofs stop here:
 - They're for six types of key, each with one type of value: Int, Text, `(Int, Text)`, `List<Text>`,
   a record of a Text and an Int, and a record that holds a list. Other types run the same code.
-- They don't cover running out of memory, a Map's limit of 2^32 - 1 keys, or how long a search takes.
+- They don't cover running out of memory, a Map's limit of 2^32 - 1 keys, or how long a search
+  takes.
 - A negative clearance is refused where the Entry is built, by the compiler or by a panic in your
   code, so check one from outside with `Clearance.of(n)`. A width or a span of zero or less is
   refused in the same way where the Zoom is built, and `Extent.of(n)` checks one.

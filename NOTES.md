@@ -1,23 +1,33 @@
 # Notes
 
 ## Open questions
-None.
+1. **What should happen when two pinned entries are too close?** The pinning ticket says that a
+   pinned entry is shown, and that I can pin as many as I like, but rule 1 forbids showing both.
+   Rule 1 is kept: the higher priority wins, and then the smaller key. The other is hidden, names its
+   hider, and stays pinned, so it comes back when there's room. Letting the latest pin win would
+   break rule 3.
 
 ## Rules that must always hold
 1. At every zoom, no two visible entries are too close: their distance times the width is at least
    the larger of their clearances times the span. No rounding or overflow decides that.
 2. Every hidden entry is too close to a visible one that outranks it, and can name that one.
-3. What's visible depends only on the current entries and the current zoom, and never on the edits
-   that led to them.
-4. An edit reports exactly what appeared and what disappeared. Setting the zoom is one edit.
+3. What's visible depends only on the current entries, pins and zoom, and never on the edits that
+   led to them.
+4. An edit reports exactly what appeared and what disappeared. Setting the zoom is one edit, and so
+   is pinning or unpinning. An entry that's visible before and after is in neither list.
 5. An entry stays in the map, visible or not, until I remove or replace it.
 6. Every call returns, with no panic.
 7. I can release a program with any type of key that README.md allows, even under `must terminate`.
    Unless I claim something about the map, I never have to prove the package's claims to do it.
 8. However n entries are arranged, one edit looks for a hider at most 2n + 2 times.
-9. Zooming never changes an entry or a value, so zooming away and back shows what was there before.
+9. Zooming never changes an entry, a value or a pin, so zooming away and back shows what was there
+   before.
 10. At the same width, an entry is visible at its clear span and at every smaller span.
 11. Setting the zoom is never quadratic.
+12. A pinned entry outranks every entry that isn't pinned, so none of those ever hides it.
+13. Pinning and unpinning never change an entry or a value.
+14. Once no key is pinned, the map shows exactly what it would if I had never pinned any.
+15. A new entry isn't pinned. A pin lasts until I unpin or remove its key, even if I insert it again.
 
 ## Other rules
 The owner has decided these:
@@ -28,3 +38,4 @@ The owner has decided these:
 - There are no silent fallbacks, even though that stops an importer from editing a map under
   `must not panic`.
 - `insert` and `remove` don't return the old value. A caller who wants it uses `get` first.
+- Pinning or unpinning costs about as much as an insert with the same effects.

@@ -1,4 +1,6 @@
 import random
+import ./core/entry { Entry }
+import ./core/ranked { into_plain }
 import ./core/zoom { unzoomed }
 import ./model
 
@@ -6,34 +8,49 @@ import ./model
 type Trial {
   patience: Size,
   layout: Layout<Int> = Layout<Int>.new(unzoomed),
-  entries: List<Entry<Int>> = [],
+  entries: List<Ranked<Int>> = [],
+}
+
+fn Trial.pins(self) -> Set<Int> {
+  Set.of(@entries.filter(entry => entry.is_pinned).map(entry => entry.plain.key))
+}
+
+fn Trial.expected_visible(self) -> List<Ranked<Int>> {
+  pins = @pins()
+  shown = model.visible(into_plain(@entries), pins, @layout.zoom())
+  shown.map(plain => Ranked { plain, is_pinned: pins.has(plain.key) })
 }
 
 // Makes an edit, and compares all that it does with the model.
-fn Trial.exchange(edit self, leaving: Entry<Int>?, arriving: Entry<Int>?) {
-  before = model.visible(@entries, @layout.zoom())
+fn Trial.exchange(edit self, leaving: Ranked<Int>?, arriving: Ranked<Int>?) {
+  before = @expected_visible()
   if leaving is some(entry) { @entries.retain(other => other != entry) }
   if arriving is some(entry) { @entries.push(entry) }
-  after = model.visible(@entries, @layout.zoom())
+  after = @expected_visible()
 
   changes = @layout.exchange(leaving, arriving, @patience)
   expect changes.appeared == model.difference(after, before)
   expect changes.disappeared == model.difference(before, after)
   expect all_of(@layout.visible) == after
-  expect all_of(@layout.hidden) == model.by_position(model.difference(@entries, after))
+  expect all_of(@layout.hidden)
+    == model.difference(@entries, after).sorted_by(entry => (entry.plain.position, entry.plain.key))
+
+  (shown, pins) = (into_plain(after), @pins())
   for entry in @entries {
-    expect @layout.hider_of(entry) == model.hider(after, entry, @layout.zoom())
+    expect @layout.hider_of(entry)?.plain == model.hider(shown, pins, entry.plain, @layout.zoom())
   }
 }
 
-fn all_of(tree: Tree<Int>) -> List<Entry<Int>> { tree.between(Int.min_value(), Int.max_value()) }
+fn all_of(tree: Tree<Int>) -> List<Ranked<Int>> { tree.between(Int.min_value(), Int.max_value()) }
 
 // With these an edit sweeps at once, partway through, or never.
 const patiences = [0, 2, 1_000_000]
 
 // Three positions, three clearances and two priorities.
-fn small_entries(key: Int) -> List<Entry<Int>> {
-  List.filled_by(18, n => Entry { key, position: n % 3, clearance: n / 3 % 3, priority: n / 9 })
+fn small_entries(key: Int) -> List<Ranked<Int>> {
+  List.filled_by(18, n => Ranked {
+    plain: Entry<Int> { key, position: n % 3, clearance: n / 3 % 3, priority: n / 9 },
+  })
 }
 
 test "any three small entries come and go as the model says" {
@@ -52,19 +69,21 @@ test "any three small entries come and go as the model says" {
 test "a long run of edits agrees with the model, however crowded the line" {
   (width, priorities, patience) = (each(10, 200, 2000), each(1, 1000), each(patiences))
   zoom = each(unzoomed, Zoom { width: 7, span: 3 }, Zoom { width: 3, span: 7 })
+  has_pins = each(false, true)
   var rng = random.new(u64(width + priorities))
   var trial = Trial { patience, layout: Layout.new(zoom) }
   for _ in 0..500 {
     key = rng.below(150)
-    leaving = trial.entries.first_where(entry => entry.key == key)
+    leaving = trial.entries.first_where(entry => entry.plain.key == key)
     longest = [3, 10, 10, 40, 400][rng.below(5)]
-    entry = Entry<Int> {
+    plain = Entry<Int> {
       key,
       position: rng.below(width),
       priority: rng.below(priorities),
       clearance: rng.below(longest),
     }
 
+    entry = Ranked { plain, is_pinned: has_pins and rng.below(4) == 0 }
     is_removal = rng.below(4) == 0 or leaving == entry
     trial.exchange(leaving, if is_removal { none } else { entry })
   }

@@ -9,18 +9,25 @@ fn are_too_close<K: Key + Ordered + Copy + Owned>(a: Entry<K>, b: Entry<K>, zoom
   distance * zoom.width < i128(max(a.clearance, b.clearance)) * zoom.span
 }
 
-fn strongest_first<K: Key + Ordered + Copy + Owned>(entries: [Entry<K>]) -> List<Entry<K>> {
-  entries.sorted_by(entry => (-i128(entry.priority), entry.key))
+fn strongest_first<K: Key + Ordered + Copy + Owned>(
+  entries: [Entry<K>],
+  pins: Set<K>,
+) -> List<Entry<K>> {
+  entries.sorted_by(entry => (not pins.has(entry.key), -i128(entry.priority), entry.key))
 }
 
 pub fn by_position<K: Key + Ordered + Copy + Owned>(entries: [Entry<K>]) -> List<Entry<K>> {
   entries.sorted_by(entry => (entry.position, entry.key))
 }
 
-// Admits the entries in priority order.
-pub fn visible<K: Key + Ordered + Copy + Owned>(entries: [Entry<K>], zoom: Zoom) -> List<Entry<K>> {
+// Admits the pinned entries in priority order, and then the rest.
+pub fn visible<K: Key + Ordered + Copy + Owned>(
+  entries: [Entry<K>],
+  pins: Set<K>,
+  zoom: Zoom,
+) -> List<Entry<K>> {
   var admitted = List<Entry<K>>()
-  for entry in strongest_first(entries) {
+  for entry in strongest_first(entries, pins) {
     if not admitted.any(other => are_too_close(entry, other, zoom)) { admitted.push(entry) }
   }
 
@@ -29,20 +36,22 @@ pub fn visible<K: Key + Ordered + Copy + Owned>(entries: [Entry<K>], zoom: Zoom)
 
 pub fn hider<K: Key + Ordered + Copy + Owned>(
   shown: [Entry<K>],
+  pins: Set<K>,
   entry: Entry<K>,
   zoom: Zoom,
 ) -> Entry<K>? {
   if shown.has(entry) { return none }
-  strongest_first(shown.filter(other => are_too_close(entry, other, zoom)))[0]
+  strongest_first(shown.filter(other => are_too_close(entry, other, zoom)), pins)[0]
 }
 
 // Finds the span by trial and error, so that it shares no division with the package.
 pub fn clear_span<K: Key + Ordered + Copy + Owned>(
   entries: [Entry<K>],
+  pins: Set<K>,
   entry: Entry<K>,
   zoom: Zoom,
 ) -> Int? {
-  ranked = strongest_first(entries)
+  ranked = strongest_first(entries, pins)
   stronger = ranked[..try ranked.find(entry)]
   var largest = 0
   for bit in reverse 0..63 {
@@ -56,9 +65,6 @@ pub fn clear_span<K: Key + Ordered + Copy + Owned>(
   if largest == 0 { none } else { largest }
 }
 
-pub fn difference<K: Key + Ordered + Copy + Owned>(
-  these: [Entry<K>],
-  those: [Entry<K>],
-) -> List<Entry<K>> {
+pub fn difference<T: Equal + Copy>(these: [T], those: [T]) -> List<T> {
   these.filter(entry => not those.has(entry))
 }

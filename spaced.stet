@@ -7,6 +7,7 @@
 pub module
 
 import ./core/entry as entries { is_ascending }
+import ./core/ranked { Ranked, into_plain }
 import ./core/zoom as zooms { unzoomed }
 import ./layout as layouts { Layout }
 
@@ -24,9 +25,19 @@ pub type Zoom = zooms.Zoom
 pub type Extent = zooms.Extent
 
 // The entries that `appeared` and `disappeared` in an edit, each in the map's order.
-pub type Changes<K: Key + Ordered + Copy + Owned> = layouts.Changes<K>
+pub data Changes<K: Key + Ordered + Copy + Owned> {
+  appeared: List<Entry<K>> = [],
+  disappeared: List<Entry<K>> = [],
+}
 
-type Slot<K: Key + Ordered + Copy + Owned, V: Owned> { entry: Entry<K>, value: V }
+fn Changes.of(take changes: layouts.Changes<K>) -> Changes<K> {
+  Changes {
+    appeared: into_plain(take changes.appeared),
+    disappeared: into_plain(take changes.disappeared),
+  }
+}
+
+type Slot<K: Key + Ordered + Copy + Owned, V: Owned> { entry: Ranked<K>, value: V }
 
 // Holds an entry and a value for each key. Its order is by position, and then by key.
 pub type SpacedMap<K: Key + Ordered + Copy + Owned, V: Owned> {
@@ -37,16 +48,19 @@ pub type SpacedMap<K: Key + Ordered + Copy + Owned, V: Owned> {
   claim @layout.is_settled()
   // The slots and the layout have the same entries.
   claim @layout.size() == @slots.size
-  claim every key, slot in @slots { slot.entry.key == key }
-  claim every entry: Entry<K> {
-    @layout.holds(entry) == (@slots.get(entry.key)?.entry == entry)
+  claim every key, slot in @slots { slot.entry.plain.key == key }
+  claim every entry: Ranked<K> {
+    @layout.holds(entry) == (@slots.get(entry.plain.key)?.entry == entry)
   }
 
 // Whether this very entry is in the map.
 pub spec fn SpacedMap.holds(self, entry: Entry<K>) -> Bool { @entry(entry.key) == entry }
 
 // Whether this very entry is in the map, and is visible.
-pub spec fn SpacedMap.shows(self, entry: Entry<K>) -> Bool { @layout.visible.holds(entry) }
+pub spec fn SpacedMap.shows(self, entry: Entry<K>) -> Bool {
+  @layout.visible.holds(Ranked { plain: entry, is_pinned: false })
+    or @layout.visible.holds(Ranked { plain: entry, is_pinned: true })
+}
 
 // Whether the key has an entry that no stronger one would be too close to, at the current width and
 // this span.
@@ -87,9 +101,10 @@ pub fn SpacedMap.insert(edit self, entry: Entry<K>, take value: V) -> ignorable 
   claim @size() == (old self).size() + Int((old self).entry(entry.key) is none)
   claim @changed_by(result, old self)
 
-  replaced = @slots.put(entry.key, Slot { entry, value })?.entry
-  if replaced == entry { return Changes<K> {} }
-  @layout.exchange(replaced, entry, @slots.size)
+  arriving = Ranked { plain: entry }
+  replaced = @slots.put(entry.key, Slot { entry: arriving, value })?.entry
+  if replaced == arriving { return Changes<K> {} }
+  Changes.of(@layout.exchange(replaced, arriving, @slots.size))
 }
 
 // Removes the key's entry and value. If the key isn't in the map, nothing changes.
@@ -100,7 +115,7 @@ pub fn SpacedMap.remove(edit self, key: K) -> ignorable Changes<K> {
   claim @changed_by(result, old self)
 
   removed = @slots.swap_remove(key)?.entry
-  @layout.exchange(removed, none, @slots.size)
+  Changes.of(@layout.exchange(removed, none, @slots.size))
 }
 
 // Sets the zoom, as one edit. Zooming in can hide an entry too, since a stronger one may come back
@@ -116,7 +131,7 @@ pub fn SpacedMap.set_zoom(edit self, zoom: Zoom) -> ignorable Changes<K> {
 
   if zoom == @zoom() { return Changes<K> {} }
   before = replace(edit @layout, Layout.of(@slots.map((_, slot) => slot.entry), zoom))
-  @layout.changes_since(before)
+  Changes.of(@layout.changes_since(before))
 }
 
 // Returns the zoom. A new map's has a width of 1 and a span of 1.
@@ -140,13 +155,15 @@ pub fn SpacedMap.get(self, key: K) -> edit V? {
 }
 
 // Returns the key's entry, whether it's visible or hidden.
-pub fn SpacedMap.entry(self, key: K) -> Entry<K>? { @slots.get(key)?.entry }
+pub fn SpacedMap.entry(self, key: K) -> Entry<K>? { @slots.get(key)?.entry.plain }
+
+fn SpacedMap.ranked(self, key: K) -> Ranked<K>? { @slots.get(key)?.entry }
 
 // Returns false if the key's entry is hidden, or if the key isn't in the map.
 pub fn SpacedMap.is_visible(self, key: K) -> Bool {
   claim result == (@entry(key) is some(entry) and @shows(entry))
 
-  @entry(key) is some(entry) and @layout.visible.has(entry)
+  @ranked(key) is some(entry) and @layout.visible.has(entry)
 }
 
 // Returns the visible entry that hides the key's entry, or the strongest of them if several do.
@@ -159,7 +176,7 @@ pub fn SpacedMap.hidden_by(self, key: K) -> Entry<K>? {
     }
   }
 
-  @layout.hider_of(try @entry(key))
+  @layout.hider_of(try @ranked(key))?.plain
 }
 
 // Says how far to zoom in to be sure of seeing the key's entry. That's the largest span, up to the
@@ -172,7 +189,7 @@ pub fn SpacedMap.clear_span(self, key: K) -> Extent? {
     (result is some(clear) and span <= clear) == (span <= @zoom().span and @is_clear_at(key, span))
   }
 
-  @layout.clear_span(try @entry(key))
+  @layout.clear_span(try @ranked(key))
 }
 
 // Returns the visible entries, in order.
@@ -190,7 +207,7 @@ pub fn SpacedMap.visible_between(self, low: Int, high: Int) -> List<Entry<K>> {
     result.has(entry) == (@shows(entry) and low <= entry.position <= high)
   }
 
-  @layout.visible.between(low, high)
+  into_plain(@layout.visible.between(low, high))
 }
 
 // Returns all the entries, whether they're visible or hidden, in order.
@@ -208,5 +225,5 @@ pub fn SpacedMap.entries_between(self, low: Int, high: Int) -> List<Entry<K>> {
     result.has(entry) == (@holds(entry) and low <= entry.position <= high)
   }
 
-  @layout.between(low, high)
+  into_plain(@layout.between(low, high))
 }

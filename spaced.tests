@@ -196,8 +196,9 @@ fn Step.to_edit<K: Key + Ordered + Copy + Owned>(self, key_of: fn(Int) -> K) -> 
 fn compare_with_model<K: Key + Ordered + Copy + Owned>(edits: [Edit<K>]) {
   var map = SpacedMap<K, Int>.new(), kept = List<Entry<K>>(), values = Map<K, Int>()
   var zoom = Zoom { width: 1, span: 1 }
+  pins = Set<K>()
   for value, step in edits {
-    before = model.visible(kept, zoom)
+    before = model.visible(kept, pins, zoom)
     changes = match step {
       :insert(entry) => {
         kept.retain(other => other.key != entry.key)
@@ -218,7 +219,7 @@ fn compare_with_model<K: Key + Ordered + Copy + Owned>(edits: [Edit<K>]) {
       }
     }
 
-    after = model.visible(kept, zoom)
+    after = model.visible(kept, pins, zoom)
     expect changes.appeared == model.difference(after, before)
     expect changes.disappeared == model.difference(before, after)
     expect map.visible() == after and map.entries() == model.by_position(kept)
@@ -226,8 +227,8 @@ fn compare_with_model<K: Key + Ordered + Copy + Owned>(edits: [Edit<K>]) {
     for entry in kept {
       expect map.entry(entry.key) == entry and map.get(entry.key) == values.get(entry.key)
       expect map.is_visible(entry.key) == after.has(entry)
-      expect map.hidden_by(entry.key) == model.hider(after, entry, zoom)
-      expect map.clear_span(entry.key) == model.clear_span(kept, entry, zoom)
+      expect map.hidden_by(entry.key) == model.hider(after, pins, entry, zoom)
+      expect map.clear_span(entry.key) == model.clear_span(kept, pins, entry, zoom)
     }
   }
 }

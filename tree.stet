@@ -5,11 +5,10 @@
 // entry in a gap can pass over a whole crowd, or answer for it, without looking inside.
 
 import ./core/bounds { Bounds }
-import ./core/entry {
-  Entry, entries_can_be_sorted, equal_entries_are_identical, has_no_repeats, is_ascending,
-}
+import ./core/entry { is_ascending }
 import ./core/footprint { Footprint, clear_span_suits_each, safe_span }
 import ./core/gap { Gap }
+import ./core/ranked { Ranked, entries_can_be_sorted, equal_entries_are_identical, has_no_repeats }
 import ./core/z_order { entries_can_be_z_ordered, is_z_ordered, precedes, precedes_is_transitive }
 import ./core/zoom { Zoom }
 
@@ -38,7 +37,7 @@ type Node<K: Key + Ordered + Copy + Owned> {
   zoom: Zoom,
   bounds: Bounds,
   footprint: Footprint,
-  strongest: Entry<K>,
+  strongest: Ranked<K>,
   content: Content<K>,
 }
   // The node is in order, and balanced.
@@ -51,22 +50,24 @@ type Node<K: Key + Ordered + Copy + Owned> {
   }
   // What it knows about its entries is never out of date.
   claim @content.holds(@strongest)
-  claim every entry: Entry<K> {
+  claim every entry: Ranked<K> {
     if @content.holds(entry) {
-      @bounds.has(entry, @zoom) and @footprint.has(entry) and not entry.outranks(@strongest)
+      @bounds.has(entry.plain, @zoom)
+        and @footprint.has(entry.plain)
+        and not entry.outranks(@strongest)
     }
   }
 
 // A fork's left node has the entries that precede its divider, and its right node has the rest.
 type Content<K: Key + Ordered + Copy + Owned> =
-  | leaf(List<Entry<K>>)
-  | fork(Node<K>, Entry<K>, Node<K>)
+  | leaf(List<Ranked<K>>)
+  | fork(Node<K>, Ranked<K>, Node<K>)
 
-pub spec fn Tree.holds(self, entry: Entry<K>) -> Bool { @root is some(root) and root.holds(entry) }
+pub spec fn Tree.holds(self, entry: Ranked<K>) -> Bool { @root is some(root) and root.holds(entry) }
 
-spec fn Node.holds(self, entry: Entry<K>) -> Bool { @content.holds(entry) }
+spec fn Node.holds(self, entry: Ranked<K>) -> Bool { @content.holds(entry) }
 
-spec fn Content.holds(self, entry: Entry<K>) -> Bool {
+spec fn Content.holds(self, entry: Ranked<K>) -> Bool {
   match self {
     :leaf(entries) => entries.has(entry)
     :fork(left, _, right) => left.content.holds(entry) or right.content.holds(entry)
@@ -90,15 +91,15 @@ spec fn Content.size(self) -> Int {
   }
 }
 
-pub spec fn Tree.entries(self) -> [Entry<K>] {
-  claim every entry: Entry<K> { result.has(entry) == @holds(entry) }
+pub spec fn Tree.entries(self) -> [Ranked<K>] {
+  claim every entry: Ranked<K> { result.has(entry) == @holds(entry) }
   claim result.size == @size()
 
   if @root is some(root) { root.content.entries() } else { [] }
 }
 
-spec fn Content.entries(self) -> [Entry<K>] {
-  claim every entry: Entry<K> { result.has(entry) == @holds(entry) }
+spec fn Content.entries(self) -> [Ranked<K>] {
+  claim every entry: Ranked<K> { result.has(entry) == @holds(entry) }
   claim result.size == @size()
 
   match self {
@@ -119,14 +120,14 @@ proof fn height_needs_entries<K: Key + Ordered + Copy + Owned>(node: Node<K>) {
 
 spec fn divides<K: Key + Ordered + Copy + Owned>(
   left: Node<K>,
-  divider: Entry<K>,
+  divider: Ranked<K>,
   right: Node<K>,
 ) -> Bool {
   left.zoom == right.zoom
-    and (every entry: Entry<K> {
+    and (every entry: Ranked<K> {
       if left.holds(entry) { precedes(entry, divider, left.zoom) }
     })
-    and every entry: Entry<K> {
+    and every entry: Ranked<K> {
       if right.holds(entry) { not precedes(entry, divider, left.zoom) }
     }
 }
@@ -134,9 +135,9 @@ spec fn divides<K: Key + Ordered + Copy + Owned>(
 // Of three nodes in a row, either divider parts the first from the last.
 proof fn dividers_are_in_order<K: Key + Ordered + Copy + Owned>(
   left: Node<K>,
-  first: Entry<K>,
+  first: Ranked<K>,
   middle: Node<K>,
-  second: Entry<K>,
+  second: Ranked<K>,
   right: Node<K>,
 ) {
   require divides(left, first, middle), divides(middle, second, right)
@@ -154,16 +155,16 @@ proof fn dividers_are_in_order<K: Key + Ordered + Copy + Owned>(
 }
 
 pub fn Tree.new(zoom: Zoom) -> Tree<K> {
-  claim every entry: Entry<K> { not result.holds(entry) }
+  claim every entry: Ranked<K> { not result.holds(entry) }
   claim result.size() == 0 and result.zoom == zoom
 
   Tree { zoom, root: none }
 }
 
 // Builds a tree all at once, which is much faster than adding its entries one at a time.
-internal fn Tree.of(take entries: List<Entry<K>>, zoom: Zoom) -> Tree<K> {
+internal fn Tree.of(take entries: List<Ranked<K>>, zoom: Zoom) -> Tree<K> {
   proved require has_no_repeats(entries)
-  claim every entry: Entry<K> { result.holds(entry) == entries.has(entry) }
+  claim every entry: Ranked<K> { result.holds(entry) == entries.has(entry) }
   claim result.size() == entries.size and result.zoom == zoom
 
   if entries.is_empty() { return Tree.new(zoom) }
@@ -179,9 +180,9 @@ internal fn Tree.of(take entries: List<Entry<K>>, zoom: Zoom) -> Tree<K> {
 }
 
 // Adds the entry, unless it's in the tree already. Like Layout.exchange, this mustn't be `pub`.
-internal fn Tree.add(edit self, entry: Entry<K>) {
+internal fn Tree.add(edit self, entry: Ranked<K>) {
   proved require @size() <= Size.max_items()
-  claim every other: Entry<K> { @holds(other) == ((old self).holds(other) or other == entry) }
+  claim every other: Ranked<K> { @holds(other) == ((old self).holds(other) or other == entry) }
   claim @size() == (old self).size() + Int(not (old self).holds(entry))
 
   proof if @root is some(root) { height_needs_entries(root) }
@@ -192,8 +193,8 @@ internal fn Tree.add(edit self, entry: Entry<K>) {
 }
 
 // Removes the entry, if it's in the tree.
-pub fn Tree.remove(edit self, entry: Entry<K>) {
-  claim every other: Entry<K> {
+pub fn Tree.remove(edit self, entry: Ranked<K>) {
+  claim every other: Ranked<K> {
     @holds(other) == ((old self).holds(other) and other != entry)
   }
 
@@ -202,16 +203,16 @@ pub fn Tree.remove(edit self, entry: Entry<K>) {
   if @root.take() is some(root) { @root = root.without(entry, max_height) }
 }
 
-pub fn Tree.has(self, entry: Entry<K>) -> Bool {
+pub fn Tree.has(self, entry: Ranked<K>) -> Bool {
   claim result == @holds(entry)
 
   @root is some(root) and root.has(entry, max_height)
 }
 
 // Returns the entries whose positions are from `low` to `high` inclusive, in order.
-pub fn Tree.between(self, low: Int, high: Int) -> List<Entry<K>> {
-  claim every entry: Entry<K> {
-    result.has(entry) == (@holds(entry) and low <= entry.position <= high)
+pub fn Tree.between(self, low: Int, high: Int) -> List<Ranked<K>> {
+  claim every entry: Ranked<K> {
+    result.has(entry) == (@holds(entry) and low <= entry.plain.position <= high)
   }
 
   claim is_ascending(result)
@@ -220,8 +221,8 @@ pub fn Tree.between(self, low: Int, high: Int) -> List<Entry<K>> {
 }
 
 // Returns the entries that the other tree doesn't have, in order.
-pub fn Tree.difference(self, other: Tree<K>) -> List<Entry<K>> {
-  claim every entry: Entry<K> {
+pub fn Tree.difference(self, other: Tree<K>) -> List<Ranked<K>> {
+  claim every entry: Ranked<K> {
     result.has(entry) == (@holds(entry) and not other.holds(entry))
   }
 
@@ -231,14 +232,14 @@ pub fn Tree.difference(self, other: Tree<K>) -> List<Entry<K>> {
 }
 
 // Returns the entries that are in the gap, in order.
-pub fn Tree.all_in(self, gap: Gap<K>) -> List<Entry<K>> {
-  claim every entry: Entry<K> {
-    result.has(entry) == (@holds(entry) and gap.has(entry, @zoom))
+pub fn Tree.all_in(self, gap: Gap<K>) -> List<Ranked<K>> {
+  claim every entry: Ranked<K> {
+    result.has(entry) == (@holds(entry) and gap.has(entry.plain, @zoom))
   }
 
   claim is_ascending(result)
 
-  var found = List<Entry<K>>()
+  var found = List<Ranked<K>>()
   if @root is some(root) { root.collect(gap, edit found, max_height) }
   proof entries_can_be_sorted(found)
   found.sort()
@@ -246,37 +247,37 @@ pub fn Tree.all_in(self, gap: Gap<K>) -> List<Entry<K>> {
 }
 
 // Returns the entry that outranks all the others in the gap, or none if the gap has none.
-pub fn Tree.strongest_in(self, gap: Gap<K>) -> Entry<K>? {
-  claim if result is some(found) { @holds(found) and gap.has(found, @zoom) }
-  claim every entry: Entry<K> {
-    if @holds(entry) and gap.has(entry, @zoom) {
+pub fn Tree.strongest_in(self, gap: Gap<K>) -> Ranked<K>? {
+  claim if result is some(found) { @holds(found) and gap.has(found.plain, @zoom) }
+  claim every entry: Ranked<K> {
+    if @holds(entry) and gap.has(entry.plain, @zoom) {
       result is some(found) and not entry.outranks(found)
     }
   }
 
-  var best: Entry<K>? = none
+  var best: Ranked<K>? = none
   if @root is some(root) { root.search(gap, edit best, max_height) }
   best
 }
 
 // Of the entries that would hide this one, returns one of those that stand nearest to `target`.
-pub fn Tree.nearest_hider(self, entry: Entry<K>, target: Int) -> Entry<K>? {
+pub fn Tree.nearest_hider(self, entry: Ranked<K>, target: Int) -> Ranked<K>? {
   claim if result is some(found) { @holds(found) and found.hides(entry, @zoom) }
-  claim every other: Entry<K> {
+  claim every other: Ranked<K> {
     if @holds(other) and other.hides(entry, @zoom) { result is not none }
   }
 
-  var best: Entry<K>? = none
+  var best: Ranked<K>? = none
   if @root is some(root) { root.search_hiders(entry, target, edit best, max_height) }
   best
 }
 
 // Lowers `span` just until none of the entries could hide this one, or to 0 if that's impossible.
-pub fn Tree.narrow_span(self, entry: Entry<K>, edit span: Int) {
+pub fn Tree.narrow_span(self, entry: Ranked<K>, edit span: Int) {
   claim span <= old span
   claim span == old span
-    or any rival: Entry<K> { @holds(rival) and span == safe_span(entry, rival, @zoom) }
-  claim every rival: Entry<K> {
+    or any rival: Ranked<K> { @holds(rival) and span == safe_span(entry, rival, @zoom) }
+  claim every rival: Ranked<K> {
     if @holds(rival) and rival.outranks(entry) { span <= safe_span(entry, rival, @zoom) }
   }
 
@@ -289,11 +290,11 @@ spec fn capacity(height: Int) -> Int {
 }
 
 // Halves the entries until they fit in leaves, so the node is as short as it can be.
-fn Node.of(entries: [Entry<K>], zoom: Zoom, levels: Height) -> Node<K> {
+fn Node.of(entries: [Ranked<K>], zoom: Zoom, levels: Height) -> Node<K> {
   require entries.size > 0
   proved require is_z_ordered(entries, zoom) and entries.size <= capacity(levels)
   decreases levels
-  claim every entry: Entry<K> { result.holds(entry) == entries.has(entry) }
+  claim every entry: Ranked<K> { result.holds(entry) == entries.has(entry) }
   claim result.height <= levels and result.size() == entries.size and result.zoom == zoom
   claim entries.size <= capacity(result.height)
   claim result.height == 0 or entries.size > capacity(result.height - 1)
@@ -305,23 +306,25 @@ fn Node.of(entries: [Entry<K>], zoom: Zoom, levels: Height) -> Node<K> {
   Node.fork(left, entries[half], right)
 }
 
-fn Node.leaf(take entries: List<Entry<K>>, zoom: Zoom) -> Node<K> {
+fn Node.leaf(take entries: List<Ranked<K>>, zoom: Zoom) -> Node<K> {
   require entries.size > 0
   proved require is_z_ordered(entries, zoom)
-  claim every entry: Entry<K> { result.holds(entry) == entries.has(entry) }
+  claim every entry: Ranked<K> { result.holds(entry) == entries.has(entry) }
   claim result.height == 0 and result.size() == entries.size and result.zoom == zoom
 
   proof equal_entries_are_identical<K>()
-  var bounds = Bounds.of(entries[0], zoom), footprint = Footprint.of(entries[0]), strongest = 0
+  var bounds = Bounds.of(entries[0].plain, zoom)
+  var footprint = Footprint.of(entries[0].plain)
+  var strongest = 0
   for at, entry in entries {
     invariant every done in 0..at {
-      bounds.has(entries[done], zoom)
-        and footprint.has(entries[done])
+      bounds.has(entries[done].plain, zoom)
+        and footprint.has(entries[done].plain)
         and not entries[done].outranks(entries[strongest])
     }
 
-    bounds = bounds.hull(Bounds.of(entry, zoom))
-    footprint = footprint.hull(Footprint.of(entry))
+    bounds = bounds.hull(Bounds.of(entry.plain, zoom))
+    footprint = footprint.hull(Footprint.of(entry.plain))
     if entry.outranks(entries[strongest]) { strongest = at }
   }
 
@@ -335,10 +338,10 @@ fn Node.leaf(take entries: List<Entry<K>>, zoom: Zoom) -> Node<K> {
   }
 }
 
-fn Node.fork(take left: Node<K>, take divider: Entry<K>, take right: Node<K>) -> Node<K> {
+fn Node.fork(take left: Node<K>, take divider: Ranked<K>, take right: Node<K>) -> Node<K> {
   proved require divides(left, divider, right) and -1 <= left.height - right.height <= 1
   proved require max(left.height, right.height) < max_height
-  claim every entry: Entry<K> {
+  claim every entry: Ranked<K> {
     result.holds(entry) == (left.holds(entry) or right.holds(entry))
   }
 
@@ -360,12 +363,12 @@ fn Node.fork(take left: Node<K>, take divider: Entry<K>, take right: Node<K>) ->
 }
 
 // Makes a fork, and rotates it if one side is two levels taller than the other.
-fn Node.balanced(take left: Node<K>, take divider: Entry<K>, take right: Node<K>) -> Node<K> {
+fn Node.balanced(take left: Node<K>, take divider: Ranked<K>, take right: Node<K>) -> Node<K> {
   spec taller = max(old left.height, old right.height)
 
   proved require divides(left, divider, right) and -2 <= left.height - right.height <= 2
   proved require max(left.height, right.height) < max_height
-  claim every entry: Entry<K> {
+  claim every entry: Ranked<K> {
     result.holds(entry) == (left.holds(entry) or right.holds(entry))
   }
 
@@ -378,10 +381,10 @@ fn Node.balanced(take left: Node<K>, take divider: Entry<K>, take right: Node<K>
   Node.fork(left, divider, right)
 }
 
-fn Node.rotated_right(take left: Node<K>, take divider: Entry<K>, take right: Node<K>) -> Node<K> {
+fn Node.rotated_right(take left: Node<K>, take divider: Ranked<K>, take right: Node<K>) -> Node<K> {
   proved require divides(left, divider, right) and left.height == right.height + 2
   proved require left.height < max_height
-  claim every entry: Entry<K> {
+  claim every entry: Ranked<K> {
     result.holds(entry) == (left.holds(entry) or right.holds(entry))
   }
 
@@ -399,10 +402,10 @@ fn Node.rotated_right(take left: Node<K>, take divider: Entry<K>, take right: No
   Node.fork(Node.fork(outer, first, inner_left), middle, Node.fork(inner_right, divider, right))
 }
 
-fn Node.rotated_left(take left: Node<K>, take divider: Entry<K>, take right: Node<K>) -> Node<K> {
+fn Node.rotated_left(take left: Node<K>, take divider: Ranked<K>, take right: Node<K>) -> Node<K> {
   proved require divides(left, divider, right) and right.height == left.height + 2
   proved require right.height < max_height
-  claim every entry: Entry<K> {
+  claim every entry: Ranked<K> {
     result.holds(entry) == (left.holds(entry) or right.holds(entry))
   }
 
@@ -420,17 +423,17 @@ fn Node.rotated_left(take left: Node<K>, take divider: Entry<K>, take right: Nod
   Node.fork(Node.fork(left, divider, inner_left), middle, Node.fork(inner_right, last, outer))
 }
 
-fn Node.into_parts(take self) -> (Node<K>, Entry<K>, Node<K>) {
+fn Node.into_parts(take self) -> (Node<K>, Ranked<K>, Node<K>) {
   proved require @height > 0
 
   :fork(left, divider, right) = take @content else panic("only a fork has any height")
   (left, divider, right)
 }
 
-fn Node.with_entry(take self, entry: Entry<K>, levels: Height) -> Node<K> {
+fn Node.with_entry(take self, entry: Ranked<K>, levels: Height) -> Node<K> {
   proved require @height <= levels and @height < max_height
   decreases levels
-  claim every other: Entry<K> { result.holds(other) == (@holds(other) or other == entry) }
+  claim every other: Ranked<K> { result.holds(other) == (@holds(other) or other == entry) }
   claim result.size() == @size() + Int(not @holds(entry)) and result.zoom == @zoom
   claim @height <= result.height <= @height + 1
 
@@ -444,9 +447,9 @@ fn Node.with_entry(take self, entry: Entry<K>, levels: Height) -> Node<K> {
   }
 }
 
-fn Node.leaf_with(take entries: List<Entry<K>>, entry: Entry<K>, zoom: Zoom) -> Node<K> {
+fn Node.leaf_with(take entries: List<Ranked<K>>, entry: Ranked<K>, zoom: Zoom) -> Node<K> {
   proved require is_z_ordered(entries, zoom)
-  claim every other: Entry<K> {
+  claim every other: Ranked<K> {
     result.holds(other) == (entries.has(other) or other == entry)
   }
 
@@ -471,10 +474,10 @@ fn Node.leaf_with(take entries: List<Entry<K>>, entry: Entry<K>, zoom: Zoom) -> 
 }
 
 // Returns none if that was the node's only entry.
-fn Node.without(take self, entry: Entry<K>, levels: Height) -> Node<K>? {
+fn Node.without(take self, entry: Ranked<K>, levels: Height) -> Node<K>? {
   proved require @height <= levels
   decreases levels
-  claim every other: Entry<K> {
+  claim every other: Ranked<K> {
     (result is some(node) and node.holds(other)) == (@holds(other) and other != entry)
   }
 
@@ -494,9 +497,9 @@ fn Node.without(take self, entry: Entry<K>, levels: Height) -> Node<K>? {
   }
 }
 
-fn Node.leaf_without(take entries: List<Entry<K>>, entry: Entry<K>, zoom: Zoom) -> Node<K>? {
+fn Node.leaf_without(take entries: List<Ranked<K>>, entry: Ranked<K>, zoom: Zoom) -> Node<K>? {
   proved require is_z_ordered(entries, zoom)
-  claim every other: Entry<K> {
+  claim every other: Ranked<K> {
     (result is some(node) and node.holds(other)) == (entries.has(other) and other != entry)
   }
 
@@ -507,7 +510,7 @@ fn Node.leaf_without(take entries: List<Entry<K>>, entry: Entry<K>, zoom: Zoom) 
   if entries.is_empty() { none } else { Node.leaf(entries, zoom) }
 }
 
-fn Node.has(self, entry: Entry<K>, levels: Height) -> Bool {
+fn Node.has(self, entry: Ranked<K>, levels: Height) -> Bool {
   proved require @height <= levels
   decreases levels
   claim result == @holds(entry)
@@ -522,21 +525,21 @@ fn Node.has(self, entry: Entry<K>, levels: Height) -> Bool {
   }
 }
 
-fn Node.collect(self, gap: Gap<K>, edit found: List<Entry<K>>, levels: Height) {
+fn Node.collect(self, gap: Gap<K>, edit found: List<Ranked<K>>, levels: Height) {
   proved require @height <= levels
   decreases levels
   proved require has_no_repeats(found)
   proved require every earlier in found { not @holds(earlier) }
   claim has_no_repeats(found)
-  claim every entry: Entry<K> {
-    found.has(entry) == ((old found).has(entry) or (@holds(entry) and gap.has(entry, @zoom)))
+  claim every entry: Ranked<K> {
+    found.has(entry) == ((old found).has(entry) or (@holds(entry) and gap.has(entry.plain, @zoom)))
   }
 
   if not gap.may_have_any(@bounds, @zoom) { return }
 
   prove if @content is :leaf(entries) { has_no_repeats(entries) }
   match @content {
-    :leaf(entries) => found.append(entries.filter(entry => gap.has(entry, @zoom)))
+    :leaf(entries) => found.append(entries.filter(entry => gap.has(entry.plain, @zoom)))
     :fork(left, _, right) => {
       left.collect(gap, edit found, below(levels))
       right.collect(gap, edit found, below(levels))
@@ -545,18 +548,20 @@ fn Node.collect(self, gap: Gap<K>, edit found: List<Entry<K>>, levels: Height) {
 }
 
 // Replaces `best` with this node's strongest entry in the gap, if that's stronger.
-fn Node.search(self, gap: Gap<K>, edit best: Entry<K>?, levels: Height) {
+fn Node.search(self, gap: Gap<K>, edit best: Ranked<K>?, levels: Height) {
   proved require @height <= levels
   decreases levels
-  claim best == old best or (best is some(found) and @holds(found) and gap.has(found, @zoom))
+  claim best == old best or (best is some(found) and @holds(found) and gap.has(found.plain, @zoom))
   claim if (old best) is some(rival) { best is some(found) and not rival.outranks(found) }
-  claim every entry: Entry<K> {
-    if @holds(entry) and gap.has(entry, @zoom) { best is some(found) and not entry.outranks(found) }
+  claim every entry: Ranked<K> {
+    if @holds(entry) and gap.has(entry.plain, @zoom) {
+      best is some(found) and not entry.outranks(found)
+    }
   }
 
   if best is some(rival) and not @strongest.outranks(rival) { return }
   if not gap.may_have_any(@bounds, @zoom) { return }
-  if gap.has(@strongest, @zoom) {
+  if gap.has(@strongest.plain, @zoom) {
     best = @strongest
     return
   }
@@ -575,40 +580,43 @@ fn Node.search(self, gap: Gap<K>, edit best: Entry<K>?, levels: Height) {
 }
 
 fn search_list<K: Key + Ordered + Copy + Owned>(
-  entries: [Entry<K>],
+  entries: [Ranked<K>],
   gap: Gap<K>,
   zoom: Zoom,
-  edit best: Entry<K>?,
+  edit best: Ranked<K>?,
 ) {
-  claim best == old best or (best is some(found) and entries.has(found) and gap.has(found, zoom))
+  claim best == old best
+    or (best is some(found) and entries.has(found) and gap.has(found.plain, zoom))
   claim if (old best) is some(rival) { best is some(found) and not rival.outranks(found) }
-  claim every entry: Entry<K> {
-    if entries.has(entry) and gap.has(entry, zoom) {
+  claim every entry: Ranked<K> {
+    if entries.has(entry) and gap.has(entry.plain, zoom) {
       best is some(found) and not entry.outranks(found)
     }
   }
 
   for entry in entries {
     if best is some(rival) and not entry.outranks(rival) { continue }
-    if gap.has(entry, zoom) { best = entry }
+    if gap.has(entry.plain, zoom) { best = entry }
   }
 }
 
 // Replaces `best` with this node's nearest hider of the entry, if that's nearer.
-fn Node.search_hiders(self, entry: Entry<K>, target: Int, edit best: Entry<K>?, levels: Height) {
+fn Node.search_hiders(self, entry: Ranked<K>, target: Int, edit best: Ranked<K>?, levels: Height) {
   proved require @height <= levels
   decreases levels
   claim best == old best or (best is some(found) and @holds(found) and found.hides(entry, @zoom))
-  claim every other: Entry<K> {
+  claim every other: Ranked<K> {
     if @holds(other) and other.hides(entry, @zoom) { best is not none }
   }
 
   if not (@strongest.outranks(entry) and is_nearer(@footprint, best, target)) { return }
-  if not @bounds.may_be_too_close_to(entry, @zoom) { return }
+  if not @bounds.may_be_too_close_to(entry.plain, @zoom) { return }
 
   match @content {
     :leaf(entries) => for other in entries {
-      if other.hides(entry, @zoom) and is_nearer(Footprint.of(other), best, target) { best = other }
+      if other.hides(entry, @zoom) and is_nearer(Footprint.of(other.plain), best, target) {
+        best = other
+      }
     }
     :fork(left, _, right) => if right.footprint.distance_to(target)
         < left.footprint.distance_to(target) {
@@ -623,35 +631,35 @@ fn Node.search_hiders(self, entry: Entry<K>, target: Int, edit best: Entry<K>?, 
 
 fn is_nearer<K: Key + Ordered + Copy + Owned>(
   group: Footprint,
-  best: Entry<K>?,
+  best: Ranked<K>?,
   target: Int,
 ) -> Bool {
   rival = best else return true
-  group.distance_to(target) < Footprint.of(rival).distance_to(target)
+  group.distance_to(target) < Footprint.of(rival.plain).distance_to(target)
 }
 
-fn Node.narrow_span(self, entry: Entry<K>, edit span: Int, levels: Height) {
+fn Node.narrow_span(self, entry: Ranked<K>, edit span: Int, levels: Height) {
   proved require @height <= levels
   decreases levels
   claim span <= old span
   claim span == old span
-    or any rival: Entry<K> { @holds(rival) and span == safe_span(entry, rival, @zoom) }
-  claim every rival: Entry<K> {
+    or any rival: Ranked<K> { @holds(rival) and span == safe_span(entry, rival, @zoom) }
+  claim every rival: Ranked<K> {
     if @holds(rival) and rival.outranks(entry) { span <= safe_span(entry, rival, @zoom) }
   }
 
   proof clear_span_suits_each(@footprint, entry, @zoom)
-  if not @strongest.outranks(entry) or @footprint.clear_span(entry, @zoom) >= span { return }
+  if not @strongest.outranks(entry) or @footprint.clear_span(entry.plain, @zoom) >= span { return }
 
   match @content {
     :leaf(entries) => for rival in entries {
       if rival.outranks(entry) {
-        span = min(span, Footprint.of(rival).clear_span(entry, @zoom))
+        span = min(span, Footprint.of(rival.plain).clear_span(entry.plain, @zoom))
       }
     }
     // The side that may need the smaller span goes first, since that often rules out the other.
-    :fork(left, _, right) => if right.footprint.clear_span(entry, @zoom)
-        < left.footprint.clear_span(entry, @zoom) {
+    :fork(left, _, right) => if right.footprint.clear_span(entry.plain, @zoom)
+        < left.footprint.clear_span(entry.plain, @zoom) {
       right.narrow_span(entry, edit span, below(levels))
       left.narrow_span(entry, edit span, below(levels))
     } else {

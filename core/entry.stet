@@ -51,34 +51,8 @@ pub fn Entry.hides(self, other: Entry<K>, zoom: Zoom = unzoomed) -> Bool {
 }
 
 // Whether the entries are in order, with none of them twice.
-pub spec fn is_ascending<K: Key + Ordered + Copy + Owned>(entries: [Entry<K>]) -> Bool {
+pub spec fn is_ascending<T: Ordered>(entries: [T]) -> Bool {
   every j in 0..entries.size {
     every i in 0..j { entries[i] < entries[j] }
   }
-}
-
-pub spec fn has_no_repeats<K: Key + Ordered + Copy + Owned>(entries: [Entry<K>]) -> Bool {
-  every j in 0..entries.size {
-    every i in 0..j { entries[i] != entries[j] }
-  }
-}
-
-// The prover needs these facts spelled out if the key holds a list.
-pub proof fn equal_entries_are_identical<K: Key + Ordered + Copy + Owned>() {
-  claim every a: Entry<K> {
-    every b: Entry<K> { (a == b) == identical(a, b) }
-  }
-}
-
-pub proof fn outranks_is_transitive<K: Key + Ordered + Copy + Owned>(middle: Entry<K>) {
-  claim every a: Entry<K> {
-    every b: Entry<K> {
-      if a.outranks(middle) and middle.outranks(b) { a.outranks(b) }
-    }
-  }
-}
-
-pub proof fn entries_can_be_sorted<K: Key + Ordered + Copy + Owned>(entries: [Entry<K>]) {
-  claim is_strict_weak_order(entries, (a, b) => a < b)
-  claim is_strict_weak_order(entries, (a, b) => a.outranks(b))
 }

@@ -2,6 +2,7 @@
 // every zoom.
 
 import ./entry { Clearance, Entry }
+import ./ranked { Ranked }
 import ./zoom { Extent, Zoom }
 
 pub data Footprint { first: Int, last: Int, widest: Clearance }
@@ -42,27 +43,31 @@ pub fn Footprint.clear_span<K: Key + Ordered + Copy + Owned>(
 
 // The largest span, up to the zoom's, at which `rival` couldn't hide the entry, or else 0.
 pub spec fn safe_span<K: Key + Ordered + Copy + Owned>(
-  entry: Entry<K>,
-  rival: Entry<K>,
+  entry: Ranked<K>,
+  rival: Ranked<K>,
   zoom: Zoom,
 ) -> Int {
-  if rival.outranks(entry) { Footprint.of(rival).clear_span(entry, zoom) } else { zoom.span }
+  if rival.outranks(entry) {
+    Footprint.of(rival.plain).clear_span(entry.plain, zoom)
+  } else {
+    zoom.span
+  }
 }
 
 pub proof fn clear_span_suits_each<K: Key + Ordered + Copy + Owned>(
   group: Footprint,
-  entry: Entry<K>,
+  entry: Ranked<K>,
   zoom: Zoom,
 ) {
-  claim every rival: Entry<K> {
-    if group.has(rival) {
-      group.clear_span(entry, zoom) <= safe_span(entry, rival, zoom)
+  claim every rival: Ranked<K> {
+    if group.has(rival.plain) {
+      group.clear_span(entry.plain, zoom) <= safe_span(entry, rival, zoom)
     }
   }
 }
 
-pub proof fn safe_span_is_exact<K: Key + Ordered + Copy + Owned>(entry: Entry<K>, zoom: Zoom) {
-  claim every rival: Entry<K> {
+pub proof fn safe_span_is_exact<K: Key + Ordered + Copy + Owned>(entry: Ranked<K>, zoom: Zoom) {
+  claim every rival: Ranked<K> {
     every span: Extent {
       (span <= safe_span(entry, rival, zoom))
         == (span <= zoom.span and not rival.hides(entry, Zoom { width: zoom.width, span }))

@@ -1,13 +1,13 @@
 // The hidden entries that an edit has yet to consider, strongest first. A whole gap takes one place
 // in the queue, however many entries are in it.
 
-import ./entry { Entry, equal_entries_are_identical }
 import ./gap { Gap }
+import ./ranked { Ranked, equal_entries_are_identical }
 import ./zoom { Zoom }
 import ../tree { Tree }
 
 // An entry that may have to appear. If it's the strongest in a gap, the others wait behind it.
-pub data Candidate<K: Key + Ordered + Copy + Owned> { entry: Entry<K>, gap: Gap<K>? }
+pub data Candidate<K: Key + Ordered + Copy + Owned> { entry: Ranked<K>, gap: Gap<K>? }
 
 fn Candidate.goes_before(self, other: Candidate<K>) -> Bool { @entry.outranks(other.entry) }
 
@@ -22,8 +22,9 @@ pub type Queue<K: Key + Ordered + Copy + Owned> {
   claim is_heap(@heap.items(), (a, b) => a.goes_before(b))
 
 // Whether the entry is this candidate, or waits behind it.
-pub spec fn Candidate.covers(self, entry: Entry<K>, zoom: Zoom) -> Bool {
-  entry == @entry or (@gap is some(gap) and gap.has(entry, zoom) and not entry.outranks(@entry))
+pub spec fn Candidate.covers(self, entry: Ranked<K>, zoom: Zoom) -> Bool {
+  entry == @entry
+    or (@gap is some(gap) and gap.has(entry.plain, zoom) and not entry.outranks(@entry))
 }
 
 proof fn covers_nothing_stronger<K: Key + Ordered + Copy + Owned>(
@@ -32,18 +33,18 @@ proof fn covers_nothing_stronger<K: Key + Ordered + Copy + Owned>(
   zoom: Zoom,
 ) {
   require not later.goes_before(first)
-  claim every entry: Entry<K> {
+  claim every entry: Ranked<K> {
     if later.covers(entry, zoom) { not entry.outranks(first.entry) }
   }
 }
 
-pub spec fn Queue.covers(self, entry: Entry<K>) -> Bool {
+pub spec fn Queue.covers(self, entry: Ranked<K>) -> Bool {
   opaque
   any candidate in @heap.items() { candidate.covers(entry, @zoom) }
 }
 
 // Whether the entry is itself one of the candidates.
-pub spec fn Queue.offers(self, entry: Entry<K>) -> Bool {
+pub spec fn Queue.offers(self, entry: Ranked<K>) -> Bool {
   opaque
   any candidate in @heap.items() { candidate.entry == entry }
 }
@@ -51,35 +52,35 @@ pub spec fn Queue.offers(self, entry: Entry<K>) -> Bool {
 // Whether the queue has lost nothing since `before`, and has gained only entries of `hidden`.
 pub spec fn Queue.grew_from(self, before: Queue<K>, hidden: Tree<K>) -> Bool {
   @zoom == before.zoom
-    and (every entry: Entry<K> {
+    and (every entry: Ranked<K> {
       if before.covers(entry) { @covers(entry) }
     })
-    and every entry: Entry<K> {
+    and every entry: Ranked<K> {
       if @offers(entry) { before.offers(entry) or hidden.holds(entry) }
     }
 }
 
 pub fn Queue.new(zoom: Zoom) -> Queue<K> {
   claim result.zoom == zoom
-  claim every entry: Entry<K> { not result.offers(entry) }
+  claim every entry: Ranked<K> { not result.offers(entry) }
 
   Queue { zoom, heap: Heap() }
 }
 
 pub fn Queue.is_empty(self) -> Bool {
   claim if result {
-    every entry: Entry<K> { not @covers(entry) }
+    every entry: Ranked<K> { not @covers(entry) }
   }
 
   @heap.peek() is none
 }
 
 pub fn Queue.push(edit self, take candidate: Candidate<K>) {
-  claim every entry: Entry<K> {
+  claim every entry: Ranked<K> {
     if (old self).covers(entry) or candidate.covers(entry, @zoom) { @covers(entry) }
   }
 
-  claim every entry: Entry<K> {
+  claim every entry: Ranked<K> {
     if @offers(entry) { (old self).offers(entry) or entry == candidate.entry }
   }
 
@@ -89,7 +90,7 @@ pub fn Queue.push(edit self, take candidate: Candidate<K>) {
 
 pub fn Queue.pop(edit self) -> Candidate<K>? {
   claim if result is some(first) { (old self).offers(first.entry) }
-  claim every entry: Entry<K> {
+  claim every entry: Ranked<K> {
     if (old self).covers(entry) {
       result is some(first)
         and not entry.outranks(first.entry)
@@ -97,7 +98,7 @@ pub fn Queue.pop(edit self) -> Candidate<K>? {
     }
   }
 
-  claim every entry: Entry<K> {
+  claim every entry: Ranked<K> {
     if @offers(entry) { (old self).offers(entry) }
   }
 
@@ -107,7 +108,7 @@ pub fn Queue.pop(edit self) -> Candidate<K>? {
 
   // Without this step, an importer's proof fails for some keys that hold a list.
   prove every candidate in (old @heap).items() {
-    popped is some(first) and every entry: Entry<K> {
+    popped is some(first) and every entry: Ranked<K> {
       if candidate.covers(entry, @zoom) { not entry.outranks(first.entry) }
     }
   } by {
@@ -120,26 +121,28 @@ pub fn Queue.pop(edit self) -> Candidate<K>? {
 // Queues the hidden entries that are in the gap.
 pub fn Queue.add_gap(edit self, hidden: Tree<K>, take gap: Gap<K>) {
   claim @grew_from(old self, hidden)
-  claim every entry: Entry<K> {
-    if hidden.zoom == @zoom and hidden.holds(entry) and gap.has(entry, @zoom) { @covers(entry) }
+  claim every entry: Ranked<K> {
+    if hidden.zoom == @zoom and hidden.holds(entry) and gap.has(entry.plain, @zoom) {
+      @covers(entry)
+    }
   }
 
   if hidden.strongest_in(gap) is some(entry) { @push(Candidate { entry, gap }) }
 }
 
 // Queues the hidden entries that are in the gap, apart from those that are too close to `wall`.
-pub fn Queue.add_remainder(edit self, hidden: Tree<K>, gap: Gap<K>, wall: Entry<K>) {
+pub fn Queue.add_remainder(edit self, hidden: Tree<K>, gap: Gap<K>, wall: Ranked<K>) {
   claim @grew_from(old self, hidden)
-  claim every entry: Entry<K> {
+  claim every entry: Ranked<K> {
     if hidden.zoom == @zoom
         and hidden.holds(entry)
-        and gap.has(entry, @zoom)
+        and gap.has(entry.plain, @zoom)
         and not wall.is_too_close_to(entry, @zoom) {
       @covers(entry)
     }
   }
 
-  (before, after) = gap.split_at(wall, @zoom)
+  (before, after) = gap.split_at(wall.plain, @zoom)
   @add_gap(hidden, before)
   @add_gap(hidden, after)
 }

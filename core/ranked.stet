@@ -22,3 +22,39 @@ pub fn Ranked.is_too_close_to(self, other: Ranked<K>, zoom: Zoom) -> Bool {
 pub fn Ranked.hides(self, other: Ranked<K>, zoom: Zoom) -> Bool {
   @is_too_close_to(other, zoom) and @outranks(other)
 }
+
+// Returns the entries as they were inserted. Unlike `map`, it doesn't copy their keys.
+pub fn into_plain<K: Key + Ordered + Copy + Owned>(
+  take entries: List<Ranked<K>>,
+) -> List<Entry<K>> {
+  var plain = List<Entry<K>>()
+  plain.reserve(entries.size)
+  for entry in take entries { plain.push(take entry.plain) }
+  plain
+}
+
+pub spec fn has_no_repeats<K: Key + Ordered + Copy + Owned>(entries: [Ranked<K>]) -> Bool {
+  every j in 0..entries.size {
+    every i in 0..j { entries[i] != entries[j] }
+  }
+}
+
+// The prover needs these facts spelled out if the key holds a list.
+pub proof fn equal_entries_are_identical<K: Key + Ordered + Copy + Owned>() {
+  claim every a: Ranked<K> {
+    every b: Ranked<K> { (a == b) == identical(a, b) }
+  }
+}
+
+pub proof fn outranks_is_transitive<K: Key + Ordered + Copy + Owned>(middle: Ranked<K>) {
+  claim every a: Ranked<K> {
+    every b: Ranked<K> {
+      if a.outranks(middle) and middle.outranks(b) { a.outranks(b) }
+    }
+  }
+}
+
+pub proof fn entries_can_be_sorted<K: Key + Ordered + Copy + Owned>(entries: [Ranked<K>]) {
+  claim is_strict_weak_order(entries, (a, b) => a < b)
+  claim is_strict_weak_order(entries, (a, b) => a.outranks(b))
+}

@@ -2,43 +2,49 @@
 // so entries that are near each other in the order tend to be alike in both. In order of position
 // alone, wide and narrow entries would share each node, and its bounds would rule nothing out.
 
-import ./entry { Entry, entries_can_be_sorted, equal_entries_are_identical }
+import ./ranked { Ranked, entries_can_be_sorted, equal_entries_are_identical }
 import ./zoom { Zoom }
 
-pub fn precedes<K: Key + Ordered + Copy + Owned>(a: Entry<K>, b: Entry<K>, zoom: Zoom) -> Bool {
-  spec first = z_value(a.position, a.clearance, zoom)
-  spec second = z_value(b.position, b.clearance, zoom)
+pub fn precedes<K: Key + Ordered + Copy + Owned>(a: Ranked<K>, b: Ranked<K>, zoom: Zoom) -> Bool {
+  spec first = z_value(a.plain.position, a.plain.clearance, zoom)
+  spec second = z_value(b.plain.position, b.plain.clearance, zoom)
 
   claim result == (first < second or (first == second and a < b))
 
-  (here, there) = (Cell.of(a.position, a.clearance, zoom), Cell.of(b.position, b.clearance, zoom))
+  (here, there) = (
+    Cell.of(a.plain.position, a.plain.clearance, zoom),
+    Cell.of(b.plain.position, b.plain.clearance, zoom),
+  )
   proof cells_are_in_order(here, there)
   if here != there { return here.precedes(there) }
 
   // Rounding can put wide and narrow entries in one cell, and they still mustn't be mixed.
-  if a.clearance != b.clearance { a.clearance < b.clearance } else { a < b }
+  if a.plain.clearance != b.plain.clearance { a.plain.clearance < b.plain.clearance } else { a < b }
 }
 
 // Whether the entries are in that order, with none of them twice.
-pub spec fn is_z_ordered<K: Key + Ordered + Copy + Owned>(entries: [Entry<K>], zoom: Zoom) -> Bool {
+pub spec fn is_z_ordered<K: Key + Ordered + Copy + Owned>(
+  entries: [Ranked<K>],
+  zoom: Zoom,
+) -> Bool {
   every j in 0..entries.size {
     every i in 0..j { precedes(entries[i], entries[j], zoom) }
   }
 }
 
 pub proof fn precedes_is_transitive<K: Key + Ordered + Copy + Owned>(
-  a: Entry<K>,
-  b: Entry<K>,
+  a: Ranked<K>,
+  b: Ranked<K>,
   zoom: Zoom,
 ) {
   require precedes(a, b, zoom)
-  claim every entry: Entry<K> {
+  claim every entry: Ranked<K> {
     if precedes(entry, a, zoom) { precedes(entry, b, zoom) }
   }
 }
 
 pub proof fn entries_can_be_z_ordered<K: Key + Ordered + Copy + Owned>(
-  entries: [Entry<K>],
+  entries: [Ranked<K>],
   zoom: Zoom,
 ) {
   claim is_strict_weak_order(entries, (a, b) => precedes(a, b, zoom))

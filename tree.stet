@@ -539,7 +539,9 @@ fn Node.collect(self, gap: Gap<K>, edit found: List<Ranked<K>>, levels: Height) 
 
   prove if @content is :leaf(entries) { has_no_repeats(entries) }
   match @content {
-    :leaf(entries) => found.append(entries.filter(entry => gap.has(entry.plain, @zoom)))
+    :leaf(entries) => for entry in entries {
+      if gap.has(entry.plain, @zoom) { found.push(entry) }
+    }
     :fork(left, _, right) => {
       left.collect(gap, edit found, below(levels))
       right.collect(gap, edit found, below(levels))

@@ -2,7 +2,8 @@
 // on a timeline or the labels along an axis.
 //
 // The map keeps every entry. The visible ones are those that you'd get by admitting them in order
-// of rank, and passing over each that's too close to one that was admitted already.
+// of rank, and passing over each that's too close to one that was admitted already. Pinned
+// entries rank above all the others.
 
 pub module
 
@@ -95,19 +96,20 @@ pub fn SpacedMap.new() -> SpacedMap<K, V> {
 
 // Adds an entry and its value, in place of any that has the same key. If a visible entry is
 // replaced by a different one, the old one disappears, and the new one appears if there's room.
+// A key that's pinned stays pinned.
 pub fn SpacedMap.insert(edit self, entry: Entry<K>, take value: V) -> ignorable Changes<K> {
   claim @entry(entry.key) == entry and identical(@get(entry.key), some(old value))
   claim @differs_only_at(entry.key, old self) and @zoom() == (old self).zoom()
   claim @size() == (old self).size() + Int((old self).entry(entry.key) is none)
   claim @changed_by(result, old self)
 
-  arriving = Ranked { plain: entry }
+  arriving = Ranked { plain: entry, is_pinned: @is_pinned(entry.key) }
   replaced = @slots.put(entry.key, Slot { entry: arriving, value })?.entry
   if replaced == arriving { return Changes<K> {} }
   Changes.of(@layout.exchange(replaced, arriving, @slots.size))
 }
 
-// Removes the key's entry and value. If the key isn't in the map, nothing changes.
+// Removes the key's entry, value and pin. If the key isn't in the map, nothing changes.
 pub fn SpacedMap.remove(edit self, key: K) -> ignorable Changes<K> {
   claim @entry(key) is none and @get(key) is none
   claim @differs_only_at(key, old self) and @zoom() == (old self).zoom()
@@ -116,6 +118,35 @@ pub fn SpacedMap.remove(edit self, key: K) -> ignorable Changes<K> {
 
   removed = @slots.swap_remove(key)?.entry
   Changes.of(@layout.exchange(removed, none, @slots.size))
+}
+
+// Pins the key, as one edit. Its entry then outranks all that aren't pinned, so it's visible unless
+// it's too close to a stronger pinned one. If the key is absent or already pinned, nothing changes.
+pub fn SpacedMap.pin(edit self, key: K) -> ignorable Changes<K> { @set_pinned(key, true) }
+
+// Ends the key's pin, as one edit. If the key isn't pinned, nothing changes.
+pub fn SpacedMap.unpin(edit self, key: K) -> ignorable Changes<K> { @set_pinned(key, false) }
+
+fn SpacedMap.set_pinned(edit self, key: K, is_pinned: Bool) -> Changes<K> {
+  edit slot = @slots.get(key) else return Changes<K> {}
+  if slot.entry.is_pinned == is_pinned { return Changes<K> {} }
+  arriving = Ranked { ..slot.entry, is_pinned }
+  leaving = replace(edit slot.entry, arriving)
+  var changes = @layout.exchange(leaving, arriving, @slots.size)
+
+  // The layout takes these for two entries, but on the screen they're one that stayed.
+  if changes.disappeared.find(leaving) is some(went)
+      and changes.appeared.find(arriving) is some(came) {
+    _ = changes.disappeared.remove(went)
+    _ = changes.appeared.remove(came)
+  }
+
+  Changes.of(changes)
+}
+
+// Returns false if the key isn't pinned, or isn't in the map.
+pub fn SpacedMap.is_pinned(self, key: K) -> Bool {
+  @slots.get(key) is some(slot) and slot.entry.is_pinned
 }
 
 // Sets the zoom, as one edit. Zooming in can hide an entry too, since a stronger one may come back

@@ -166,6 +166,105 @@ test "one zoom shows half of 100,000 entries, and zooming back hides them" {
   expect map.set_zoom(zoom_of(1, 1)) == Changes<Int> { disappeared: evens }
 }
 
+test "a pinned entry's neighbors give way, and one unpin undoes two pins" {
+  (a, b, c) = (label("a", 0, 3), label("b", 8, 2), label("c", 16, 1))
+  var map = map_of([a, b, c])
+  expect map.visible() == [a, c]
+  expect map.pin("b") == Changes<Text> { appeared: [b], disappeared: [a, c] }
+  expect map.hidden_by("a") == b and map.hidden_by("c") == b
+  expect map.pin("b") == Changes<Text> {}
+  expect map.unpin("b") == Changes<Text> { appeared: [a, c], disappeared: [b] }
+  expect not map.is_pinned("b")
+}
+
+test "a pin has knock-on effects, and ends when its key is removed" {
+  (a, b, c, d) = (label("a", 0, 1), label("b", 8, 4), label("c", 16, 3), label("d", 24, 2))
+  var map = map_of([a, b, c, d])
+  expect map.visible() == [b, d]
+  expect map.pin("a") == Changes<Text> { appeared: [a, c], disappeared: [b, d] }
+  expect map.hidden_by("d") == c
+  expect map.remove("a") == Changes<Text> { appeared: [b, d], disappeared: [a, c] }
+  expect map.insert(a, 0) == Changes<Text> {}
+  expect not map.is_pinned("a")
+}
+
+test "a pin lifts the lowest priority above the highest" {
+  (least, most) = (Int.min_value(), Int.max_value())
+  (a, b) = (label("a", 5, most, 1), label("b", 5, least, 0))
+  var map = map_of([a, b])
+  expect map.pin("b") == Changes<Text> { appeared: [b], disappeared: [a] }
+  expect map.insert(label("a", 5, most, 2), 0) == Changes<Text> {}
+  expect map.hidden_by("a") == b
+}
+
+test "a pin moves with its key" {
+  (a, c) = (label("a", 0, 3), label("c", 100, 2))
+  (here, there) = (label("b", 4, 1), label("b", 96, 1))
+  var map = map_of([a, here, c])
+  expect map.pin("b") == Changes<Text> { appeared: [here], disappeared: [a] }
+  expect map.insert(there, 0) == Changes<Text> { appeared: [a, there], disappeared: [here, c] }
+  expect map.is_pinned("b")
+}
+
+test "pinning a visible entry reports nothing, and the pin lasts through a zoom" {
+  (a, b) = (label("a", 0, 2), label("b", 50, 1))
+  var map = map_of([a, b])
+  expect map.visible() == [a, b]
+  expect map.pin("b") == Changes<Text> {}
+  expect map.is_pinned("b")
+  expect map.set_zoom(zoom_of(1, 6)) == Changes<Text> { disappeared: [a] }
+  expect map.hidden_by("a") == b
+  expect map.unpin("b") == Changes<Text> { appeared: [a], disappeared: [b] }
+}
+
+test "a pin on an absent key isn't remembered, and a needless unpin does nothing" {
+  a = label("a", 0, 2)
+  var map = map_of([])
+  expect map.pin("x") == Changes<Text> {}
+  expect map.size() == 0 and not map.is_pinned("x")
+  map.insert(a, 0)
+  map.insert(label("x", 3, 1), 0)
+  expect not map.is_pinned("x") and map.hidden_by("x") == a
+  expect map.unpin("a") == Changes<Text> {}
+  expect map.unpin("y") == Changes<Text> {}
+}
+
+test "each key has a pin of its own" {
+  (a, b, c, d) = (label("a", 0, 9), label("b", 5, 1), label("c", 100, 9), label("d", 105, 1))
+  var map = map_of([a, b, c, d])
+  map.pin("b")
+  map.pin("d")
+  expect map.is_pinned("b") and map.is_pinned("d") and map.visible() == [b, d]
+  expect map.unpin("b") == Changes<Text> { appeared: [a], disappeared: [b] }
+  expect map.is_pinned("d") and map.is_visible("d")
+}
+
+test "of two pinned entries that are too close, the stronger shows, whichever was pinned first" {
+  (a, b) = (label("a", 0, each(1, 2)), label("b", 5, 1))
+  var map = map_of([a, b])
+  for key in each(["a", "b"], ["b", "a"]) { map.pin(key) }
+  expect map.visible() == [a] and map.hidden_by("b") == a and map.is_pinned("b")
+  expect map.unpin("a") == Changes<Text> { appeared: [b], disappeared: [a] }
+}
+
+test "a pinned hider is stronger than any other" {
+  (west, east) = (label("west", -6, 0), label("east", 9, 3))
+  var map = map_of([label("town", 0, 1), west, east])
+  map.pin("west")
+  expect map.hidden_by("town") == west
+  expect map.unpin("west") == Changes<Text> {}
+  expect map.hidden_by("town") == east
+}
+
+test "a clear span counts a pinned entry as the stronger" {
+  var map = map_of([label("a", 0, 3), label("b", 8, 2)])
+  map.set_zoom(zoom_of(1000, 2000))
+  map.pin("b")
+  expect map.clear_span("a") == 800 and map.clear_span("b") == 2000
+  map.pin("a")
+  expect map.clear_span("a") == 2000 and map.clear_span("b") == 800
+}
+
 type FewKeys = Int where 0 <= it < 8
 type Small = Int where 0 <= it < 12
 type SmallExtent = Int where 1 <= it < 8
@@ -176,10 +275,17 @@ type Step =
   | insert_small(FewKeys, Small, Small, Small)
   | insert_any(FewKeys, Int, Int, Clearance)
   | remove(FewKeys)
+  | pin(FewKeys)
+  | unpin(FewKeys)
   | zoom_small(SmallExtent, SmallExtent)
   | zoom_any(Extent, Extent)
 
-type Edit<K: Key + Ordered + Copy + Owned> = insert(Entry<K>) | remove(K) | set_zoom(Zoom)
+type Edit<K: Key + Ordered + Copy + Owned> =
+  | insert(Entry<K>)
+  | remove(K)
+  | pin(K)
+  | unpin(K)
+  | set_zoom(Zoom)
 
 fn Step.to_edit<K: Key + Ordered + Copy + Owned>(self, key_of: fn(Int) -> K) -> Edit<K> {
   match self {
@@ -188,6 +294,8 @@ fn Step.to_edit<K: Key + Ordered + Copy + Owned>(self, key_of: fn(Int) -> K) -> 
     :insert_any(n, position, priority, clearance) =>
       :insert(Entry<K> { key: key_of(n), position, priority, clearance })
     :remove(n) => :remove(key_of(n))
+    :pin(n) => :pin(key_of(n))
+    :unpin(n) => :unpin(key_of(n))
     :zoom_small(width, span) => :set_zoom(Zoom { width, span })
     :zoom_any(width, span) => :set_zoom(Zoom { width, span })
   }
@@ -195,8 +303,7 @@ fn Step.to_edit<K: Key + Ordered + Copy + Owned>(self, key_of: fn(Int) -> K) -> 
 
 fn compare_with_model<K: Key + Ordered + Copy + Owned>(edits: [Edit<K>]) {
   var map = SpacedMap<K, Int>.new(), kept = List<Entry<K>>(), values = Map<K, Int>()
-  var zoom = Zoom { width: 1, span: 1 }
-  pins = Set<K>()
+  var zoom = Zoom { width: 1, span: 1 }, pins = Set<K>()
   for value, step in edits {
     before = model.visible(kept, pins, zoom)
     changes = match step {
@@ -209,9 +316,18 @@ fn compare_with_model<K: Key + Ordered + Copy + Owned>(edits: [Edit<K>]) {
       :remove(key) => {
         kept.retain(other => other.key != key)
         _ = values.swap_remove(key)
+        _ = pins.swap_remove(key)
         removal = map.remove(key)
-        expect map.entry(key) is none
+        expect map.entry(key) is none and not map.is_pinned(key)
         removal
+      }
+      :pin(key) => {
+        if values.has(key) { pins.add(key) }
+        map.pin(key)
+      }
+      :unpin(key) => {
+        _ = pins.swap_remove(key)
+        map.unpin(key)
       }
       :set_zoom(next) => {
         zoom = next
@@ -226,6 +342,7 @@ fn compare_with_model<K: Key + Ordered + Copy + Owned>(edits: [Edit<K>]) {
     expect map.size() == kept.size and map.zoom() == zoom
     for entry in kept {
       expect map.entry(entry.key) == entry and map.get(entry.key) == values.get(entry.key)
+      expect map.is_pinned(entry.key) == pins.has(entry.key)
       expect map.is_visible(entry.key) == after.has(entry)
       expect map.hidden_by(entry.key) == model.hider(after, pins, entry, zoom)
       expect map.clear_span(entry.key) == model.clear_span(kept, pins, entry, zoom)
@@ -259,6 +376,18 @@ test "a map with many leaves agrees with the model as it's zoomed, in small unit
   (unit, pixel) = (each(1, huge), each(1, huge))
   var rng = random.new(each(1, 2)), edits = List<Edit<Int>>()
   for _ in 0..300 { edits.push(random_edit(edit rng, unit, pixel)) }
+  compare_with_model(edits)
+}
+
+test "a map with many leaves agrees with the model, whether few of its keys are pinned or most" {
+  pins_in_ten = each(2, 8)
+  var rng = random.new(each(1, 2)), edits = List<Edit<Int>>()
+  for _ in 0..250 {
+    edits.push(random_edit(edit rng, 1, 1))
+    key = rng.below(120)
+    edits.push(if rng.below(10) < pins_in_ten { :pin(key) } else { :unpin(key) })
+  }
+
   compare_with_model(edits)
 }
 

@@ -32,6 +32,10 @@ for events in scattered_events row_of_events; do
   check test/scale.stet "zooming(\"\", $events(COUNT))" 1000 32 || status=1
 done
 
+for span in 30 1_000_000_000; do
+  check test/scale.stet "pinning(COUNT, $span)" 1000 32 || status=1
+done
+
 # Here a search can cost the square root of the entries, which makes the work grow 64 times.
 check test/scale.stet "ragged(COUNT)" 1000 64 || status=1
 

@@ -2,7 +2,7 @@
 // times. Its argument, if it has one, is the number of entries. growth.sh limits each shape's work.
 
 import random
-import spaced { Entry, SpacedMap, Zoom }
+import spaced { Entry, Extent, SpacedMap, Zoom }
 
 type Markers = SpacedMap<Int, ()>
 
@@ -252,6 +252,39 @@ fn searching(count: Size) {
   }
 }
 
+// Brings each entry forward and puts it back, by its priority and then by a pin. Then it pins them
+// all. The larger the span, the more of the entries hide each other.
+fn pinning(count: Size, span: Extent) {
+  var map = Markers.new(), by_priority = 0, by_pin = 0
+  map.set_zoom(Zoom { width: 1, span })
+  events = scattered_events(count)
+  for entry in events { map.insert(entry, ()) }
+
+  (title, shown) = ("pinning at span {span}", map.visible())
+  timed(
+    "{title}: raise and lower each",
+    () => for entry in events {
+      by_priority += map.insert(Entry<Int> { ..entry, priority: Int.max_value() }, ()).appeared.size
+      map.insert(entry, ())
+    },
+  )
+
+  timed(
+    "{title}: pin and unpin each",
+    () => for key in 0..count {
+      by_pin += map.pin(key).appeared.size
+      map.unpin(key)
+    },
+  )
+
+  // Only an insert reports an entry that was already showing.
+  confirm(by_pin == by_priority - shown.size)
+  timed("{title}: pin them all", () => for key in 0..count { map.pin(key) })
+  confirm(map.visible() == shown)
+  timed("{title}: unpin them all", () => for key in 0..count { map.unpin(key) })
+  confirm(map.visible() == shown)
+}
+
 fn requested_count() -> Size? {
   match Env.args() {
     [] => 50_000
@@ -278,5 +311,7 @@ fn main() -> u8 {
   zooming("events", scattered_events(count))
   zooming("row", row_of_events(count))
   searching(count)
+  pinning(count, 30)
+  pinning(count, 1_000_000_000)
   0
 }

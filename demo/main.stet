@@ -19,7 +19,8 @@ fn draw(timeline: Timeline) {
   var labels = "", years = ""
   for entry in timeline.visible() {
     column = (entry.position - first_year) * zoom.width / zoom.span
-    labels = "{labels.pad_end(column)}|{entry.key}"
+    mark = if timeline.is_pinned(entry.key) { "*" } else { "|" }
+    labels = "{labels.pad_end(column)}{mark}{entry.key}"
     years = "{years.pad_end(column, '-')}{entry.position}"
   }
 
@@ -68,5 +69,12 @@ fn main() {
   draw(timeline)
 
   zoom_to(edit timeline, "Viking")
+  draw(timeline)
+
+  // Salyut is the weaker, but Apollo gives way for as long as it's pinned.
+  report("Pin Salyut", timeline.pin("Salyut"))
+  draw(timeline)
+
+  report("Unpin Salyut", timeline.unpin("Salyut"))
   draw(timeline)
 }

@@ -19,3 +19,10 @@ test "the demo zooms out, and then in to a hidden event" {
   expect text.lines().has("         |Apollo       |Hubble")
   expect text.lines().has("Zoom in to 37 years for Viking: +Sputnik +Viking")
 }
+
+test "the demo pins a hidden event, and then unpins it" {
+  text = printed()
+  expect text.lines().has("Pin Salyut: -Apollo +Luna +Salyut")
+  expect text.lines().has("   |Sputnik      |Luna   *Salyut  |Viking               |Hubble")
+  expect text.lines().has("Unpin Salyut: -Luna -Salyut +Apollo")
+}

@@ -14,7 +14,7 @@ import ./core/gap { Gap }
 import ./core/queue { Candidate, Queue }
 import ./core/ranked {
   Ranked, entries_can_be_sorted, equal_entries_are_identical, has_no_repeats,
-  outranks_is_transitive,
+  outranks_is_transitive, sorted_entries_ascend,
 }
 import ./core/zoom { Extent, Zoom }
 import ./tree { Tree }
@@ -279,9 +279,11 @@ internal fn Layout.exchange(
   proof entries_can_be_sorted(changes.appeared)
   changes.appeared.sort()
   prove has_no_repeats(changes.appeared)
+  proof sorted_entries_ascend(changes.appeared)
   proof entries_can_be_sorted(changes.disappeared)
   changes.disappeared.sort()
   prove has_no_repeats(changes.disappeared)
+  proof sorted_entries_ascend(changes.disappeared)
   changes
 }
 

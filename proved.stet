@@ -1,5 +1,5 @@
-// SPEC.md's three rules, and laws about zooming, order, `get` and an edit's work, proved of every
-// map. This file is only here for its proofs.
+// SPEC.md's three rules, and laws about zooming, pins, order, `get` and an edit's work, proved of
+// every map. This file is only here for its proofs.
 
 // These cover the whole package. In spaced.stet, `must not panic` would make each importer's
 // release prove the claims again for its own keys, which can fail.
@@ -31,17 +31,26 @@ pub proof fn only_a_visible_entry_hides_another<K: Key + Ordered + Copy + Owned,
   claim every entry: Entry<K> {
     map.shows(entry)
       == (map.holds(entry) and not any other: Entry<K> {
-        map.shows(other) and other.is_too_close_to(entry, map.zoom()) and other.outranks(entry)
+        map.shows(other) and other.is_too_close_to(entry, map.zoom()) and map.outranks(other, entry)
       })
   }
 }
 
-// Two maps with the same entries and the same zoom show the same ones, whatever edits led to them.
+spec fn have_same_pins<K: Key + Ordered + Copy + Owned, V: Owned>(
+  a: SpacedMap<K, V>,
+  b: SpacedMap<K, V>,
+) -> Bool {
+  every key: K { a.is_pinned(key) == b.is_pinned(key) }
+}
+
+// Two maps with the same entries, pins and zoom show the same ones, whatever edits led to them.
 pub proof fn history_is_ignored<K: Key + Ordered + Copy + Owned, V: Owned>(
   a: SpacedMap<K, V>,
   b: SpacedMap<K, V>,
 ) {
-  claim if a.entries() == b.entries() and a.zoom() == b.zoom() { a.visible() == b.visible() } by {
+  claim if a.entries() == b.entries() and have_same_pins(a, b) and a.zoom() == b.zoom() {
+    a.visible() == b.visible()
+  } by {
     prove every entry: Entry<K> { a.shows(entry) == b.shows(entry) } by {
       agree_on(a, b, a.entries(), entry)
     }
@@ -58,33 +67,34 @@ proof fn agree_on<K: Key + Ordered + Copy + Owned, V: Owned>(
   all: [Entry<K>],
   entry: Entry<K>,
 ) {
-  require a.zoom() == b.zoom()
+  require have_same_pins(a, b) and a.zoom() == b.zoom()
   require every other: Entry<K> {
     a.holds(other) == all.has(other) and b.holds(other) == all.has(other)
   }
 
-  decreases all.count(other => other.outranks(entry))
+  decreases all.count(other => a.outranks(other, entry))
   claim a.shows(entry) == b.shows(entry)
 
   // Each map follows the same rule, and only looks at stronger entries to apply it.
   only_a_visible_entry_hides_another(a)
   only_a_visible_entry_hides_another(b)
   prove every rival in all {
-    if rival.outranks(entry) { a.shows(rival) == b.shows(rival) }
+    if a.outranks(rival, entry) { a.shows(rival) == b.shows(rival) }
   } by {
-    fewer_outrank(all, rival, entry)
+    fewer_outrank(a, all, rival, entry)
     agree_on(a, b, all, rival)
   }
 }
 
-proof fn fewer_outrank<K: Key + Ordered + Copy + Owned>(
+proof fn fewer_outrank<K: Key + Ordered + Copy + Owned, V: Owned>(
+  map: SpacedMap<K, V>,
   all: [Entry<K>],
   stronger: Entry<K>,
   weaker: Entry<K>,
 ) {
-  require stronger.outranks(weaker)
-  claim all.count(other => other.outranks(stronger)) + Int(all.has(stronger))
-    <= all.count(other => other.outranks(weaker))
+  require map.outranks(stronger, weaker)
+  claim all.count(other => map.outranks(other, stronger)) + Int(all.has(stronger))
+    <= all.count(other => map.outranks(other, weaker))
 }
 
 // Zooming away and back shows exactly what was there before.
@@ -113,6 +123,44 @@ fn zoom_to<K: Key + Ordered + Copy + Owned, V: Owned>(
   map.set_zoom(Zoom { ..map.zoom(), span })
 }
 
+// A pinned entry is visible, unless it's too close to a visible one that's pinned too, and has a
+// higher priority or wins the tie.
+pub proof fn only_a_pin_hides_a_pin<K: Key + Ordered + Copy + Owned, V: Owned>(
+  map: SpacedMap<K, V>,
+  key: K,
+) {
+  claim if map.is_pinned(key) and not map.is_visible(key) {
+    map.entry(key) is some(entry)
+      and map.hidden_by(key) is some(hider)
+      and map.is_pinned(hider.key)
+      and hider.hides(entry, map.zoom())
+  }
+}
+
+// Once no key is pinned, a map shows what one with the same entries and zoom that never had a pin
+// does, and the entries alone say which hides which.
+pub proof fn pins_leave_no_trace<K: Key + Ordered + Copy + Owned, V: Owned>(
+  a: SpacedMap<K, V>,
+  b: SpacedMap<K, V>,
+) {
+  spec has_no_pins = every key: K { not a.is_pinned(key) and not b.is_pinned(key) }
+
+  claim if has_no_pins and a.entries() == b.entries() and a.zoom() == b.zoom() {
+    a.visible() == b.visible()
+  }
+
+  claim if has_no_pins {
+    every entry: Entry<K> {
+      a.shows(entry)
+        == (a.holds(entry)
+          and not any other: Entry<K> { a.shows(other) and other.hides(entry, a.zoom()) })
+    }
+  }
+
+  history_is_ignored(a, b)
+  only_a_visible_entry_hides_another(a)
+}
+
 // What the other claims mean by a list's being in order: by position, and then by key.
 pub proof fn order_is_by_position_and_key<K: Key + Ordered + Copy + Owned>(
   a: Entry<K>,
@@ -137,7 +185,7 @@ fn edit_through_get<K: Key + Ordered + Copy + Owned, V: Owned>(
 
   claim map.differs_only_at(key, old map)
   claim map.entry(key) == (old map).entry(key) and map.size() == (old map).size()
-  claim map.zoom() == (old map).zoom()
+  claim map.zoom() == (old map).zoom() and map.is_pinned(key) == (old map).is_pinned(key)
   claim every entry: Entry<K> { map.shows(entry) == (old map).shows(entry) }
 
   if edit map.get(key) is some(place) { place = value }
@@ -154,6 +202,17 @@ fn edit_once<K: Key + Ordered + Copy + Owned, V: Owned>(
   claim Tree.nearest_hider.calls.size <= 2 * ((old map).size() + 1)
 
   if is_removal { map.remove(entry.key) } else { map.insert(entry, value) }
+}
+
+// Pinning and unpinning have the same limit.
+fn pin_once<K: Key + Ordered + Copy + Owned, V: Owned>(
+  edit map: SpacedMap<K, V>,
+  key: K,
+  is_removal: Bool,
+) {
+  claim Tree.nearest_hider.calls.size <= 2 * ((old map).size() + 1)
+
+  if is_removal { map.unpin(key) } else { map.pin(key) }
 }
 
 // Setting the zoom looks for a hider at most once for each entry.
@@ -213,12 +272,15 @@ fn Sample.use_every_call(edit self) {
   zoom_away_and_back(edit @map, @zoom)
   zoom_to(edit @map, @key, @zoom.span)
   zoom_once(edit @map, @zoom)
+  pin_once(edit @map, @key, @is_removal)
 
   // Citing the rules has them proved for this type of key.
   proof {
     visible_entries_keep_their_distance(@map)
     only_a_visible_entry_hides_another(@map)
     history_is_ignored(@map, @map)
+    only_a_pin_hides_a_pin(@map, @key)
+    pins_leave_no_trace(@map, @map)
     order_is_by_position_and_key(@entry, @entry)
   }
 }

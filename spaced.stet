@@ -8,7 +8,7 @@
 pub module
 
 import ./core/entry as entries { is_ascending }
-import ./core/ranked { Ranked, into_plain }
+import ./core/ranked { Ranked, has_no_twins, has_plain, into_plain }
 import ./core/zoom as zooms { unzoomed }
 import ./layout as layouts { Layout }
 
@@ -63,20 +63,43 @@ pub spec fn SpacedMap.shows(self, entry: Entry<K>) -> Bool {
     or @layout.visible.holds(Ranked { plain: entry, is_pinned: true })
 }
 
+// Whether `a` outranks `b`, given the map's pins.
+pub spec fn SpacedMap.outranks(self, a: Entry<K>, b: Entry<K>) -> Bool {
+  (@is_pinned(a.key) and not @is_pinned(b.key))
+    or (@is_pinned(a.key) == @is_pinned(b.key) and a.outranks(b))
+}
+
+// Whether `b` has to be hidden at this zoom for as long as `a` is visible, given the map's pins.
+pub spec fn SpacedMap.hides(self, a: Entry<K>, b: Entry<K>, zoom: Zoom) -> Bool {
+  a.is_too_close_to(b, zoom) and @outranks(a, b)
+}
+
 // Whether the key has an entry that no stronger one would be too close to, at the current width and
 // this span.
 pub spec fn SpacedMap.is_clear_at(self, key: K, span: Extent) -> Bool {
   @entry(key) is some(entry) and every other: Entry<K> {
-    if @holds(other) { not other.hides(entry, Zoom { width: @zoom().width, span }) }
+    if @holds(other) {
+      not @hides(other, entry, Zoom { width: @zoom().width, span })
+    }
   }
 }
 
-// Whether every key but this one has the entry and the value that it had before.
+// Whether every key but this one has the entry, the value and the pin that it had before.
 pub spec fn SpacedMap.differs_only_at(self, key: K, before: SpacedMap<K, V>) -> Bool {
   every other: K {
     other == key
-      or (@entry(other) == before.entry(other) and identical(@get(other), before.get(other)))
+      or (@entry(other) == before.entry(other)
+        and @is_pinned(other) == before.is_pinned(other)
+        and identical(@get(other), before.get(other)))
   }
+}
+
+// Whether nothing but this key's pin differs from `before`.
+pub spec fn SpacedMap.differs_only_in_pin(self, key: K, before: SpacedMap<K, V>) -> Bool {
+  @differs_only_at(key, before)
+    and @entry(key) == before.entry(key)
+    and identical(@get(key), before.get(key))
+    and @zoom() == before.zoom()
 }
 
 // Whether the changes list just what has appeared and disappeared since `before`, each in order.
@@ -84,6 +107,22 @@ pub spec fn SpacedMap.changed_by(self, changes: Changes<K>, before: SpacedMap<K,
   is_ascending(changes.appeared) and is_ascending(changes.disappeared) and every entry: Entry<K> {
     changes.appeared.has(entry) == (@shows(entry) and not before.shows(entry))
       and changes.disappeared.has(entry) == (before.shows(entry) and not @shows(entry))
+  }
+}
+
+// A list of what's visible in one map and not in another is still exact without its pins.
+proof fn pins_can_be_dropped<K: Key + Ordered + Copy + Owned, V: Owned>(
+  list: [Ranked<K>],
+  here: SpacedMap<K, V>,
+  there: SpacedMap<K, V>,
+) {
+  require every entry: Ranked<K> {
+    list.has(entry) == (here.layout.visible.holds(entry) and not there.shows(entry.plain))
+  }
+
+  claim has_no_twins(list)
+  claim every entry: Entry<K> {
+    has_plain(list, entry) == (here.shows(entry) and not there.shows(entry))
   }
 }
 
@@ -106,28 +145,50 @@ pub fn SpacedMap.insert(edit self, entry: Entry<K>, take value: V) -> ignorable 
   arriving = Ranked { plain: entry, is_pinned: @is_pinned(entry.key) }
   replaced = @slots.put(entry.key, Slot { entry: arriving, value })?.entry
   if replaced == arriving { return Changes<K> {} }
-  Changes.of(@layout.exchange(replaced, arriving, @slots.size))
+  changes = @layout.exchange(replaced, arriving, @slots.size)
+  proof pins_can_be_dropped(changes.appeared, self, old self)
+  proof pins_can_be_dropped(changes.disappeared, old self, self)
+  Changes.of(changes)
 }
 
 // Removes the key's entry, value and pin. If the key isn't in the map, nothing changes.
 pub fn SpacedMap.remove(edit self, key: K) -> ignorable Changes<K> {
-  claim @entry(key) is none and @get(key) is none
+  claim @entry(key) is none and @get(key) is none and not @is_pinned(key)
   claim @differs_only_at(key, old self) and @zoom() == (old self).zoom()
   claim @size() == (old self).size() - Int((old self).entry(key) is not none)
   claim @changed_by(result, old self)
 
   removed = @slots.swap_remove(key)?.entry
-  Changes.of(@layout.exchange(removed, none, @slots.size))
+  changes = @layout.exchange(removed, none, @slots.size)
+  proof pins_can_be_dropped(changes.appeared, self, old self)
+  proof pins_can_be_dropped(changes.disappeared, old self, self)
+  Changes.of(changes)
 }
 
 // Pins the key, as one edit. Its entry then outranks all that aren't pinned, so it's visible unless
 // it's too close to a stronger pinned one. If the key is absent or already pinned, nothing changes.
-pub fn SpacedMap.pin(edit self, key: K) -> ignorable Changes<K> { @set_pinned(key, true) }
+pub fn SpacedMap.pin(edit self, key: K) -> ignorable Changes<K> {
+  claim @is_pinned(key) == (@entry(key) is not none)
+  claim @differs_only_in_pin(key, old self) and @size() == (old self).size()
+  claim @changed_by(result, old self)
+
+  @set_pinned(key, true)
+}
 
 // Ends the key's pin, as one edit. If the key isn't pinned, nothing changes.
-pub fn SpacedMap.unpin(edit self, key: K) -> ignorable Changes<K> { @set_pinned(key, false) }
+pub fn SpacedMap.unpin(edit self, key: K) -> ignorable Changes<K> {
+  claim not @is_pinned(key)
+  claim @differs_only_in_pin(key, old self) and @size() == (old self).size()
+  claim @changed_by(result, old self)
+
+  @set_pinned(key, false)
+}
 
 fn SpacedMap.set_pinned(edit self, key: K, is_pinned: Bool) -> Changes<K> {
+  claim @is_pinned(key) == (is_pinned and @entry(key) is not none)
+  claim @differs_only_in_pin(key, old self) and @size() == (old self).size()
+  claim @changed_by(result, old self)
+
   edit slot = @slots.get(key) else return Changes<K> {}
   if slot.entry.is_pinned == is_pinned { return Changes<K> {} }
   arriving = Ranked { ..slot.entry, is_pinned }
@@ -135,17 +196,22 @@ fn SpacedMap.set_pinned(edit self, key: K, is_pinned: Bool) -> Changes<K> {
   var changes = @layout.exchange(leaving, arriving, @slots.size)
 
   // The layout takes these for two entries, but on the screen they're one that stayed.
-  if changes.disappeared.find(leaving) is some(went)
-      and changes.appeared.find(arriving) is some(came) {
-    _ = changes.disappeared.remove(went)
-    _ = changes.appeared.remove(came)
+  if changes.disappeared.has(leaving) and changes.appeared.has(arriving) {
+    changes.disappeared.retain(entry => entry != leaving)
+    changes.appeared.retain(entry => entry != arriving)
   }
 
+  prove is_ascending(changes.appeared) and is_ascending(changes.disappeared)
+  prove not @layout.visible.holds(leaving) and not (old @layout).visible.holds(arriving)
+  proof pins_can_be_dropped(changes.appeared, self, old self)
+  proof pins_can_be_dropped(changes.disappeared, old self, self)
   Changes.of(changes)
 }
 
 // Returns false if the key isn't pinned, or isn't in the map.
 pub fn SpacedMap.is_pinned(self, key: K) -> Bool {
+  claim if result { @entry(key) is not none }
+
   @slots.get(key) is some(slot) and slot.entry.is_pinned
 }
 
@@ -157,12 +223,17 @@ pub fn SpacedMap.set_zoom(edit self, zoom: Zoom) -> ignorable Changes<K> {
     @entry(key) == (old self).entry(key) and identical(@get(key), (old self).get(key))
   }
 
+  claim every key: K { @is_pinned(key) == (old self).is_pinned(key) }
   claim @size() == (old self).size()
   claim @changed_by(result, old self)
 
   if zoom == @zoom() { return Changes<K> {} }
   before = replace(edit @layout, Layout.of(@slots.map((_, slot) => slot.entry), zoom))
-  Changes.of(@layout.changes_since(before))
+  changes = @layout.changes_since(before)
+  prove every entry: Ranked<K> { @layout.holds(entry) == before.holds(entry) }
+  proof pins_can_be_dropped(changes.appeared, self, old self)
+  proof pins_can_be_dropped(changes.disappeared, old self, self)
+  Changes.of(changes)
 }
 
 // Returns the zoom. A new map's has a width of 1 and a span of 1.
@@ -202,8 +273,8 @@ pub fn SpacedMap.is_visible(self, key: K) -> Bool {
 pub fn SpacedMap.hidden_by(self, key: K) -> Entry<K>? {
   claim (result is not none) == (@entry(key) is some(entry) and not @shows(entry))
   claim if result is some(hider) and @entry(key) is some(entry) {
-    @shows(hider) and hider.hides(entry, @zoom()) and every other: Entry<K> {
-      if @shows(other) and other.hides(entry, @zoom()) { not other.outranks(hider) }
+    @shows(hider) and @hides(hider, entry, @zoom()) and every other: Entry<K> {
+      if @shows(other) and @hides(other, entry, @zoom()) { not @outranks(other, hider) }
     }
   }
 

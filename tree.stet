@@ -9,7 +9,10 @@ import ./core/entry { is_ascending }
 import ./core/footprint { Footprint, clear_span_suits_each, safe_span }
 import ./core/gap { Gap }
 import ./core/ranked { Ranked, entries_can_be_sorted, equal_entries_are_identical, has_no_repeats }
-import ./core/z_order { entries_can_be_z_ordered, is_z_ordered, precedes, precedes_is_transitive }
+import ./core/z_order {
+  any_entry_partitions, entries_can_be_z_ordered, first_is_least, is_z_ordered, precedes,
+  precedes_is_transitive,
+}
 import ./core/zoom { Zoom }
 
 // A leaf is split when it grows to this size.
@@ -303,6 +306,7 @@ fn Node.of(entries: [Ranked<K>], zoom: Zoom, levels: Height) -> Node<K> {
   half = entries.size / 2
   left = Node.of(entries[..half], zoom, below(levels))
   right = Node.of(entries[half..], zoom, below(levels))
+  proof first_is_least(entries[half..], zoom)
   Node.fork(left, entries[half], right)
 }
 
@@ -326,6 +330,10 @@ fn Node.leaf(take entries: List<Ranked<K>>, zoom: Zoom) -> Node<K> {
     bounds = bounds.hull(Bounds.of(entry.plain, zoom))
     footprint = footprint.hull(Footprint.of(entry.plain))
     if entry.outranks(entries[strongest]) { strongest = at }
+  }
+
+  prove every entry: Ranked<K> {
+    if entries.has(entry) { not entry.outranks(entries[strongest]) }
   }
 
   Node {
@@ -458,7 +466,7 @@ fn Node.leaf_with(take entries: List<Ranked<K>>, entry: Ranked<K>, zoom: Zoom) -
 
   // This keeps the search short for an importer, who has none of the saved proofs.
   proof equal_entries_are_identical<K>()
-  prove entries.is_partitioned(other => precedes(other, entry, zoom))
+  proof any_entry_partitions(entries, entry, zoom)
   at = entries.partition_point(other => precedes(other, entry, zoom))
   prove every i in at..entries.size { not precedes(entries[i], entry, zoom) }
   prove every i in at + 1..entries.size { precedes(entry, entries[i], zoom) }
@@ -469,7 +477,7 @@ fn Node.leaf_with(take entries: List<Ranked<K>>, entry: Ranked<K>, zoom: Zoom) -
   divider = upper[0]
 
   // The divider precedes the rest of its half.
-  prove every i in 1..upper.size { precedes(divider, upper[i], zoom) }
+  proof first_is_least(upper, zoom)
   Node.fork(Node.leaf(entries, zoom), divider, Node.leaf(upper, zoom))
 }
 

@@ -43,6 +43,33 @@ pub proof fn precedes_is_transitive<K: Key + Ordered + Copy + Owned>(
   }
 }
 
+// The entries that precede this one all come before those that don't.
+pub proof fn any_entry_partitions<K: Key + Ordered + Copy + Owned>(
+  entries: [Ranked<K>],
+  entry: Ranked<K>,
+  zoom: Zoom,
+) {
+  require is_z_ordered(entries, zoom)
+  claim entries.is_partitioned(other => precedes(other, entry, zoom))
+
+  prove every j in 0..entries.size {
+    if precedes(entries[j], entry, zoom) {
+      every i in 0..j { precedes(entries[i], entry, zoom) }
+    }
+  } by {
+    precedes_is_transitive(entries[j], entry, zoom)
+  }
+}
+
+pub proof fn first_is_least<K: Key + Ordered + Copy + Owned>(entries: [Ranked<K>], zoom: Zoom) {
+  require entries.size > 0, is_z_ordered(entries, zoom)
+  claim every entry: Ranked<K> {
+    if entries.has(entry) { not precedes(entry, entries[0], zoom) }
+  }
+
+  equal_entries_are_identical<K>()
+}
+
 pub proof fn entries_can_be_z_ordered<K: Key + Ordered + Copy + Owned>(
   entries: [Ranked<K>],
   zoom: Zoom,

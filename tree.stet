@@ -11,7 +11,7 @@ import ./core/gap { Gap }
 import ./core/ranked { Ranked, entries_can_be_sorted, equal_entries_are_identical, has_no_repeats }
 import ./core/z_order {
   any_entry_partitions, entries_can_be_z_ordered, first_is_least, is_z_ordered, precedes,
-  precedes_is_transitive,
+  precedes_across, precedes_is_transitive,
 }
 import ./core/zoom { Zoom }
 
@@ -147,8 +147,7 @@ proof fn dividers_are_in_order<K: Key + Ordered + Copy + Owned>(
   claim divides(left, first, right) and divides(left, second, right)
 
   // The middle node has an entry, so the first divider precedes the second.
-  prove not precedes(middle.strongest, first, middle.zoom)
-    and precedes(middle.strongest, second, middle.zoom)
+  precedes_across(first, middle.strongest, second, middle.zoom)
 
   // A key that holds a list needs this spelled out.
   equal_entries_are_identical<K>()

@@ -43,6 +43,16 @@ pub proof fn precedes_is_transitive<K: Key + Ordered + Copy + Owned>(
   }
 }
 
+pub proof fn precedes_across<K: Key + Ordered + Copy + Owned>(
+  a: Ranked<K>,
+  middle: Ranked<K>,
+  b: Ranked<K>,
+  zoom: Zoom,
+) {
+  require not precedes(middle, a, zoom), precedes(middle, b, zoom)
+  claim precedes(a, b, zoom)
+}
+
 // The entries that precede this one all come before those that don't.
 pub proof fn any_entry_partitions<K: Key + Ordered + Copy + Owned>(
   entries: [Ranked<K>],

@@ -48,6 +48,8 @@ fn works_with<K: Key + Ordered + Copy + Owned>(smaller: K, larger: K) -> Bool {
     and (map.entries() == [loser, winner] and map.entries_between(0, 4) == [loser])
     and (map.set_zoom(Zoom { width: 8, span: 5 }).appeared == [] and map.clear_span(larger) == 4)
     and map.zoom() == Zoom { width: 8, span: 5 }
+    and (map.pin(larger).appeared == [loser] and map.is_pinned(larger))
+    and map.unpin(larger).appeared == [winner]
     and map.remove(smaller).appeared == [loser]
 }
 
@@ -73,6 +75,12 @@ pub fn forget(edit map: SpacedMap<List<Text>, Int>, path: List<Text>) {
   claim map.entry(path) is none
 
   map.remove(path)
+}
+
+pub fn deselect(edit map: SpacedMap<List<Text>, Int>, path: List<Text>) {
+  claim not map.is_pinned(path)
+
+  map.unpin(path)
 }
 END
 

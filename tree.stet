@@ -315,11 +315,13 @@ fn Node.leaf(take entries: List<Ranked<K>>, zoom: Zoom) -> Node<K> {
   claim every entry: Ranked<K> { result.holds(entry) == entries.has(entry) }
   claim result.height == 0 and result.size() == entries.size and result.zoom == zoom
 
+  // This keeps the search short for an importer, who has none of the saved proofs.
   proof equal_entries_are_identical<K>()
   var bounds = Bounds.of(entries[0].plain, zoom)
   var footprint = Footprint.of(entries[0].plain)
   var strongest = 0
   for at, entry in entries {
+    // What the node will claim of all its entries is true of those so far.
     invariant every done in 0..at {
       bounds.has(entries[done].plain, zoom)
         and footprint.has(entries[done].plain)
@@ -331,6 +333,7 @@ fn Node.leaf(take entries: List<Ranked<K>>, zoom: Zoom) -> Node<K> {
     if entry.outranks(entries[strongest]) { strongest = at }
   }
 
+  // The node's claim goes by entry, and not by index.
   prove every entry: Ranked<K> {
     if entries.has(entry) { not entry.outranks(entries[strongest]) }
   }

@@ -50,7 +50,6 @@ pub fn into_plain<K: Key + Ordered + Copy + Owned>(
   var plain = List<Entry<K>>()
   plain.reserve(entries.size)
   for entry in take entries { plain.push(take entry.plain) }
-  prove plain.size == (old entries).size
   prove every at in 0..plain.size { identical(plain[at], (old entries)[at].plain) }
   plain
 }

@@ -76,8 +76,6 @@ pub proof fn first_is_least<K: Key + Ordered + Copy + Owned>(entries: [Ranked<K>
   claim every entry: Ranked<K> {
     if entries.has(entry) { not precedes(entry, entries[0], zoom) }
   }
-
-  equal_entries_are_identical<K>()
 }
 
 pub proof fn entries_can_be_z_ordered<K: Key + Ordered + Copy + Owned>(

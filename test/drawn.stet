@@ -73,3 +73,21 @@ pub fn drawn(seed: u64, count: Int, scale: Extent = 1) {
 
   if map.visible() != shown { panic("the map gave a wrong answer") }
 }
+
+// Pins entries and unpins them, until the pins and what they've changed come to `count`.
+pub fn drawn_pins(seed: u64, count: Int) {
+  var map = SpacedMap<Int, ()>.new(), rng = random.new(seed), done = 0
+  for entry in drawn_entries(seed, count).sorted_by(entry => -entry.priority) {
+    map.insert(entry, ())
+  }
+
+  shown = map.visible()
+  while done < count {
+    key = rng.below(map.size())
+    done += 1 + size_of(map.pin(key))
+    if not map.is_visible(key) { panic("the only pinned entry is hidden") }
+    done += size_of(map.unpin(key))
+  }
+
+  if map.visible() != shown { panic("the map gave a wrong answer") }
+}

@@ -42,9 +42,24 @@ test "a search zooms in to a hidden event" {
   // This checks a width or a span that comes from outside.
   expect Extent.of(640) == 640 and Extent.of(0) is none
 }
+
+test "a selected event shows, even beside a stronger one at the same moment" {
+  landing = Entry<Text> { key: "landing", position: 20, priority: 9, clearance: 10 }
+  photo = Entry<Text> { key: "photo", position: 20, priority: 1, clearance: 10 }
+
+  var timeline = SpacedMap<Text, ()>.new()
+  timeline.insert(landing, ())
+  timeline.insert(photo, ())
+
+  changes = timeline.pin("photo")
+  expect changes.appeared == [photo] and changes.disappeared == [landing]
+  expect timeline.is_pinned("photo") and timeline.hidden_by("landing") == photo
+
+  expect timeline.unpin("photo").appeared == [landing]
+}
 ```
 
-demo/main.stet draws a timeline, and zooms it. Run it with
+demo/main.stet draws a timeline, zooms it and pins an event. Run it with
 `stet build demo/main.stet -o tmp/demo && tmp/demo`.
 
 ## How it behaves
@@ -52,9 +67,14 @@ demo/main.stet draws a timeline, and zooms it. Run it with
   pixels. In a new map both are 1, so a pixel is a position.
 - Two entries are *too close* if their distance times the width is less than the larger of their
   clearances times the span. Equal is far enough, and no rounding or overflow decides it.
-- The higher priority *outranks* the lower, and in a tie the smaller key wins.
+- The higher priority *outranks* the lower, and in a tie the smaller key wins. But a *pinned* entry
+  outranks every entry that isn't pinned. *Stronger* and *strongest* go by that rank.
 - The visible entries are those that you'd get by admitting them in order of rank, and passing over
   each that's too close to one already admitted. A hidden entry hides nothing.
+- So a pinned entry is visible unless it's too close to a stronger, visible pinned one. Then it's
+  hidden like any other, but stays pinned.
+- A new entry isn't pinned. A pin lasts until you unpin or remove its key, even if you zoom or
+  insert that key again.
 - Positions and priorities are any Ints, and a clearance is any Int from 0 up. A key can be of any
   type that can be ordered, hashed and copied, such as an Int, a Text or a tuple. If you have no
   values, use `()`.
@@ -68,6 +88,8 @@ demo/main.stet draws a timeline, and zooms it. Run it with
 |-|-|
 | `insert(entry, value)` | Adds an entry, or replaces the one with the same key. Returns what `appeared` and `disappeared`. |
 | `remove(key)` | Removes an entry, if there is one. Returns the same two lists. |
+| `pin(key)`, `unpin(key)` | Pin or unpin a key, as one edit. Return the same two lists, which leave out an entry that stays visible. If the key is absent, or is that way already, they do nothing. |
+| `is_pinned(key)` | Says whether the key is pinned. An absent key isn't. |
 | `set_zoom(zoom)` | Sets the zoom, as one edit. Returns the same two lists. |
 | `zoom()` | Returns the zoom, just as it was set. |
 | `clear_span(key)` | Returns the largest span, up to the current one, at which no stronger entry is too close to this one at the current width. It's none if the key is absent, or if even 1 won't do. |
@@ -83,13 +105,18 @@ form is in `disappeared`, and if it's visible now, its new form is in `appeared`
 up to date, erase what disappeared and then draw what appeared. A new value alone isn't reported.
 
 An entry doesn't know its map's zoom, so pass that when you compare two yourself, as in
-`a.is_too_close_to(b, map.zoom())` or `a.hides(b, map.zoom())`. Without it they use a new map's.
+`a.is_too_close_to(b, map.zoom())` or `a.hides(b, map.zoom())`. Without it they use a new map's. An
+entry doesn't know its pin either, so `a.hides(b)` and `a.outranks(b)` go by priority and key alone.
+Ask `hidden_by` for an answer that counts pins.
 
 ## Speed
 An edit searches the gaps that it opens. With a million entries and Int keys, an insert or a removal
-took 4 to 7 microseconds, whether they were scattered or all in one pile, in about 250 MB. An edit
+took 4 to 7 microseconds, whether they were scattered or all in one pile, in about 260 MB. An edit
 with knock-on effects took 1 to 4 microseconds for each entry that appeared or disappeared.
 test/scale.stet measures these, and test/growth.sh fails if one of its shapes becomes quadratic.
+
+Pinning or unpinning takes about as long as inserting the entry again with a new priority. Among a
+million scattered events, that was 5 to 16 microseconds, depending on the zoom.
 
 Setting the zoom sorts the entries and lays them all out again, however few of them change. It takes
 longer the more are visible afterward, and can double the map's memory while it runs. These times
@@ -121,16 +148,21 @@ These hold after any sequence of edits, at every zoom. The claims are in proved.
 spaced.stet.
 - No two visible entries are drawn closer than the larger of their clearances.
 - An entry is hidden exactly when it's too close to a visible one that outranks it.
-- Two maps with the same entries and the same zoom show the same ones, whatever edits led to them.
-- An insert, a removal or a zoom lists exactly the entries that appeared and disappeared, once each
-  and in order.
+- Two maps with the same entries, pins and zoom show the same ones, whatever edits led to them.
+- An insert, a removal, a zoom, a pin or an unpin lists exactly the entries that appeared and
+  disappeared, once each and in order.
 - An insert or a removal stores or removes its own key's entry and value, and leaves the zoom and
-  every other key's alone.
-- The zoom reads back as it was set. Setting it changes no entry or value, and zooming away and back
-  shows exactly what was there before.
+  every other key's alone. An insert changes no pin, and a removal ends only its own key's.
+- Pinning or unpinning sets that key's pin, if it's in the map. It changes no other pin, no entry or
+  value, and not the zoom.
+- A pinned entry is only ever hidden by a pinned one with a higher priority, or that wins the tie.
+- Once no key is pinned, a map shows exactly what it would if none had ever been.
+- The zoom reads back as it was set. Setting it changes no entry, value or pin, and zooming away and
+  back shows exactly what was there before.
 - `clear_span` returns just what the table above says. At the same width, an entry is visible at its
   clear span and at every smaller span.
-- An edit through `get` changes that key's value, and no other value or entry, nor what's visible.
+- An edit through `get` changes that key's value, and no other value, no entry or pin, nor what's
+  visible.
 - Every hidden entry names the strongest visible one that hides it, and no other entry names one.
 - `is_visible` and the four lists agree with all of that, and the lists are in order.
 - `size` is the number of entries that `entries` lists.
@@ -158,9 +190,9 @@ The proofs stop here:
 ## What's only tested
 - That a program with a record or a tuple for its key can add the package and be released under
   `must terminate`, and that one with a list for its key can prove a claim (test/import.sh).
-- That 16 times the entries take at most 32 times the work, in eleven of scale.stet's shapes and in
-  the costliest of 1,000 that are drawn at random, and at most 64 times with clearances of every
-  scale (test/growth.sh). That includes setting the zoom, asking for clear spans, and editing 300 of
-  the drawn shapes while zoomed out.
+- That 16 times the entries take at most 32 times the work, in thirteen of scale.stet's shapes and
+  in the costliest of 1,000 that are drawn at random, and at most 64 times with clearances of every
+  scale (test/growth.sh). That includes setting the zoom, asking for clear spans, pinning and
+  unpinning. 300 of the drawn shapes are also edited while zoomed out, and pinned.
 
 The tests also compare the map with a slow model that admits the entries one at a time.

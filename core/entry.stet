@@ -23,7 +23,7 @@ internal fn Entry.reach(self, zoom: Zoom) -> i128 { i128(@clearance) * zoom.span
 internal fn Entry.start(self, zoom: Zoom) -> i128 { @point(zoom) - @reach(zoom) }
 internal fn Entry.end(self, zoom: Zoom) -> i128 { @point(zoom) + @reach(zoom) }
 
-// The higher priority wins, and in a tie the smaller key does.
+// The higher priority wins, and in a tie the smaller key does. This knows nothing of a map's pins.
 pub fn Entry.outranks(self, other: Entry<K>) -> Bool {
   claim if @priority == other.priority {
     result == (@key < other.key)
@@ -45,7 +45,7 @@ pub fn Entry.is_too_close_to(self, other: Entry<K>, zoom: Zoom = unzoomed) -> Bo
   offset.abs() < needed
 }
 
-// Whether `other` has to be hidden for as long as this entry is visible.
+// Whether `other` has to be hidden for as long as this entry is visible, if neither is pinned.
 pub fn Entry.hides(self, other: Entry<K>, zoom: Zoom = unzoomed) -> Bool {
   @is_too_close_to(other, zoom) and @outranks(other)
 }

@@ -138,6 +138,7 @@ pub fn SpacedMap.new() -> SpacedMap<K, V> {
 // A key that's pinned stays pinned.
 pub fn SpacedMap.insert(edit self, entry: Entry<K>, take value: V) -> ignorable Changes<K> {
   claim @entry(entry.key) == entry and identical(@get(entry.key), some(old value))
+  claim @is_pinned(entry.key) == (old self).is_pinned(entry.key)
   claim @differs_only_at(entry.key, old self) and @zoom() == (old self).zoom()
   claim @size() == (old self).size() + Int((old self).entry(entry.key) is none)
   claim @changed_by(result, old self)

@@ -8,7 +8,10 @@ import ./core/bounds { Bounds }
 import ./core/entry { is_ascending }
 import ./core/footprint { Footprint, clear_span_suits_each, safe_span }
 import ./core/gap { Gap }
-import ./core/ranked { Ranked, entries_can_be_sorted, equal_entries_are_identical, has_no_repeats }
+import ./core/ranked {
+  Ranked, beating_the_stronger_beats_both, entries_can_be_sorted, equal_entries_are_identical,
+  has_no_repeats,
+}
 import ./core/z_order {
   any_entry_partitions, entries_can_be_z_ordered, first_is_least, is_z_ordered, precedes,
   precedes_across, precedes_is_transitive,
@@ -358,6 +361,8 @@ fn Node.fork(take left: Node<K>, take divider: Ranked<K>, take right: Node<K>) -
   claim result.size() == left.size() + right.size() and result.zoom == left.zoom
   claim result.height == max(left.height, right.height) + 1
 
+  // Without this, the node's claims need a long search for some keys.
+  proof beating_the_stronger_beats_both(left.strongest, right.strongest)
   Node {
     height: max(left.height, right.height) + 1,
     zoom: left.zoom,

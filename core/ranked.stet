@@ -75,6 +75,20 @@ pub proof fn outranks_is_transitive<K: Key + Ordered + Copy + Owned>(middle: Ran
   }
 }
 
+// Whatever outranks the stronger of two entries outranks the other too.
+pub proof fn beating_the_stronger_beats_both<K: Key + Ordered + Copy + Owned>(
+  a: Ranked<K>,
+  b: Ranked<K>,
+) {
+  claim every entry: Ranked<K> {
+    if b.outranks(a) and entry.outranks(b) { entry.outranks(a) }
+  }
+
+  claim every entry: Ranked<K> {
+    if not b.outranks(a) and entry.outranks(a) { entry.outranks(b) }
+  }
+}
+
 pub proof fn entries_can_be_sorted<K: Key + Ordered + Copy + Owned>(entries: [Ranked<K>]) {
   claim is_strict_weak_order(entries, (a, b) => a < b)
   claim is_strict_weak_order(entries, (a, b) => a.outranks(b))

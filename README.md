@@ -151,32 +151,32 @@ spaced.stet.
 - Two maps with the same entries, pins and zoom show the same ones, whatever edits led to them.
 - An insert, a removal, a zoom, a pin or an unpin lists exactly the entries that appeared and
   disappeared, once each and in order.
-- An insert or a removal stores or removes its own key's entry and value, and leaves the zoom and
-  every other key's alone. An insert changes no pin, and a removal ends only its own key's.
+- An insert stores its entry and value, and changes no pin. A removal takes away its key's entry,
+  value and pin. Neither changes the zoom, or another key's entry, value or pin.
 - Pinning or unpinning sets that key's pin, if it's in the map. It changes no other pin, no entry or
   value, and not the zoom.
-- A pinned entry is only ever hidden by a pinned one with a higher priority, or that wins the tie.
+- Only a stronger pinned entry can hide a pinned one.
 - Once no key is pinned, a map shows exactly what it would if none had ever been.
 - The zoom reads back as it was set. Setting it changes no entry, value or pin, and zooming away and
   back shows exactly what was there before.
 - `clear_span` returns just what the table above says. At the same width, an entry is visible at its
   clear span and at every smaller span.
-- An edit through `get` changes that key's value, and no other value, no entry or pin, nor what's
-  visible.
+- An edit through `get` changes that key's value and nothing else.
 - Every hidden entry names the strongest visible one that hides it, and no other entry names one.
 - `is_visible` and the four lists agree with all of that, and the lists are in order.
 - `size` is the number of entries that `entries` lists.
 - Every call returns. None panics or loops forever, and no recursion is more than 99 calls deep.
-- An edit to a map of n entries looks for a hider at most 2n + 2 times, and a zoom at most n.
+- An edit to a map of n entries looks for a hider at most 2n + 2 times, and a zoom at most n. That
+  isn't a limit on its time. It leaves out how long each search takes, and the other searches, which
+  find the entries to hide or bring back. Speed is only tested.
 
 The proofs stop here:
 - They're for six types of key, each with one type of value: Int, Text, `(Int, Text)`, `List<Text>`,
   a record of a Text and an Int, and a record that holds a list. Other types run the same code.
-- They don't cover running out of memory, a Map's limit of 2^32 - 1 keys, or how long a search
-  takes.
-- A negative clearance is refused where the Entry is built, by the compiler or by a panic in your
-  code, so check one from outside with `Clearance.of(n)`. A width or a span of zero or less is
-  refused in the same way where the Zoom is built, and `Extent.of(n)` checks one.
+- They don't cover running out of memory, or a Map's limit of 2^32 - 1 keys.
+- Your own code panics, or doesn't compile, if it builds an Entry with a negative clearance, or a
+  Zoom with a width or a span below 1. Check a number from outside with `Clearance.of(n)` or
+  `Extent.of(n)`.
 
 ## Proofs in your own project
 - If you claim nothing about a map, your release proves none of the package's claims.

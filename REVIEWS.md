@@ -65,3 +65,71 @@ All but the demo ran in projects that had added the package.
 - Other gaps that README.md names, which were as it says: a negative clearance, `entries_between`
   with huge clearances (52 ms at a million entries), and a claim about a map with a recursive key.
   A claim about one whose key is `(List<Text>, Int)` was proved.
+
+## 2027-01-08, at b5f2cd5
+I looked where the review above didn't. I found no wrong answer, and one bug that stops an importer's
+release. The bug above is still there, and its pin took 13 s at n = 25,000.
+
+### Bug: a claim that has nothing to do with the map can stop an importer's release
+**Input.** Make a project with `stet new app tool empty`, add the package, and run `stet release`
+with this as src/main.stet.
+
+```stet
+import local/spaced { Entry, SpacedMap }
+
+type Id = (Text, List<Text>)
+
+fn at_least_zero(n: Int) -> Int {
+  claim result >= 0
+
+  max(n, 0)
+}
+
+fn main() {
+  var map = SpacedMap<Id, ()>.new()
+  map.insert(Entry<Id> { key: ("a", ["b"]), position: 0, priority: 1, clearance: 5 }, ())
+  Console.print("{at_least_zero(1)}")
+}
+```
+
+**The right answer** is a release. README.md allows this key, and says "If you claim nothing about a
+map, your release proves none of the package's claims." Rule 7 in NOTES.md says the same.
+
+**What it did.** It tried to prove the package's claims, and built nothing:
+
+```
+release: FAILED: 2 claims aren't proved (deps/local.spaced/layout.stet:439, deps/local.spaced/layout.stet:444).
+```
+
+Without the `claim` line, it's released in 0.4 s. With it, `stet run` and `stet test` still pass, but
+`stet prove --thorough` fails. Moving `at_least_zero` to a module that doesn't import the package
+doesn't help. With the same claim, in this program or a similar one:
+
+| Key | The release |
+|-|-|
+| `List<List<Int>>` | Fails on 3 of the package's claims |
+| A record of a `List<Text>`, a `List<(Int, Int)>` and a Bool | Fails on 4 |
+| A recursive record | Fails on 15. With std's Map in place of this one, it passes |
+| Int, u32, Text, Uuid, `[u8; 20]`, `List<u8>`, `List<Text>`, `(Text, Bool, Int)`, `(Moment, Text)` | Passes, after 20 to 50 s of proving the first time |
+
+### For the owner to decide
+1. **Is a fifth less time "clearly less"?** The zoom's ticket asked for clearly less time than
+   inserting every entry again. With a million events, zooming from one visible to nearly all took
+   4.2 s. Inserting them all again in order of position, with no clearance, took 5.3 s. README.md's
+   12.4 s is for inserting them in a random order.
+
+### What I tried
+All of it ran in projects that had added the package.
+- 90,000 random edits to maps of up to 2,000 entries, each followed by queries, against a new model.
+  They had nanosecond timestamps, and positions around 2^31, 2^32 and 2^53. Another 9,000, on smaller
+  maps, ran as JavaScript, as Wasm and in a development build. Every answer agreed.
+- A feed of four million events through a window of 20,000, with pins and zooms. A screen that was
+  drawn from the reported changes alone stayed right, and neither memory nor time grew.
+- 270 shapes of 100,000 entries, with bursts, shared days, dots of no clearance among labels,
+  clearances that grow with age, and priorities that follow position or width. No zoom took over
+  0.31 s, and no `hidden_by` or `clear_span` over 0.4 ms. The slowest edit took 0.4 s, for 33,719
+  changes.
+- Values of 100 KB, keys that share their first 2,000 bytes, and Int keys in large strides. None
+  cost more than its size explains. A zoom at most doubled the memory, as README.md says.
+- A map as a web page's state, in a test and a release. Optional values, maps as values, a map's own
+  answers as its arguments, 200 frozen versions for undo, and 50 tasks that shared one map.

@@ -19,7 +19,8 @@
 6. Every call returns, with no panic.
 7. I can release a program with any type of key that README.md allows, even under `must terminate`.
    Unless I claim something about the map, I never have to prove the package's claims to do it.
-8. However n entries are arranged, one edit looks for a hider at most 2n + 2 times.
+8. However n entries are arranged, no single insert, removal, pin or unpin takes quadratic time, and
+   one edit looks for a hider at most 2n + 2 times.
 9. Zooming never changes an entry, a value or a pin, so zooming away and back shows what was there
    before.
 10. At the same width, an entry is visible at its clear span and at every smaller span.

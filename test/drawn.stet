@@ -91,3 +91,56 @@ pub fn drawn_pins(seed: u64, count: Int) {
 
   if map.visible() != shown { panic("the map gave a wrong answer") }
 }
+
+// A narrow row, and distant wide entries whose clearances end near it. Those take turns among
+// several series of edges, so entries that a tree keeps together differ in what they reach.
+fn fringed_row(edit shape: random.Rng, length: Int) -> List<Entry<Int>> {
+  var rng = random.new(1), entries = List<Entry<Int>>()
+  (priorities, clearance) = (Series.drawn(edit shape, length), shape.below(3))
+  for index in 0..length {
+    priority = priorities.at(index, edit rng)
+    entries.push(Entry { key: entries.size, position: 2 * length + index, priority, clearance })
+  }
+
+  stride = [1, length, length * length][shape.below(3)]
+  wide_priorities = Series.drawn(edit shape, length)
+  edges = List.filled_by(1 + shape.below(3), _ => Series.drawn(edit shape, length))
+  for index in 0..length {
+    position = 8 * length + index * stride
+    entries.push(Entry {
+      key: entries.size,
+      position,
+      priority: wide_priorities.at(index, edit rng),
+      clearance: position - edges[index % edges.size].at(index, edit rng),
+    })
+  }
+
+  // This anchor hides as many of the wide entries as it outranks.
+  priority = length * shape.below(8)
+  entries.push(Entry { key: entries.size, position: 7 * length, priority, clearance: 1 })
+  entries
+}
+
+// Covers a fringed row and uncovers it, by one edit of each kind. The shape may be mirrored or
+// zoomed out.
+pub fn drawn_cover(seed: u64, count: Int) {
+  var map = SpacedMap<Int, ()>.new(), shape = random.new(seed)
+  (length, scale) = (count / 2, [1, -1, 1000, -1000][shape.below(4)])
+  map.set_zoom(Zoom { width: 1, span: scale.abs() })
+  for entry in fringed_row(edit shape, length).sorted_by(entry => -entry.priority) {
+    map.insert(Entry<Int> { ..entry, position: entry.position * scale }, ())
+  }
+
+  shown = map.visible()
+  position = length * (1 + shape.below(4)) * scale
+  cover = Entry<Int> { key: -1, position, priority: -1, clearance: length * (1 + shape.below(3)) }
+  map.insert(cover, ())
+  map.pin(cover.key)
+  covered = map.visible()
+  map.unpin(cover.key)
+  map.insert(Entry<Int> { ..cover, priority: Int.max_value() }, ())
+  if map.visible().size != covered.size { panic("the map gave a wrong answer") }
+
+  map.remove(cover.key)
+  if map.visible() != shown { panic("the map gave a wrong answer") }
+}

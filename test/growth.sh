@@ -28,6 +28,7 @@ done
 check test/drawn.stet "drawn(u64(each(0..1000)), COUNT)" 250 32 || status=1
 check test/drawn.stet "drawn(u64(each(0..300)), COUNT, 1_000_000)" 250 32 || status=1
 check test/drawn.stet "drawn_pins(u64(each(0..300)), COUNT)" 250 32 || status=1
+check test/drawn.stet "drawn_cover(u64(each(0..300)), COUNT)" 250 32 || status=1
 
 for events in scattered_events row_of_events; do
   check test/scale.stet "zooming(\"\", $events(COUNT))" 1000 32 || status=1

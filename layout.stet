@@ -5,8 +5,11 @@
 // the strongest entry of each gap, and takes them strongest first. That order means that each
 // decision is final: nothing appears and then disappears in the same edit.
 //
-// Gaps can overlap, so the queue may offer the same entries many times. An edit that has taken too
-// many from it finishes with a *sweep* instead, which goes through all the entries once.
+// Gaps can overlap, so the queue may offer the same entries many times, and one search of a gap may
+// visit every hidden entry. An edit that has taken too many, or searched for too long, finishes
+// with a *sweep* instead, which goes through all the entries once. A sweep only searches the
+// visible tree. Its entries keep their distance, and so are in order of position, which keeps a
+// search short.
 
 import ./core/entry { is_ascending }
 import ./core/footprint { safe_span_is_exact }
@@ -18,6 +21,9 @@ import ./core/ranked {
 }
 import ./core/zoom { Extent, Zoom }
 import ./tree { Tree }
+
+// A sweep spends about as long on one entry as a search does on this many nodes.
+const visits_per_entry = 4
 
 // What an edit did to the visible entries. Each list is in order of position, and then of key.
 pub data Changes<K: Key + Ordered + Copy + Owned> {
@@ -192,7 +198,8 @@ pub fn Layout.hider_of(self, entry: Ranked<K>) -> Ranked<K>? {
     }
   }
 
-  neighbor = try @visible.strongest_in(Gap.around(entry.plain))
+  var visits = 0
+  neighbor = try @visible.strongest_in(Gap.around(entry.plain), edit visits)
   if neighbor.outranks(entry) { neighbor } else { none }
 }
 
@@ -217,7 +224,8 @@ pub fn Layout.clear_span(self, entry: Ranked<K>) -> Extent? {
 }
 
 // Takes one entry out and puts another in, as a single edit. No entry that stays may have the
-// arriving one's key, and the two must differ. It sweeps if `patience` candidates aren't enough.
+// arriving one's key, and the two must differ. It sweeps if `patience` candidates aren't enough, or
+// if its long searches cost about as much as sweeping that many entries.
 //
 // This mustn't be `pub`. Every importer would then have to prove its preconditions again, and with
 // an unusual type of key that proof can fail and stop their release.
@@ -254,7 +262,7 @@ internal fn Layout.exchange(
   claim is_ascending(result.appeared) and is_ascending(result.disappeared)
   claim Tree.nearest_hider.calls.size <= patience + (old self).size() + 1
 
-  var queue = Queue<K>.new(@zoom()), changes = Changes<K> {}
+  var queue = Queue<K>.new(@zoom(), patience * visits_per_entry), changes = Changes<K> {}
   if leaving is some(entry) { @withdraw(entry, edit queue, edit changes) }
   if arriving is some(entry) {
     @hidden.add(entry)

@@ -66,6 +66,23 @@ test "any three small entries come and go as the model says" {
   }
 }
 
+fn at(position: Int, priority: Int, clearance: Int) -> Ranked<Int> {
+  Ranked { plain: Entry<Int> { key: position, position, priority, clearance } }
+}
+
+test "an edit whose searches run too long still finds what it has freed" {
+  // Every other wide entry reaches over the row. Only the row's last entry hides the straggler.
+  row = List.filled_by(100, i => at(i + 1, 3, 1))
+  wide = List.filled_by(1500, i => at(1000 * i + 1000, 1, 1000 * i + 800 + 400 * (i % 2)))
+  (cover, straggler) = (at(0, 4, 101), at(500, 2, 401))
+  entries = row + wide + [straggler]
+
+  var trial = Trial { patience: entries.size, layout: Layout.of(entries, unzoomed), entries }
+  trial.exchange(none, cover)
+  expect all_of(trial.layout.visible) == [cover, straggler]
+  trial.exchange(cover, none)
+}
+
 test "a long run of edits agrees with the model, however crowded the line" {
   (width, priorities, patience) = (each(10, 200, 2000), each(1, 1000), each(patiences))
   zoom = each(unzoomed, Zoom { width: 7, span: 3 }, Zoom { width: 3, span: 7 })

@@ -251,8 +251,10 @@ pub fn Tree.all_in(self, gap: Gap<K>) -> List<Ranked<K>> {
   found
 }
 
-// Returns the entry that outranks all the others in the gap, or none if the gap has none.
-pub fn Tree.strongest_in(self, gap: Gap<K>) -> Ranked<K>? {
+// Returns the entry that outranks all the others in the gap, or none if the gap has none. It
+// counts each node that it looks at in `visits`. That's usually a few dozen, but can be all of
+// them.
+pub fn Tree.strongest_in(self, gap: Gap<K>, edit visits: Int) -> Ranked<K>? {
   claim if result is some(found) { @holds(found) and gap.has(found.plain, @zoom) }
   claim every entry: Ranked<K> {
     if @holds(entry) and gap.has(entry.plain, @zoom) {
@@ -261,7 +263,7 @@ pub fn Tree.strongest_in(self, gap: Gap<K>) -> Ranked<K>? {
   }
 
   var best: Ranked<K>? = none
-  if @root is some(root) { root.search(gap, edit best, max_height) }
+  if @root is some(root) { root.search(gap, edit best, edit visits, max_height) }
   best
 }
 
@@ -565,7 +567,7 @@ fn Node.collect(self, gap: Gap<K>, edit found: List<Ranked<K>>, levels: Height) 
 }
 
 // Replaces `best` with this node's strongest entry in the gap, if that's stronger.
-fn Node.search(self, gap: Gap<K>, edit best: Ranked<K>?, levels: Height) {
+fn Node.search(self, gap: Gap<K>, edit best: Ranked<K>?, edit visits: Int, levels: Height) {
   proved require @height <= levels
   decreases levels
   claim best == old best or (best is some(found) and @holds(found) and gap.has(found.plain, @zoom))
@@ -576,6 +578,7 @@ fn Node.search(self, gap: Gap<K>, edit best: Ranked<K>?, levels: Height) {
     }
   }
 
+  visits = visits.saturating_add(1)
   if best is some(rival) and not @strongest.outranks(rival) { return }
   if not gap.may_have_any(@bounds, @zoom) { return }
   if gap.has(@strongest.plain, @zoom) {
@@ -587,11 +590,11 @@ fn Node.search(self, gap: Gap<K>, edit best: Ranked<K>?, levels: Height) {
     :leaf(entries) => search_list(entries, gap, @zoom, edit best)
     // The stronger side goes first, since what's found there often rules out the other.
     :fork(left, _, right) => if right.strongest.outranks(left.strongest) {
-      right.search(gap, edit best, below(levels))
-      left.search(gap, edit best, below(levels))
+      right.search(gap, edit best, edit visits, below(levels))
+      left.search(gap, edit best, edit visits, below(levels))
     } else {
-      left.search(gap, edit best, below(levels))
-      right.search(gap, edit best, below(levels))
+      left.search(gap, edit best, edit visits, below(levels))
+      right.search(gap, edit best, edit visits, below(levels))
     }
   }
 }

@@ -52,7 +52,8 @@ test "a tree agrees with a plain list as it grows and then empties" {
     (before, after) = whole.split_at(random_entry(edit rng, -2).plain, zoom)
     for gap in [whole, before, after] {
       inside = model.filter(entry => gap.has(entry.plain, zoom))
-      expect tree.strongest_in(gap)
+      var visits = 0
+      expect tree.strongest_in(gap, edit visits)
         == inside.min_by(entry => (not entry.is_pinned, -entry.plain.priority, entry.plain.key))
     }
 

@@ -1,10 +1,17 @@
 // The hidden entries that an edit has yet to consider, strongest first. A whole gap takes one place
 // in the queue, however many entries are in it.
+//
+// Its searches have an *allowance* of nodes to visit. Once that's spent, the queue *gives up*: it
+// searches no more, offers no candidate, and leaves every entry still to be considered.
 
 import ./gap { Gap }
 import ./ranked { Ranked, equal_entries_are_identical }
 import ./zoom { Zoom }
 import ../tree { Tree }
+
+// A search is only charged for its visits beyond this many. So a long run of ordinary knock-on
+// effects doesn't spend the allowance.
+const short_search = 100
 
 // An entry that may have to appear. If it's the strongest in a gap, the others wait behind it.
 pub data Candidate<K: Key + Ordered + Copy + Owned> { entry: Ranked<K>, gap: Gap<K>? }
@@ -18,8 +25,11 @@ proof fn candidates_can_be_sorted<K: Key + Ordered + Copy + Owned>(candidates: [
 pub type Queue<K: Key + Ordered + Copy + Owned> {
   pub readonly zoom: Zoom,
   heap: Heap<Candidate<K>>,
+  allowance: Int,
 }
   claim is_heap(@heap.items(), (a, b) => a.goes_before(b))
+
+fn Queue.has_given_up(self) -> Bool { @allowance <= 0 }
 
 // Whether the entry is this candidate, or waits behind it.
 pub spec fn Candidate.covers(self, entry: Ranked<K>, zoom: Zoom) -> Bool {
@@ -40,7 +50,7 @@ proof fn covers_nothing_stronger<K: Key + Ordered + Copy + Owned>(
 
 pub spec fn Queue.covers(self, entry: Ranked<K>) -> Bool {
   opaque
-  any candidate in @heap.items() { candidate.covers(entry, @zoom) }
+  @has_given_up() or any candidate in @heap.items() { candidate.covers(entry, @zoom) }
 }
 
 // Whether the entry is itself one of the candidates.
@@ -60,11 +70,11 @@ pub spec fn Queue.grew_from(self, before: Queue<K>, hidden: Tree<K>) -> Bool {
     }
 }
 
-pub fn Queue.new(zoom: Zoom) -> Queue<K> {
+pub fn Queue.new(zoom: Zoom, allowance: Int) -> Queue<K> {
   claim result.zoom == zoom
   claim every entry: Ranked<K> { not result.offers(entry) }
 
-  Queue { zoom, heap: Heap() }
+  Queue { zoom, heap: Heap(), allowance }
 }
 
 pub fn Queue.is_empty(self) -> Bool {
@@ -72,7 +82,7 @@ pub fn Queue.is_empty(self) -> Bool {
     every entry: Ranked<K> { not @covers(entry) }
   }
 
-  @heap.peek() is none
+  not @has_given_up() and @heap.peek() is none
 }
 
 pub fn Queue.push(edit self, take candidate: Candidate<K>) {
@@ -89,9 +99,9 @@ pub fn Queue.push(edit self, take candidate: Candidate<K>) {
 }
 
 pub fn Queue.pop(edit self) -> Candidate<K>? {
-  claim if result is some(first) { (old self).offers(first.entry) }
+  claim if result is some(first) { (old self).offers(first.entry) and not @has_given_up() }
   claim every entry: Ranked<K> {
-    if (old self).covers(entry) {
+    if (old self).covers(entry) and not @has_given_up() {
       result is some(first)
         and not entry.outranks(first.entry)
         and (first.covers(entry, @zoom) or @covers(entry))
@@ -101,6 +111,8 @@ pub fn Queue.pop(edit self) -> Candidate<K>? {
   claim every entry: Ranked<K> {
     if @offers(entry) { (old self).offers(entry) }
   }
+
+  if @has_given_up() { return none }
 
   proof equal_entries_are_identical<K>()
   proof candidates_can_be_sorted(@heap.items())
@@ -127,7 +139,12 @@ pub fn Queue.add_gap(edit self, hidden: Tree<K>, take gap: Gap<K>) {
     }
   }
 
-  if hidden.strongest_in(gap) is some(entry) { @push(Candidate { entry, gap }) }
+  if @has_given_up() { return }
+
+  var visits = 0
+  strongest = hidden.strongest_in(gap, edit visits)
+  if visits > short_search { @allowance -= visits - short_search }
+  if strongest is some(entry) { @push(Candidate { entry, gap }) }
 }
 
 // Queues the hidden entries that are in the gap, apart from those that are too close to `wall`.

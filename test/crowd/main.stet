@@ -2,6 +2,7 @@
 // pass over. It checks each edit's answer, and prints and limits its time. crowd.sh runs it.
 
 import spaced { Changes, Entry, SpacedMap, Zoom }
+import unix
 
 type Labels = SpacedMap<Text, ()>
 
@@ -16,10 +17,15 @@ fn confirm(holds: Bool) {
   if not holds { panic("the map gave a wrong answer") }
 }
 
+// Unlike the time of day, this stands still while other scripts have the processor.
+fn cpu_time() -> Duration {
+  Duration.from_ms(unix.Process.read_clock(:thread) / 1_000_000)
+}
+
 fn check(title: Str, expected: Changes<Text>, make_edit: fn() -> Changes<Text>) {
-  start = Clock.monotonic()
+  start = cpu_time()
   changes = make_edit()
-  time = Clock.monotonic() - start
+  time = cpu_time() - start
   Console.print("{title.pad_end(40)}{time.ms()} ms")
   confirm(changes == expected)
   if time > time_limit { panic("an edit took too long") }

@@ -1,0 +1,48 @@
+#!/bin/sh
+# Releases programs that insert one entry, and whose only claim has nothing to do with the map.
+
+set -eu
+
+package=$PWD
+work=$(mktemp -d)
+trap 'rm -rf "$work"' EXIT
+
+stet new "$work/app" tool empty
+cd "$work/app"
+stet add "$package" local/spaced
+
+at_least_zero='pub fn at_least_zero(n: Int) -> Int {
+  claim result >= 0
+
+  max(n, 0)
+}'
+
+# release TYPE KEY LINES fails unless the program with that key is released, and prints 1. LINES
+# define or import at_least_zero.
+release() {
+  cat > src/main.stet <<END
+import local/spaced { Entry, SpacedMap }
+$3
+
+pub data Folder { name: Text, children: List<Folder> }
+
+Folder is Ordered
+
+fn main() {
+  folder = Folder { name: "a", children: [Folder { name: "b", children: [] }] }
+  var map = SpacedMap<$1, Folder>.new()
+  map.insert(Entry<$1> { key: $2, position: 0, priority: 1, clearance: 5 }, folder)
+  Console.print("{at_least_zero(1)}")
+}
+END
+
+  stet release && [ "$(out/main)" = 1 ] || { echo "no release with $1 for a key" >&2; exit 1; }
+}
+
+release '(Text, List<Text>)' '("a", ["b"])' "$at_least_zero"
+release 'List<List<Int>>' '[[1]]' "$at_least_zero"
+release Int 1 "$at_least_zero"
+
+echo "$at_least_zero" > src/numbers.stet
+release '(Text, List<Text>)' '("a", ["b"])' 'import ./numbers { at_least_zero }'
+rm src/numbers.stet

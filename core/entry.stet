@@ -1,5 +1,6 @@
 // An entry, and the rules that say when one entry hides another.
 
+import ./order { is_less }
 import ./zoom { Zoom, unzoomed }
 
 pub type Clearance = Int where it >= 0
@@ -30,6 +31,9 @@ pub fn Entry.outranks(self, other: Entry<K>) -> Bool {
   } else {
     result == (@priority > other.priority)
   }
+
+  // This gives other proofs the laws of the keys' order.
+  claim if @priority == other.priority { result == is_less(@key, other.key) }
 
   @priority > other.priority or (@priority == other.priority and @key < other.key)
 }

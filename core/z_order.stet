@@ -2,6 +2,7 @@
 // so entries that are near each other in the order tend to be alike in both. In order of position
 // alone, wide and narrow entries would share each node, and its bounds would rule nothing out.
 
+import ./order { is_less }
 import ./ranked { Ranked, entries_can_be_sorted, equal_entries_are_identical }
 import ./zoom { Zoom }
 
@@ -9,7 +10,7 @@ pub fn precedes<K: Key + Ordered + Copy + Owned>(a: Ranked<K>, b: Ranked<K>, zoo
   spec first = z_value(a.plain.position, a.plain.clearance, zoom)
   spec second = z_value(b.plain.position, b.plain.clearance, zoom)
 
-  claim result == (first < second or (first == second and a < b))
+  claim result == (first < second or (first == second and is_less(a, b)))
 
   (here, there) = (
     Cell.of(a.plain.position, a.plain.clearance, zoom),

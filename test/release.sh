@@ -46,3 +46,13 @@ release Int 1 "$at_least_zero"
 echo "$at_least_zero" > src/numbers.stet
 release '(Text, List<Text>)' '("a", ["b"])' 'import ./numbers { at_least_zero }'
 rm src/numbers.stet
+
+# A recursive key stops such a release, and README.md gives three ways around that. One is above,
+# where the recursive record is only a value.
+release Folder folder "$(echo "$at_least_zero" | sed 's/claim/tested claim/')"
+
+(cd .. && stet new numbers package empty)
+printf 'pub module\n\n%s\n' "$at_least_zero" > ../numbers/numbers.stet
+(cd ../numbers && stet prove)
+stet add ../numbers local/numbers
+release Folder folder 'import local/numbers { at_least_zero }'

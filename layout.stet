@@ -177,10 +177,17 @@ pub fn Layout.between(self, low: Int, high: Int) -> List<Ranked<K>> {
   }
 
   var found = @visible.between(low, high) + @hidden.between(low, high)
-  proof equal_entries_are_identical<K>()
-  prove if @is_sound() { has_no_repeats(found) }
-  proof entries_can_be_sorted(found)
+
+  // This and the other steps around the sort keep the proof's search short.
+  proof {
+    equal_entries_are_identical<K>()
+    prove if @is_sound() { has_no_repeats(found) }
+    entries_can_be_sorted(found)
+  }
+
   found.sort()
+
+  // Sorting adds no repeats, so the order is strict.
   prove if @is_sound() { has_no_repeats(found) }
   prove every j in 0..found.size {
     every i in 0..j { not (found[j] < found[i]) }

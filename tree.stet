@@ -10,7 +10,7 @@ import ./core/footprint { Footprint, clear_span_suits_each, safe_span }
 import ./core/gap { Gap }
 import ./core/ranked {
   Ranked, beating_the_stronger_beats_both, entries_can_be_sorted, equal_entries_are_identical,
-  has_no_repeats,
+  has_no_repeats, sorted_entries_ascend,
 }
 import ./core/z_order {
   any_entry_partitions, entries_can_be_z_ordered, first_is_least, is_z_ordered, precedes,
@@ -248,6 +248,13 @@ pub fn Tree.all_in(self, gap: Gap<K>) -> List<Ranked<K>> {
   if @root is some(root) { root.collect(gap, edit found, max_height) }
   proof entries_can_be_sorted(found)
   found.sort()
+
+  // Without this, an importer's proof fails for some keys that hold a list.
+  proof {
+    equal_entries_are_identical<K>()
+    sorted_entries_ascend(found)
+  }
+
   found
 }
 
@@ -436,6 +443,8 @@ fn Node.rotated_left(take left: Node<K>, take divider: Ranked<K>, take right: No
 
   (inner_left, middle, inner_right) = inner.into_parts()
   proof dividers_are_in_order(left, divider, inner_left, middle, inner_right)
+
+  // The middle divider goes to the top, so it has to part the outer node from the left too.
   proof dividers_are_in_order(inner_left, middle, inner_right, last, outer)
   Node.fork(Node.fork(left, divider, inner_left), middle, Node.fork(inner_right, last, outer))
 }

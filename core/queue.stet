@@ -5,7 +5,7 @@
 // searches no more, offers no candidate, and leaves every entry still to be considered.
 
 import ./gap { Gap }
-import ./ranked { Ranked, equal_entries_are_identical }
+import ./ranked { Ranked }
 import ./zoom { Zoom }
 import ../tree { Tree }
 
@@ -17,10 +17,6 @@ const short_search = 100
 pub data Candidate<K: Key + Ordered + Copy + Owned> { entry: Ranked<K>, gap: Gap<K>? }
 
 fn Candidate.goes_before(self, other: Candidate<K>) -> Bool { @entry.outranks(other.entry) }
-
-proof fn candidates_can_be_sorted<K: Key + Ordered + Copy + Owned>(candidates: [Candidate<K>]) {
-  claim is_strict_weak_order(candidates, (a, b) => a.goes_before(b))
-}
 
 pub type Queue<K: Key + Ordered + Copy + Owned> {
   pub readonly zoom: Zoom,
@@ -35,17 +31,6 @@ fn Queue.has_given_up(self) -> Bool { @allowance <= 0 }
 pub spec fn Candidate.covers(self, entry: Ranked<K>, zoom: Zoom) -> Bool {
   entry == @entry
     or (@gap is some(gap) and gap.has(entry.plain, zoom) and not entry.outranks(@entry))
-}
-
-proof fn covers_nothing_stronger<K: Key + Ordered + Copy + Owned>(
-  later: Candidate<K>,
-  first: Candidate<K>,
-  zoom: Zoom,
-) {
-  require not later.goes_before(first)
-  claim every entry: Ranked<K> {
-    if later.covers(entry, zoom) { not entry.outranks(first.entry) }
-  }
 }
 
 pub spec fn Queue.covers(self, entry: Ranked<K>) -> Bool {
@@ -94,7 +79,6 @@ pub fn Queue.push(edit self, take candidate: Candidate<K>) {
     if @offers(entry) { (old self).offers(entry) or entry == candidate.entry }
   }
 
-  proof candidates_can_be_sorted(@heap.items() + [candidate])
   @heap.push(candidate, (a, b) => a.goes_before(b))
 }
 
@@ -113,21 +97,7 @@ pub fn Queue.pop(edit self) -> Candidate<K>? {
   }
 
   if @has_given_up() { return none }
-
-  proof equal_entries_are_identical<K>()
-  proof candidates_can_be_sorted(@heap.items())
-  popped = @heap.pop((a, b) => a.goes_before(b))
-
-  // Without this step, an importer's proof fails for some keys that hold a list.
-  prove every candidate in (old @heap).items() {
-    popped is some(first) and every entry: Ranked<K> {
-      if candidate.covers(entry, @zoom) { not entry.outranks(first.entry) }
-    }
-  } by {
-    if popped is some(first) { covers_nothing_stronger(candidate, first, @zoom) }
-  }
-
-  popped
+  @heap.pop((a, b) => a.goes_before(b))
 }
 
 // Queues the hidden entries that are in the gap.

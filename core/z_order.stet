@@ -3,7 +3,7 @@
 // alone, wide and narrow entries would share each node, and its bounds would rule nothing out.
 
 import ./order { is_less }
-import ./ranked { Ranked, entries_can_be_sorted, equal_entries_are_identical }
+import ./ranked { Ranked }
 import ./zoom { Zoom }
 
 pub fn precedes<K: Key + Ordered + Copy + Owned>(a: Ranked<K>, b: Ranked<K>, zoom: Zoom) -> Bool {
@@ -62,14 +62,6 @@ pub proof fn any_entry_partitions<K: Key + Ordered + Copy + Owned>(
 ) {
   require is_z_ordered(entries, zoom)
   claim entries.is_partitioned(other => precedes(other, entry, zoom))
-
-  prove every j in 0..entries.size {
-    if precedes(entries[j], entry, zoom) {
-      every i in 0..j { precedes(entries[i], entry, zoom) }
-    }
-  } by {
-    precedes_is_transitive(entries[j], entry, zoom)
-  }
 }
 
 pub proof fn first_is_least<K: Key + Ordered + Copy + Owned>(entries: [Ranked<K>], zoom: Zoom) {
@@ -84,9 +76,6 @@ pub proof fn entries_can_be_z_ordered<K: Key + Ordered + Copy + Owned>(
   zoom: Zoom,
 ) {
   claim is_strict_weak_order(entries, (a, b) => precedes(a, b, zoom))
-
-  equal_entries_are_identical<K>()
-  entries_can_be_sorted(entries)
 }
 
 // Only the speed depends on this, since any values would give an order.

@@ -12,7 +12,7 @@ trap 'rm -rf "$work"' EXIT
 
 stet new "$work/app" tool empty > /dev/null
 cd "$work/app"
-stet add "$package" local/spaced > /dev/null 2>&1
+stet add "$package" local/spaced
 
 # Each way to make a key out of others is here, and most are also inside one another.
 [ $# -gt 0 ] || set -- \

@@ -1,11 +1,12 @@
 # Notes
 
 ## Open questions
-1. **What should happen when two pinned entries are too close?** The pinning ticket says that a
-   pinned entry is shown, and that I can pin as many as I like, but rule 1 forbids showing both.
-   Rule 1 is kept: the higher priority wins, and then the smaller key. The other is hidden, names its
-   hider, and stays pinned, so it comes back when there's room. Letting the latest pin win would
-   break rule 3.
+1. **Is rule 7's limit acceptable?** You asked that a program with an unrelated claim be released
+   with any key, and prove only its own claim. But once a program has any claim, Stet proves all the
+   claims on types, and each `proved require`, in the code that it reaches. Those say that every map
+   is valid, and without them you could prove nothing of a map that you're passed. So they're kept,
+   and your release proves them too. For a recursive key it can't, since showing that `<` orders
+   such keys takes an induction over their fields, which generic code can't name.
 
 ## Rules that must always hold
 1. At every zoom, no two visible entries are too close: their distance times the width is at least
@@ -18,7 +19,9 @@
 5. An entry stays in the map, visible or not, until I remove or replace it.
 6. Every call returns, with no panic.
 7. I can release a program with any type of key that README.md allows, even under `must terminate`.
-   Unless I claim something about the map, I never have to prove the package's claims to do it.
+   If I have nothing of my own to prove, I prove none of the package's claims. If I have anything,
+   my release also proves that the map stays valid. The limit is that it then fails if the key is or
+   holds a recursive type, or if the key is `()` and I set the zoom.
 8. However n entries are arranged, no single insert, removal, pin or unpin takes quadratic time, and
    one edit looks for a hider at most 2n + 2 times.
 9. Zooming never changes an entry, a value or a pin, so zooming away and back shows what was there
@@ -34,6 +37,10 @@
 The owner has decided these:
 - An entry's key is separate from its position, so two events at the same moment are both kept.
 - The higher priority wins, and then the smaller key.
+- Of two pins that are too close, the same order decides. The other stays pinned.
+- There's no edit of many keys at once.
+- A tenth of a second is acceptable for an edit beside 100,000 hidden entries that share no hider.
+- Zooming is fast enough.
 - Positions are whole numbers. A caller with fractions picks a smaller unit.
 - The speed of edits matters more than that of listing hidden entries.
 - There are no silent fallbacks, even though that stops an importer from editing a map under

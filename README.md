@@ -77,7 +77,7 @@ demo/main.stet draws a timeline, zooms it and pins an event. Run it with
   insert that key again.
 - Positions and priorities are any Ints, and a clearance is any Int from 0 up. A key can be of any
   type that can be ordered, hashed and copied, such as an Int, a Text or a tuple. If you have no
-  values, use `()`.
+  values, use `()`. Before you choose a recursive key, read "Proofs in your own project".
 - A width or a span is any Int from 1 up. Ranges are in positions at every zoom, and entries are
   returned as you inserted them.
 - Zooming in can hide an entry, since a stronger one may come back beside it. That's why
@@ -115,6 +115,14 @@ took 4 to 7 microseconds, whether they were scattered or all in one pile, in abo
 with knock-on effects took 1 to 4 microseconds for each entry that appeared or disappeared.
 test/scale.stet measures these, and test/growth.sh fails if one of its shapes becomes quadratic.
 
+However n entries are arranged, one insert, removal, pin or unpin takes about n log n time at worst.
+If its searches run long, it stops them and goes through the whole map once. In test/crowd, which is
+built to defeat those searches, an edit that hides 100,000 of 200,000 entries took 0.8 s.
+
+**Load the strongest entries first.** There's no edit of many keys at once, and in any other order
+each insert may flip a whole row. A crowded row of 2,000 took 6 ms to load strongest first, and
+4.5 s weakest first.
+
 Pinning or unpinning takes about as long as inserting the entry again with a new priority. Among a
 million scattered events, that was 5 to 16 microseconds, depending on the zoom.
 
@@ -127,16 +135,16 @@ are for scattered events with clearances of 20 to 120 pixels:
 | `set_zoom`, until one is visible | 22 ms | 0.3 s |
 | `set_zoom`, until some are visible | 87 ms | 1.7 s |
 | `set_zoom`, until nearly all are visible | 178 ms | 3.7 s |
-| Inserting every entry again, with a new clearance | 506 ms | 12.4 s |
+| Inserting every entry again in a random order, with a new clearance | 506 ms | 12.4 s |
 | `clear_span`, with 100 pixels for each entry | 2 microseconds | 5 microseconds |
 | `clear_span`, with the whole line in 1,000 pixels | 10 microseconds | 110 microseconds |
 
-None of that is a guarantee. These cost more:
+None of those times is a guarantee. These cost more:
 - **An edit among clearances of every scale,** up to the length of the whole line. Its cost grows
   about as the square root of the entries, and was 11 microseconds a change at 96,000.
 - **An edit within reach of many hidden entries that share no hider.** It weighs each of them, even
-  if nothing else changes. With 4,000 of them, each removal took about a millisecond. At worst, an
-  edit stops searching and goes through the whole map once.
+  if nothing else changes. With 4,000 of them, each removal took about a millisecond, and with
+  100,000 an unpin took a tenth of a second.
 - **`entries_between`, if hidden entries' clearances vary widely.** At a million entries, a narrow
   range took 4 microseconds with short clearances, 0.3 milliseconds with any up to the line's
   length, and 40 milliseconds with any up to 2^62. Zooming out widens every clearance, so with
@@ -179,10 +187,23 @@ The proofs stop here:
   `Extent.of(n)`.
 
 ## Proofs in your own project
-- If you claim nothing about a map, your release proves none of the package's claims.
-  `stet prove deps` runs them if you want to.
-- If you do, Stet proves the claims that yours relies on again, for your type of key. That can fail,
-  and does for a recursive key, such as a record that holds a list of its own type.
+- If your program has nothing to prove, your release proves none of the package's claims, and any
+  key will do. `stet prove deps` runs them if you want to.
+- If it has any `claim`, `proved require`, `invariant` or `prove`, **even one that has nothing to do
+  with the map,** Stet also proves that the map stays valid, for your type of key. For a program
+  that inserts, that's 46 of the package's claims. It took 7 s with Int keys, and up to a minute
+  with large ones and every call. Later releases reuse those proofs.
+- If you claim something about a map, Stet also proves the claims that yours relies on.
+- Those proofs fail, and stop your release, in two known cases. One is a **recursive key,** such as
+  a record that holds a list of its own type, or any key that holds one. The other is calling
+  `set_zoom` on a map whose key is `()`. They've passed with every other key that was tried,
+  including lists of lists and records of lists, but they're made again for each type.
+- There are three ways around the limit on recursive keys. Moving your claim to another module isn't
+  one of them.
+  - Use a key that isn't recursive, such as an Int or a path, and keep the record as its value.
+  - Move the code that has claims to a package of its own, prove it there, and add it with
+    `stet add`.
+  - Write `tested claim` in place of `claim`. It's then only tested.
 - You can call the map under `must terminate` and `must only panic explicitly`, but you can't edit
   it under `must not panic`. Like `stet add`, that counts 1 call of `panic` and 2 unproved guards,
   because it doesn't use the claims that rule them out.
@@ -190,9 +211,15 @@ The proofs stop here:
 ## What's only tested
 - That a program with a record or a tuple for its key can add the package and be released under
   `must terminate`, and that one with a list for its key can prove a claim (test/import.sh).
+- That a program with an unrelated claim can be released, and that the three ways around a recursive
+  key work (test/release.sh). slow/keys.sh releases every call with 23 types of key. It takes ten
+  minutes, so run it by hand after changing a proof.
+- That each kind of edit takes at most two seconds to cover or uncover a row of 100,000, among as
+  many wide entries (test/crowd.sh).
 - That 16 times the entries take at most 32 times the work, in thirteen of scale.stet's shapes and
   in the costliest of 1,000 that are drawn at random, and at most 64 times with clearances of every
   scale (test/growth.sh). That includes setting the zoom, asking for clear spans, pinning and
-  unpinning. 300 of the drawn shapes are also edited while zoomed out, and pinned.
+  unpinning. 300 of the drawn shapes are also edited while zoomed out, and pinned. In 300 more, one
+  edit covers a row that wide entries end beside.
 
 The tests also compare the map with a slow model that admits the entries one at a time.

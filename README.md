@@ -78,6 +78,8 @@ demo/main.stet draws a timeline, zooms it and pins an event. Run it with
 - Positions and priorities are any Ints, and a clearance is any Int from 0 up. A key can be of any
   type that can be ordered, hashed and copied, such as an Int, a Text or a tuple. If you have no
   values, use `()`. Before you choose a recursive key, read "Proofs in your own project".
+- If your positions have fractions, pick a smaller unit. A key is separate from its position, so two
+  events at the same moment are both kept.
 - A width or a span is any Int from 1 up. Ranges are in positions at every zoom, and entries are
   returned as you inserted them.
 - Zooming in can hide an entry, since a stronger one may come back beside it. That's why
@@ -103,6 +105,7 @@ demo/main.stet draws a timeline, zooms it and pins an event. Run it with
 To move an entry, or change its priority or clearance, insert it again. If it was visible, its old
 form is in `disappeared`, and if it's visible now, its new form is in `appeared`. So to keep a screen
 up to date, erase what disappeared and then draw what appeared. A new value alone isn't reported.
+`insert` and `remove` don't return the old value, so call `get` first if you want it.
 
 An entry doesn't know its map's zoom, so pass that when you compare two yourself, as in
 `a.is_too_close_to(b, map.zoom())` or `a.hides(b, map.zoom())`. Without it they use a new map's. An

@@ -265,6 +265,67 @@ test "a clear span counts a pinned entry as the stronger" {
   expect map.clear_span("a") == 2000 and map.clear_span("b") == 800
 }
 
+test "removing the strongest of three pins lets the next one hide the last" {
+  (a, b, c) = (label("a", 0, 3), label("b", 8, 2), label("c", 16, 1))
+  var map = map_of([a, b, c])
+  for key in ["a", "b", "c"] { expect map.pin(key) == Changes<Text> {} }
+  expect map.visible() == [a, c] and map.hidden_by("b") == a
+  expect map.remove("a") == Changes<Text> { appeared: [b], disappeared: [a, c] }
+  expect map.hidden_by("c") == b and map.is_pinned("b") and map.is_pinned("c")
+}
+
+test "a pin outlasts a new value and a new priority" {
+  (a, weak, strong) = (label("a", 0, 3), label("b", 8, 1), label("b", 8, 9))
+  var map = map_of([a])
+  map.insert(weak, 5)
+  expect map.pin("b") == Changes<Text> { appeared: [weak], disappeared: [a] }
+  expect map.insert(weak, 7) == Changes<Text> {}
+  expect map.is_pinned("b") and map.get("b") == 7
+  expect map.insert(strong, 7) == Changes<Text> { appeared: [strong], disappeared: [weak] }
+  expect map.unpin("b") == Changes<Text> {}
+  expect map.hidden_by("a") == strong
+}
+
+test "the weaker of two pins shows at its clear span, and stays pinned beyond it" {
+  b = label("b", 5, 1)
+  var map = map_of([label("a", 0, 2), b])
+  for key in ["a", "b"] { map.pin(key) }
+  expect map.clear_span("b") is none
+  expect map.set_zoom(zoom_of(1000, 1000)) == Changes<Text> {}
+  expect map.clear_span("b") == 500
+  expect map.set_zoom(zoom_of(1000, 500)) == Changes<Text> { appeared: [b] }
+  expect map.set_zoom(zoom_of(1000, 501)) == Changes<Text> { disappeared: [b] }
+  expect map.is_pinned("b")
+}
+
+test "a pin breaks a tie between two hiders, until its key is removed" {
+  (a, b, c) = (label("a", -7, 2), label("b", 0, 1), label("c", 7, 2))
+  var map = map_of([a, b, c])
+  expect map.hidden_by("b") == a
+  expect map.pin("c") == Changes<Text> {}
+  expect map.hidden_by("b") == c
+  expect map.remove("c") == Changes<Text> { disappeared: [c] }
+  expect map.hidden_by("b") == a
+}
+
+test "a pin hides every entry that shares its position, and they're listed by key" {
+  (a, b, c) = (label("a", 5, 1, 0), label("b", 5, 1, 0), label("c", 5, 0, 1))
+  var map = map_of([b, a, c])
+  expect map.visible_between(5, 5) == [a, b] and map.hidden_by("c") == a
+  expect map.pin("c") == Changes<Text> { appeared: [c], disappeared: [a, b] }
+  expect map.entries_between(5, 5) == [a, b, c] and map.visible_between(6, 4) == []
+  expect map.unpin("c") == Changes<Text> { appeared: [a, b], disappeared: [c] }
+}
+
+test "an entry that a zoom hid stays hidden if it's inserted again, until its hider goes" {
+  (a, b) = (label("a", 0, 1), label("b", 30, 2))
+  var map = map_of([a, b])
+  expect map.set_zoom(zoom_of(1, 4)) == Changes<Text> { disappeared: [a] }
+  expect map.insert(a, 0) == Changes<Text> {}
+  expect map.remove("b") == Changes<Text> { appeared: [a], disappeared: [b] }
+  expect map.entries_between(0, 30) == [a] and map.visible_between(1, 30) == []
+}
+
 type FewKeys = Int where 0 <= it < 8
 type Small = Int where 0 <= it < 12
 type SmallExtent = Int where 1 <= it < 8

@@ -1,6 +1,6 @@
 import random
 import ./core/entry { Entry }
-import ./core/ranked { into_plain }
+import ./core/pinnable { without_pins }
 import ./core/zoom { unzoomed }
 import ./model
 
@@ -8,21 +8,21 @@ import ./model
 type Trial {
   patience: Size,
   layout: Layout<Int> = Layout<Int>.new(unzoomed),
-  entries: List<Ranked<Int>> = [],
+  entries: List<Pinnable<Int>> = [],
 }
 
 fn Trial.pins(self) -> Set<Int> {
-  Set.of(@entries.filter(entry => entry.is_pinned).map(entry => entry.plain.key))
+  Set.of(@entries.filter(entry => entry.is_pinned).map(entry => entry.without_pin.key))
 }
 
-fn Trial.expected_visible(self) -> List<Ranked<Int>> {
+fn Trial.expected_visible(self) -> List<Pinnable<Int>> {
   pins = @pins()
-  shown = model.visible(into_plain(@entries), pins, @layout.zoom())
-  shown.map(plain => Ranked { plain, is_pinned: pins.has(plain.key) })
+  shown = model.visible(without_pins(@entries), pins, @layout.zoom())
+  shown.map(without_pin => Pinnable { without_pin, is_pinned: pins.has(without_pin.key) })
 }
 
 // Makes an edit, and compares all that it does with the model.
-fn Trial.exchange(edit self, leaving: Ranked<Int>?, arriving: Ranked<Int>?) {
+fn Trial.exchange(edit self, leaving: Pinnable<Int>?, arriving: Pinnable<Int>?) {
   before = @expected_visible()
   if leaving is some(entry) { @entries.retain(other => other != entry) }
   if arriving is some(entry) { @entries.push(entry) }
@@ -32,24 +32,25 @@ fn Trial.exchange(edit self, leaving: Ranked<Int>?, arriving: Ranked<Int>?) {
   expect changes.appeared == model.difference(after, before)
   expect changes.disappeared == model.difference(before, after)
   expect all_of(@layout.visible) == after
-  expect all_of(@layout.hidden)
-    == model.difference(@entries, after).sorted_by(entry => (entry.plain.position, entry.plain.key))
+  expect all_of(@layout.hidden) == model.difference(@entries, after)
+    .sorted_by(entry => (entry.without_pin.position, entry.without_pin.key))
 
-  (shown, pins) = (into_plain(after), @pins())
+  (shown, pins) = (without_pins(after), @pins())
   for entry in @entries {
-    expect @layout.hider_of(entry)?.plain == model.hider(shown, pins, entry.plain, @layout.zoom())
+    expect @layout.hider_of(entry)?.without_pin
+      == model.hider(shown, pins, entry.without_pin, @layout.zoom())
   }
 }
 
-fn all_of(tree: Tree<Int>) -> List<Ranked<Int>> { tree.between(Int.min_value(), Int.max_value()) }
+fn all_of(tree: Tree<Int>) -> List<Pinnable<Int>> { tree.between(Int.min_value(), Int.max_value()) }
 
 // With these an edit sweeps at once, partway through, or never.
 const patiences = [0, 2, 1_000_000]
 
 // Three positions, three clearances and two priorities.
-fn small_entries(key: Int) -> List<Ranked<Int>> {
-  List.filled_by(18, n => Ranked {
-    plain: Entry<Int> { key, position: n % 3, clearance: n / 3 % 3, priority: n / 9 },
+fn small_entries(key: Int) -> List<Pinnable<Int>> {
+  List.filled_by(18, n => Pinnable {
+    without_pin: Entry<Int> { key, position: n % 3, clearance: n / 3 % 3, priority: n / 9 },
   })
 }
 
@@ -66,8 +67,8 @@ test "any three small entries come and go as the model says" {
   }
 }
 
-fn at(position: Int, priority: Int, clearance: Int) -> Ranked<Int> {
-  Ranked { plain: Entry<Int> { key: position, position, priority, clearance } }
+fn at(position: Int, priority: Int, clearance: Int) -> Pinnable<Int> {
+  Pinnable { without_pin: Entry<Int> { key: position, position, priority, clearance } }
 }
 
 test "an edit whose searches run too long still finds what it has freed" {
@@ -91,16 +92,16 @@ test "a long run of edits agrees with the model, however crowded the line" {
   var trial = Trial { patience, layout: Layout.new(zoom) }
   for _ in 0..500 {
     key = rng.below(150)
-    leaving = trial.entries.first_where(entry => entry.plain.key == key)
+    leaving = trial.entries.first_where(entry => entry.without_pin.key == key)
     longest = [3, 10, 10, 40, 400][rng.below(5)]
-    plain = Entry<Int> {
+    without_pin = Entry<Int> {
       key,
       position: rng.below(width),
       priority: rng.below(priorities),
       clearance: rng.below(longest),
     }
 
-    entry = Ranked { plain, is_pinned: has_pins and rng.below(4) == 0 }
+    entry = Pinnable { without_pin, is_pinned: has_pins and rng.below(4) == 0 }
     is_removal = rng.below(4) == 0 or leaving == entry
     trial.exchange(leaving, if is_removal { none } else { entry })
   }

@@ -8,9 +8,9 @@
 pub module
 
 import ./core/entry as entries { is_ascending }
-import ./core/ranked { Ranked, has_no_twins, has_plain, into_plain }
+import ./core/pinnable { Pinnable, has_no_twins, has_pinned_or_not, without_pins }
 import ./core/zoom as zooms { unzoomed }
-import ./layout as layouts { Layout }
+import ./layout { Layout, PinnableChanges }
 
 // A `key`, with its `position`, `priority` and `clearance`. The higher priority outranks the lower,
 // and in a tie the smaller key wins.
@@ -31,14 +31,14 @@ pub data Changes<K: Key + Ordered + Copy + Owned> {
   disappeared: List<Entry<K>> = [],
 }
 
-fn Changes.of(take changes: layouts.Changes<K>) -> Changes<K> {
+fn Changes.of(take changes: PinnableChanges<K>) -> Changes<K> {
   Changes {
-    appeared: into_plain(take changes.appeared),
-    disappeared: into_plain(take changes.disappeared),
+    appeared: without_pins(take changes.appeared),
+    disappeared: without_pins(take changes.disappeared),
   }
 }
 
-type Slot<K: Key + Ordered + Copy + Owned, V: Owned> { entry: Ranked<K>, value: V }
+type Slot<K: Key + Ordered + Copy + Owned, V: Owned> { pinnable: Pinnable<K>, value: V }
 
 // Holds an entry and a value for each key. Its order is by position, and then by key.
 pub type SpacedMap<K: Key + Ordered + Copy + Owned, V: Owned> {
@@ -49,9 +49,9 @@ pub type SpacedMap<K: Key + Ordered + Copy + Owned, V: Owned> {
   claim @layout.is_settled()
   // The slots and the layout have the same entries.
   claim @layout.size() == @slots.size
-  claim every key, slot in @slots { slot.entry.plain.key == key }
-  claim every entry: Ranked<K> {
-    @layout.holds(entry) == (@slots.get(entry.plain.key)?.entry == entry)
+  claim every key, slot in @slots { slot.pinnable.without_pin.key == key }
+  claim every entry: Pinnable<K> {
+    @layout.holds(entry) == (@slots.get(entry.without_pin.key)?.pinnable == entry)
   }
 
 // Whether this very entry is in the map.
@@ -59,8 +59,8 @@ pub spec fn SpacedMap.holds(self, entry: Entry<K>) -> Bool { @entry(entry.key) =
 
 // Whether this very entry is in the map, and is visible.
 pub spec fn SpacedMap.shows(self, entry: Entry<K>) -> Bool {
-  @layout.visible.holds(Ranked { plain: entry, is_pinned: false })
-    or @layout.visible.holds(Ranked { plain: entry, is_pinned: true })
+  @layout.visible.holds(Pinnable { without_pin: entry, is_pinned: false })
+    or @layout.visible.holds(Pinnable { without_pin: entry, is_pinned: true })
 }
 
 // Whether `a` outranks `b`, given the map's pins.
@@ -112,17 +112,17 @@ pub spec fn SpacedMap.changed_by(self, changes: Changes<K>, before: SpacedMap<K,
 
 // A list of what's visible in one map and not in another is still exact without its pins.
 proof fn pins_can_be_dropped<K: Key + Ordered + Copy + Owned, V: Owned>(
-  list: [Ranked<K>],
+  list: [Pinnable<K>],
   here: SpacedMap<K, V>,
   there: SpacedMap<K, V>,
 ) {
-  require every entry: Ranked<K> {
-    list.has(entry) == (here.layout.visible.holds(entry) and not there.shows(entry.plain))
+  require every entry: Pinnable<K> {
+    list.has(entry) == (here.layout.visible.holds(entry) and not there.shows(entry.without_pin))
   }
 
   claim has_no_twins(list)
   claim every entry: Entry<K> {
-    has_plain(list, entry) == (here.shows(entry) and not there.shows(entry))
+    has_pinned_or_not(list, entry) == (here.shows(entry) and not there.shows(entry))
   }
 }
 
@@ -143,8 +143,8 @@ pub fn SpacedMap.insert(edit self, entry: Entry<K>, take value: V) -> ignorable 
   claim @size() == (old self).size() + Int((old self).entry(entry.key) is none)
   claim @changed_by(result, old self)
 
-  arriving = Ranked { plain: entry, is_pinned: @is_pinned(entry.key) }
-  replaced = @slots.put(entry.key, Slot { entry: arriving, value })?.entry
+  arriving = Pinnable { without_pin: entry, is_pinned: @is_pinned(entry.key) }
+  replaced = @slots.put(entry.key, Slot { pinnable: arriving, value })?.pinnable
   if replaced == arriving { return Changes<K> {} }
   changes = @layout.exchange(replaced, arriving, @slots.size)
   proof pins_can_be_dropped(changes.appeared, self, old self)
@@ -159,7 +159,7 @@ pub fn SpacedMap.remove(edit self, key: K) -> ignorable Changes<K> {
   claim @size() == (old self).size() - Int((old self).entry(key) is not none)
   claim @changed_by(result, old self)
 
-  removed = @slots.swap_remove(key)?.entry
+  removed = @slots.swap_remove(key)?.pinnable
   changes = @layout.exchange(removed, none, @slots.size)
   proof pins_can_be_dropped(changes.appeared, self, old self)
   proof pins_can_be_dropped(changes.disappeared, old self, self)
@@ -191,9 +191,9 @@ fn SpacedMap.set_pinned(edit self, key: K, is_pinned: Bool) -> Changes<K> {
   claim @changed_by(result, old self)
 
   edit slot = @slots.get(key) else return Changes<K> {}
-  if slot.entry.is_pinned == is_pinned { return Changes<K> {} }
-  arriving = Ranked { ..slot.entry, is_pinned }
-  leaving = replace(edit slot.entry, arriving)
+  if slot.pinnable.is_pinned == is_pinned { return Changes<K> {} }
+  arriving = Pinnable { ..slot.pinnable, is_pinned }
+  leaving = replace(edit slot.pinnable, arriving)
   var changes = @layout.exchange(leaving, arriving, @slots.size)
 
   // The layout takes these for two entries, but on the screen they're one that stayed.
@@ -213,7 +213,7 @@ fn SpacedMap.set_pinned(edit self, key: K, is_pinned: Bool) -> Changes<K> {
 pub fn SpacedMap.is_pinned(self, key: K) -> Bool {
   claim if result { @entry(key) is not none }
 
-  @slots.get(key) is some(slot) and slot.entry.is_pinned
+  @slots.get(key) is some(slot) and slot.pinnable.is_pinned
 }
 
 // Sets the zoom, as one edit. Zooming in can hide an entry too, since a stronger one may come back
@@ -229,9 +229,9 @@ pub fn SpacedMap.set_zoom(edit self, zoom: Zoom) -> ignorable Changes<K> {
   claim @changed_by(result, old self)
 
   if zoom == @zoom() { return Changes<K> {} }
-  before = replace(edit @layout, Layout.of(@slots.map((_, slot) => slot.entry), zoom))
+  before = replace(edit @layout, Layout.of(@slots.map((_, slot) => slot.pinnable), zoom))
   changes = @layout.changes_since(before)
-  prove every entry: Ranked<K> { @layout.holds(entry) == before.holds(entry) }
+  prove every entry: Pinnable<K> { @layout.holds(entry) == before.holds(entry) }
   proof pins_can_be_dropped(changes.appeared, self, old self)
   proof pins_can_be_dropped(changes.disappeared, old self, self)
   Changes.of(changes)
@@ -258,15 +258,15 @@ pub fn SpacedMap.get(self, key: K) -> edit V? {
 }
 
 // Returns the key's entry, whether it's visible or hidden.
-pub fn SpacedMap.entry(self, key: K) -> Entry<K>? { @slots.get(key)?.entry.plain }
+pub fn SpacedMap.entry(self, key: K) -> Entry<K>? { @slots.get(key)?.pinnable.without_pin }
 
-fn SpacedMap.ranked(self, key: K) -> Ranked<K>? { @slots.get(key)?.entry }
+fn SpacedMap.pinnable(self, key: K) -> Pinnable<K>? { @slots.get(key)?.pinnable }
 
 // Returns false if the key's entry is hidden, or if the key isn't in the map.
 pub fn SpacedMap.is_visible(self, key: K) -> Bool {
   claim result == (@entry(key) is some(entry) and @shows(entry))
 
-  @ranked(key) is some(entry) and @layout.visible.has(entry)
+  @pinnable(key) is some(entry) and @layout.visible.has(entry)
 }
 
 // Returns the visible entry that hides the key's entry, or the strongest of them if several do.
@@ -279,7 +279,7 @@ pub fn SpacedMap.hidden_by(self, key: K) -> Entry<K>? {
     }
   }
 
-  @layout.hider_of(try @ranked(key))?.plain
+  @layout.hider_of(try @pinnable(key))?.without_pin
 }
 
 // Says how far to zoom in to be sure of seeing the key's entry. That's the largest span, up to the
@@ -292,7 +292,7 @@ pub fn SpacedMap.clear_span(self, key: K) -> Extent? {
     (result is some(clear) and span <= clear) == (span <= @zoom().span and @is_clear_at(key, span))
   }
 
-  @layout.clear_span(try @ranked(key))
+  @layout.clear_span(try @pinnable(key))
 }
 
 // Returns the visible entries, in order.
@@ -310,7 +310,7 @@ pub fn SpacedMap.visible_between(self, low: Int, high: Int) -> List<Entry<K>> {
     result.has(entry) == (@shows(entry) and low <= entry.position <= high)
   }
 
-  into_plain(@layout.visible.between(low, high))
+  without_pins(@layout.visible.between(low, high))
 }
 
 // Returns all the entries, whether they're visible or hidden, in order.
@@ -328,5 +328,5 @@ pub fn SpacedMap.entries_between(self, low: Int, high: Int) -> List<Entry<K>> {
     result.has(entry) == (@holds(entry) and low <= entry.position <= high)
   }
 
-  into_plain(@layout.between(low, high))
+  without_pins(@layout.between(low, high))
 }

@@ -8,8 +8,8 @@ import ./core/bounds { Bounds }
 import ./core/entry { is_ascending }
 import ./core/footprint { Footprint, clear_span_suits_each, safe_span }
 import ./core/gap { Gap }
-import ./core/ranked {
-  Ranked, beating_the_stronger_beats_both, entries_can_be_sorted, equal_entries_are_identical,
+import ./core/pinnable {
+  Pinnable, beating_the_stronger_beats_both, entries_can_be_sorted, equal_entries_are_identical,
   has_no_repeats, sorted_entries_ascend,
 }
 import ./core/z_order {
@@ -43,7 +43,7 @@ type Node<K: Key + Ordered + Copy + Owned> {
   zoom: Zoom,
   bounds: Bounds,
   footprint: Footprint,
-  strongest: Ranked<K>,
+  strongest: Pinnable<K>,
   content: Content<K>,
 }
   // The node is in order, and balanced.
@@ -56,24 +56,26 @@ type Node<K: Key + Ordered + Copy + Owned> {
   }
   // What it knows about its entries is never out of date.
   claim @content.holds(@strongest)
-  claim every entry: Ranked<K> {
+  claim every entry: Pinnable<K> {
     if @content.holds(entry) {
-      @bounds.has(entry.plain, @zoom)
-        and @footprint.has(entry.plain)
+      @bounds.has(entry.without_pin, @zoom)
+        and @footprint.has(entry.without_pin)
         and not entry.outranks(@strongest)
     }
   }
 
 // A fork's left node has the entries that precede its divider, and its right node has the rest.
 type Content<K: Key + Ordered + Copy + Owned> =
-  | leaf(List<Ranked<K>>)
-  | fork(Node<K>, Ranked<K>, Node<K>)
+  | leaf(List<Pinnable<K>>)
+  | fork(Node<K>, Pinnable<K>, Node<K>)
 
-pub spec fn Tree.holds(self, entry: Ranked<K>) -> Bool { @root is some(root) and root.holds(entry) }
+pub spec fn Tree.holds(self, entry: Pinnable<K>) -> Bool {
+  @root is some(root) and root.holds(entry)
+}
 
-spec fn Node.holds(self, entry: Ranked<K>) -> Bool { @content.holds(entry) }
+spec fn Node.holds(self, entry: Pinnable<K>) -> Bool { @content.holds(entry) }
 
-spec fn Content.holds(self, entry: Ranked<K>) -> Bool {
+spec fn Content.holds(self, entry: Pinnable<K>) -> Bool {
   match self {
     :leaf(entries) => entries.has(entry)
     :fork(left, _, right) => left.content.holds(entry) or right.content.holds(entry)
@@ -97,15 +99,15 @@ spec fn Content.size(self) -> Int {
   }
 }
 
-pub spec fn Tree.entries(self) -> [Ranked<K>] {
-  claim every entry: Ranked<K> { result.has(entry) == @holds(entry) }
+pub spec fn Tree.entries(self) -> [Pinnable<K>] {
+  claim every entry: Pinnable<K> { result.has(entry) == @holds(entry) }
   claim result.size == @size()
 
   if @root is some(root) { root.content.entries() } else { [] }
 }
 
-spec fn Content.entries(self) -> [Ranked<K>] {
-  claim every entry: Ranked<K> { result.has(entry) == @holds(entry) }
+spec fn Content.entries(self) -> [Pinnable<K>] {
+  claim every entry: Pinnable<K> { result.has(entry) == @holds(entry) }
   claim result.size == @size()
 
   match self {
@@ -126,14 +128,14 @@ proof fn height_needs_entries<K: Key + Ordered + Copy + Owned>(node: Node<K>) {
 
 spec fn divides<K: Key + Ordered + Copy + Owned>(
   left: Node<K>,
-  divider: Ranked<K>,
+  divider: Pinnable<K>,
   right: Node<K>,
 ) -> Bool {
   left.zoom == right.zoom
-    and (every entry: Ranked<K> {
+    and (every entry: Pinnable<K> {
       if left.holds(entry) { precedes(entry, divider, left.zoom) }
     })
-    and every entry: Ranked<K> {
+    and every entry: Pinnable<K> {
       if right.holds(entry) { not precedes(entry, divider, left.zoom) }
     }
 }
@@ -141,9 +143,9 @@ spec fn divides<K: Key + Ordered + Copy + Owned>(
 // Of three nodes in a row, either divider parts the first from the last.
 proof fn dividers_are_in_order<K: Key + Ordered + Copy + Owned>(
   left: Node<K>,
-  first: Ranked<K>,
+  first: Pinnable<K>,
   middle: Node<K>,
-  second: Ranked<K>,
+  second: Pinnable<K>,
   right: Node<K>,
 ) {
   require divides(left, first, middle), divides(middle, second, right)
@@ -160,16 +162,16 @@ proof fn dividers_are_in_order<K: Key + Ordered + Copy + Owned>(
 }
 
 pub fn Tree.new(zoom: Zoom) -> Tree<K> {
-  claim every entry: Ranked<K> { not result.holds(entry) }
+  claim every entry: Pinnable<K> { not result.holds(entry) }
   claim result.size() == 0 and result.zoom == zoom
 
   Tree { zoom, root: none }
 }
 
 // Builds a tree all at once, which is much faster than adding its entries one at a time.
-internal fn Tree.of(take entries: List<Ranked<K>>, zoom: Zoom) -> Tree<K> {
+internal fn Tree.of(take entries: List<Pinnable<K>>, zoom: Zoom) -> Tree<K> {
   proved require has_no_repeats(entries)
-  claim every entry: Ranked<K> { result.holds(entry) == entries.has(entry) }
+  claim every entry: Pinnable<K> { result.holds(entry) == entries.has(entry) }
   claim result.size() == entries.size and result.zoom == zoom
 
   if entries.is_empty() { return Tree.new(zoom) }
@@ -185,9 +187,9 @@ internal fn Tree.of(take entries: List<Ranked<K>>, zoom: Zoom) -> Tree<K> {
 }
 
 // Adds the entry, unless it's in the tree already. Like Layout.exchange, this mustn't be `pub`.
-internal fn Tree.add(edit self, entry: Ranked<K>) {
+internal fn Tree.add(edit self, entry: Pinnable<K>) {
   proved require @size() <= Size.max_items()
-  claim every other: Ranked<K> { @holds(other) == ((old self).holds(other) or other == entry) }
+  claim every other: Pinnable<K> { @holds(other) == ((old self).holds(other) or other == entry) }
   claim @size() == (old self).size() + Int(not (old self).holds(entry))
 
   proof if @root is some(root) { height_needs_entries(root) }
@@ -198,8 +200,8 @@ internal fn Tree.add(edit self, entry: Ranked<K>) {
 }
 
 // Removes the entry, if it's in the tree.
-pub fn Tree.remove(edit self, entry: Ranked<K>) {
-  claim every other: Ranked<K> {
+pub fn Tree.remove(edit self, entry: Pinnable<K>) {
+  claim every other: Pinnable<K> {
     @holds(other) == ((old self).holds(other) and other != entry)
   }
 
@@ -208,16 +210,16 @@ pub fn Tree.remove(edit self, entry: Ranked<K>) {
   if @root.take() is some(root) { @root = root.without(entry, max_height) }
 }
 
-pub fn Tree.has(self, entry: Ranked<K>) -> Bool {
+pub fn Tree.has(self, entry: Pinnable<K>) -> Bool {
   claim result == @holds(entry)
 
   @root is some(root) and root.has(entry, max_height)
 }
 
 // Returns the entries whose positions are from `low` to `high` inclusive, in order.
-pub fn Tree.between(self, low: Int, high: Int) -> List<Ranked<K>> {
-  claim every entry: Ranked<K> {
-    result.has(entry) == (@holds(entry) and low <= entry.plain.position <= high)
+pub fn Tree.between(self, low: Int, high: Int) -> List<Pinnable<K>> {
+  claim every entry: Pinnable<K> {
+    result.has(entry) == (@holds(entry) and low <= entry.without_pin.position <= high)
   }
 
   claim is_ascending(result)
@@ -226,8 +228,8 @@ pub fn Tree.between(self, low: Int, high: Int) -> List<Ranked<K>> {
 }
 
 // Returns the entries that the other tree doesn't have, in order.
-pub fn Tree.difference(self, other: Tree<K>) -> List<Ranked<K>> {
-  claim every entry: Ranked<K> {
+pub fn Tree.difference(self, other: Tree<K>) -> List<Pinnable<K>> {
+  claim every entry: Pinnable<K> {
     result.has(entry) == (@holds(entry) and not other.holds(entry))
   }
 
@@ -237,14 +239,14 @@ pub fn Tree.difference(self, other: Tree<K>) -> List<Ranked<K>> {
 }
 
 // Returns the entries that are in the gap, in order.
-pub fn Tree.all_in(self, gap: Gap<K>) -> List<Ranked<K>> {
-  claim every entry: Ranked<K> {
-    result.has(entry) == (@holds(entry) and gap.has(entry.plain, @zoom))
+pub fn Tree.all_in(self, gap: Gap<K>) -> List<Pinnable<K>> {
+  claim every entry: Pinnable<K> {
+    result.has(entry) == (@holds(entry) and gap.has(entry.without_pin, @zoom))
   }
 
   claim is_ascending(result)
 
-  var found = List<Ranked<K>>()
+  var found = List<Pinnable<K>>()
   if @root is some(root) { root.collect(gap, edit found, max_height) }
   proof entries_can_be_sorted(found)
   found.sort()
@@ -261,37 +263,37 @@ pub fn Tree.all_in(self, gap: Gap<K>) -> List<Ranked<K>> {
 // Returns the entry that outranks all the others in the gap, or none if the gap has none. It
 // counts each node that it looks at in `visits`. That's usually a few dozen, but can be all of
 // them.
-pub fn Tree.strongest_in(self, gap: Gap<K>, edit visits: Int) -> Ranked<K>? {
-  claim if result is some(found) { @holds(found) and gap.has(found.plain, @zoom) }
-  claim every entry: Ranked<K> {
-    if @holds(entry) and gap.has(entry.plain, @zoom) {
+pub fn Tree.strongest_in(self, gap: Gap<K>, edit visits: Int) -> Pinnable<K>? {
+  claim if result is some(found) { @holds(found) and gap.has(found.without_pin, @zoom) }
+  claim every entry: Pinnable<K> {
+    if @holds(entry) and gap.has(entry.without_pin, @zoom) {
       result is some(found) and not entry.outranks(found)
     }
   }
 
-  var best: Ranked<K>? = none
+  var best: Pinnable<K>? = none
   if @root is some(root) { root.search(gap, edit best, edit visits, max_height) }
   best
 }
 
 // Of the entries that would hide this one, returns one of those that stand nearest to `target`.
-pub fn Tree.nearest_hider(self, entry: Ranked<K>, target: Int) -> Ranked<K>? {
+pub fn Tree.nearest_hider(self, entry: Pinnable<K>, target: Int) -> Pinnable<K>? {
   claim if result is some(found) { @holds(found) and found.hides(entry, @zoom) }
-  claim every other: Ranked<K> {
+  claim every other: Pinnable<K> {
     if @holds(other) and other.hides(entry, @zoom) { result is not none }
   }
 
-  var best: Ranked<K>? = none
+  var best: Pinnable<K>? = none
   if @root is some(root) { root.search_hiders(entry, target, edit best, max_height) }
   best
 }
 
 // Lowers `span` just until none of the entries could hide this one, or to 0 if that's impossible.
-pub fn Tree.narrow_span(self, entry: Ranked<K>, edit span: Int) {
+pub fn Tree.narrow_span(self, entry: Pinnable<K>, edit span: Int) {
   claim span <= old span
   claim span == old span
-    or any rival: Ranked<K> { @holds(rival) and span == safe_span(entry, rival, @zoom) }
-  claim every rival: Ranked<K> {
+    or any rival: Pinnable<K> { @holds(rival) and span == safe_span(entry, rival, @zoom) }
+  claim every rival: Pinnable<K> {
     if @holds(rival) and rival.outranks(entry) { span <= safe_span(entry, rival, @zoom) }
   }
 
@@ -304,11 +306,11 @@ spec fn capacity(height: Int) -> Int {
 }
 
 // Halves the entries until they fit in leaves, so the node is as short as it can be.
-fn Node.of(entries: [Ranked<K>], zoom: Zoom, levels: Height) -> Node<K> {
+fn Node.of(entries: [Pinnable<K>], zoom: Zoom, levels: Height) -> Node<K> {
   require entries.size > 0
   proved require is_z_ordered(entries, zoom) and entries.size <= capacity(levels)
   decreases levels
-  claim every entry: Ranked<K> { result.holds(entry) == entries.has(entry) }
+  claim every entry: Pinnable<K> { result.holds(entry) == entries.has(entry) }
   claim result.height <= levels and result.size() == entries.size and result.zoom == zoom
   claim entries.size <= capacity(result.height)
   claim result.height == 0 or entries.size > capacity(result.height - 1)
@@ -321,32 +323,32 @@ fn Node.of(entries: [Ranked<K>], zoom: Zoom, levels: Height) -> Node<K> {
   Node.fork(left, entries[half], right)
 }
 
-fn Node.leaf(take entries: List<Ranked<K>>, zoom: Zoom) -> Node<K> {
+fn Node.leaf(take entries: List<Pinnable<K>>, zoom: Zoom) -> Node<K> {
   require entries.size > 0
   proved require is_z_ordered(entries, zoom)
-  claim every entry: Ranked<K> { result.holds(entry) == entries.has(entry) }
+  claim every entry: Pinnable<K> { result.holds(entry) == entries.has(entry) }
   claim result.height == 0 and result.size() == entries.size and result.zoom == zoom
 
   // This keeps the search short for an importer, who has none of the saved proofs.
   proof equal_entries_are_identical<K>()
-  var bounds = Bounds.of(entries[0].plain, zoom)
-  var footprint = Footprint.of(entries[0].plain)
+  var bounds = Bounds.of(entries[0].without_pin, zoom)
+  var footprint = Footprint.of(entries[0].without_pin)
   var strongest = 0
   for at, entry in entries {
     // What the node will claim of all its entries is true of those so far.
     invariant every done in 0..at {
-      bounds.has(entries[done].plain, zoom)
-        and footprint.has(entries[done].plain)
+      bounds.has(entries[done].without_pin, zoom)
+        and footprint.has(entries[done].without_pin)
         and not entries[done].outranks(entries[strongest])
     }
 
-    bounds = bounds.hull(Bounds.of(entry.plain, zoom))
-    footprint = footprint.hull(Footprint.of(entry.plain))
+    bounds = bounds.hull(Bounds.of(entry.without_pin, zoom))
+    footprint = footprint.hull(Footprint.of(entry.without_pin))
     if entry.outranks(entries[strongest]) { strongest = at }
   }
 
   // The node's claim goes by entry, and not by index.
-  prove every entry: Ranked<K> {
+  prove every entry: Pinnable<K> {
     if entries.has(entry) { not entry.outranks(entries[strongest]) }
   }
 
@@ -360,10 +362,10 @@ fn Node.leaf(take entries: List<Ranked<K>>, zoom: Zoom) -> Node<K> {
   }
 }
 
-fn Node.fork(take left: Node<K>, take divider: Ranked<K>, take right: Node<K>) -> Node<K> {
+fn Node.fork(take left: Node<K>, take divider: Pinnable<K>, take right: Node<K>) -> Node<K> {
   proved require divides(left, divider, right) and -1 <= left.height - right.height <= 1
   proved require max(left.height, right.height) < max_height
-  claim every entry: Ranked<K> {
+  claim every entry: Pinnable<K> {
     result.holds(entry) == (left.holds(entry) or right.holds(entry))
   }
 
@@ -387,12 +389,12 @@ fn Node.fork(take left: Node<K>, take divider: Ranked<K>, take right: Node<K>) -
 }
 
 // Makes a fork, and rotates it if one side is two levels taller than the other.
-fn Node.balanced(take left: Node<K>, take divider: Ranked<K>, take right: Node<K>) -> Node<K> {
+fn Node.balanced(take left: Node<K>, take divider: Pinnable<K>, take right: Node<K>) -> Node<K> {
   spec taller = max(old left.height, old right.height)
 
   proved require divides(left, divider, right) and -2 <= left.height - right.height <= 2
   proved require max(left.height, right.height) < max_height
-  claim every entry: Ranked<K> {
+  claim every entry: Pinnable<K> {
     result.holds(entry) == (left.holds(entry) or right.holds(entry))
   }
 
@@ -405,10 +407,14 @@ fn Node.balanced(take left: Node<K>, take divider: Ranked<K>, take right: Node<K
   Node.fork(left, divider, right)
 }
 
-fn Node.rotated_right(take left: Node<K>, take divider: Ranked<K>, take right: Node<K>) -> Node<K> {
+fn Node.rotated_right(
+  take left: Node<K>,
+  take divider: Pinnable<K>,
+  take right: Node<K>,
+) -> Node<K> {
   proved require divides(left, divider, right) and left.height == right.height + 2
   proved require left.height < max_height
-  claim every entry: Ranked<K> {
+  claim every entry: Pinnable<K> {
     result.holds(entry) == (left.holds(entry) or right.holds(entry))
   }
 
@@ -426,10 +432,14 @@ fn Node.rotated_right(take left: Node<K>, take divider: Ranked<K>, take right: N
   Node.fork(Node.fork(outer, first, inner_left), middle, Node.fork(inner_right, divider, right))
 }
 
-fn Node.rotated_left(take left: Node<K>, take divider: Ranked<K>, take right: Node<K>) -> Node<K> {
+fn Node.rotated_left(
+  take left: Node<K>,
+  take divider: Pinnable<K>,
+  take right: Node<K>,
+) -> Node<K> {
   proved require divides(left, divider, right) and right.height == left.height + 2
   proved require right.height < max_height
-  claim every entry: Ranked<K> {
+  claim every entry: Pinnable<K> {
     result.holds(entry) == (left.holds(entry) or right.holds(entry))
   }
 
@@ -449,17 +459,17 @@ fn Node.rotated_left(take left: Node<K>, take divider: Ranked<K>, take right: No
   Node.fork(Node.fork(left, divider, inner_left), middle, Node.fork(inner_right, last, outer))
 }
 
-fn Node.into_parts(take self) -> (Node<K>, Ranked<K>, Node<K>) {
+fn Node.into_parts(take self) -> (Node<K>, Pinnable<K>, Node<K>) {
   proved require @height > 0
 
   :fork(left, divider, right) = take @content else panic("only a fork has any height")
   (left, divider, right)
 }
 
-fn Node.with_entry(take self, entry: Ranked<K>, levels: Height) -> Node<K> {
+fn Node.with_entry(take self, entry: Pinnable<K>, levels: Height) -> Node<K> {
   proved require @height <= levels and @height < max_height
   decreases levels
-  claim every other: Ranked<K> { result.holds(other) == (@holds(other) or other == entry) }
+  claim every other: Pinnable<K> { result.holds(other) == (@holds(other) or other == entry) }
   claim result.size() == @size() + Int(not @holds(entry)) and result.zoom == @zoom
   claim @height <= result.height <= @height + 1
 
@@ -473,9 +483,9 @@ fn Node.with_entry(take self, entry: Ranked<K>, levels: Height) -> Node<K> {
   }
 }
 
-fn Node.leaf_with(take entries: List<Ranked<K>>, entry: Ranked<K>, zoom: Zoom) -> Node<K> {
+fn Node.leaf_with(take entries: List<Pinnable<K>>, entry: Pinnable<K>, zoom: Zoom) -> Node<K> {
   proved require is_z_ordered(entries, zoom)
-  claim every other: Ranked<K> {
+  claim every other: Pinnable<K> {
     result.holds(other) == (entries.has(other) or other == entry)
   }
 
@@ -500,10 +510,10 @@ fn Node.leaf_with(take entries: List<Ranked<K>>, entry: Ranked<K>, zoom: Zoom) -
 }
 
 // Returns none if that was the node's only entry.
-fn Node.without(take self, entry: Ranked<K>, levels: Height) -> Node<K>? {
+fn Node.without(take self, entry: Pinnable<K>, levels: Height) -> Node<K>? {
   proved require @height <= levels
   decreases levels
-  claim every other: Ranked<K> {
+  claim every other: Pinnable<K> {
     (result is some(node) and node.holds(other)) == (@holds(other) and other != entry)
   }
 
@@ -523,9 +533,9 @@ fn Node.without(take self, entry: Ranked<K>, levels: Height) -> Node<K>? {
   }
 }
 
-fn Node.leaf_without(take entries: List<Ranked<K>>, entry: Ranked<K>, zoom: Zoom) -> Node<K>? {
+fn Node.leaf_without(take entries: List<Pinnable<K>>, entry: Pinnable<K>, zoom: Zoom) -> Node<K>? {
   proved require is_z_ordered(entries, zoom)
-  claim every other: Ranked<K> {
+  claim every other: Pinnable<K> {
     (result is some(node) and node.holds(other)) == (entries.has(other) and other != entry)
   }
 
@@ -536,7 +546,7 @@ fn Node.leaf_without(take entries: List<Ranked<K>>, entry: Ranked<K>, zoom: Zoom
   if entries.is_empty() { none } else { Node.leaf(entries, zoom) }
 }
 
-fn Node.has(self, entry: Ranked<K>, levels: Height) -> Bool {
+fn Node.has(self, entry: Pinnable<K>, levels: Height) -> Bool {
   proved require @height <= levels
   decreases levels
   claim result == @holds(entry)
@@ -551,14 +561,15 @@ fn Node.has(self, entry: Ranked<K>, levels: Height) -> Bool {
   }
 }
 
-fn Node.collect(self, gap: Gap<K>, edit found: List<Ranked<K>>, levels: Height) {
+fn Node.collect(self, gap: Gap<K>, edit found: List<Pinnable<K>>, levels: Height) {
   proved require @height <= levels
   decreases levels
   proved require has_no_repeats(found)
   proved require every earlier in found { not @holds(earlier) }
   claim has_no_repeats(found)
-  claim every entry: Ranked<K> {
-    found.has(entry) == ((old found).has(entry) or (@holds(entry) and gap.has(entry.plain, @zoom)))
+  claim every entry: Pinnable<K> {
+    found.has(entry)
+      == ((old found).has(entry) or (@holds(entry) and gap.has(entry.without_pin, @zoom)))
   }
 
   if not gap.may_have_any(@bounds, @zoom) { return }
@@ -566,7 +577,7 @@ fn Node.collect(self, gap: Gap<K>, edit found: List<Ranked<K>>, levels: Height) 
   prove if @content is :leaf(entries) { has_no_repeats(entries) }
   match @content {
     :leaf(entries) => for entry in entries {
-      if gap.has(entry.plain, @zoom) { found.push(entry) }
+      if gap.has(entry.without_pin, @zoom) { found.push(entry) }
     }
     :fork(left, _, right) => {
       left.collect(gap, edit found, below(levels))
@@ -576,13 +587,14 @@ fn Node.collect(self, gap: Gap<K>, edit found: List<Ranked<K>>, levels: Height) 
 }
 
 // Replaces `best` with this node's strongest entry in the gap, if that's stronger.
-fn Node.search(self, gap: Gap<K>, edit best: Ranked<K>?, edit visits: Int, levels: Height) {
+fn Node.search(self, gap: Gap<K>, edit best: Pinnable<K>?, edit visits: Int, levels: Height) {
   proved require @height <= levels
   decreases levels
-  claim best == old best or (best is some(found) and @holds(found) and gap.has(found.plain, @zoom))
+  claim best == old best
+    or (best is some(found) and @holds(found) and gap.has(found.without_pin, @zoom))
   claim if (old best) is some(rival) { best is some(found) and not rival.outranks(found) }
-  claim every entry: Ranked<K> {
-    if @holds(entry) and gap.has(entry.plain, @zoom) {
+  claim every entry: Pinnable<K> {
+    if @holds(entry) and gap.has(entry.without_pin, @zoom) {
       best is some(found) and not entry.outranks(found)
     }
   }
@@ -590,7 +602,7 @@ fn Node.search(self, gap: Gap<K>, edit best: Ranked<K>?, edit visits: Int, level
   visits = visits.saturating_add(1)
   if best is some(rival) and not @strongest.outranks(rival) { return }
   if not gap.may_have_any(@bounds, @zoom) { return }
-  if gap.has(@strongest.plain, @zoom) {
+  if gap.has(@strongest.without_pin, @zoom) {
     best = @strongest
     return
   }
@@ -609,41 +621,47 @@ fn Node.search(self, gap: Gap<K>, edit best: Ranked<K>?, edit visits: Int, level
 }
 
 fn search_list<K: Key + Ordered + Copy + Owned>(
-  entries: [Ranked<K>],
+  entries: [Pinnable<K>],
   gap: Gap<K>,
   zoom: Zoom,
-  edit best: Ranked<K>?,
+  edit best: Pinnable<K>?,
 ) {
   claim best == old best
-    or (best is some(found) and entries.has(found) and gap.has(found.plain, zoom))
+    or (best is some(found) and entries.has(found) and gap.has(found.without_pin, zoom))
   claim if (old best) is some(rival) { best is some(found) and not rival.outranks(found) }
-  claim every entry: Ranked<K> {
-    if entries.has(entry) and gap.has(entry.plain, zoom) {
+  claim every entry: Pinnable<K> {
+    if entries.has(entry) and gap.has(entry.without_pin, zoom) {
       best is some(found) and not entry.outranks(found)
     }
   }
 
   for entry in entries {
     if best is some(rival) and not entry.outranks(rival) { continue }
-    if gap.has(entry.plain, zoom) { best = entry }
+    if gap.has(entry.without_pin, zoom) { best = entry }
   }
 }
 
 // Replaces `best` with this node's nearest hider of the entry, if that's nearer.
-fn Node.search_hiders(self, entry: Ranked<K>, target: Int, edit best: Ranked<K>?, levels: Height) {
+fn Node.search_hiders(
+  self,
+  entry: Pinnable<K>,
+  target: Int,
+  edit best: Pinnable<K>?,
+  levels: Height,
+) {
   proved require @height <= levels
   decreases levels
   claim best == old best or (best is some(found) and @holds(found) and found.hides(entry, @zoom))
-  claim every other: Ranked<K> {
+  claim every other: Pinnable<K> {
     if @holds(other) and other.hides(entry, @zoom) { best is not none }
   }
 
   if not (@strongest.outranks(entry) and is_nearer(@footprint, best, target)) { return }
-  if not @bounds.may_be_too_close_to(entry.plain, @zoom) { return }
+  if not @bounds.may_be_too_close_to(entry.without_pin, @zoom) { return }
 
   match @content {
     :leaf(entries) => for other in entries {
-      if other.hides(entry, @zoom) and is_nearer(Footprint.of(other.plain), best, target) {
+      if other.hides(entry, @zoom) and is_nearer(Footprint.of(other.without_pin), best, target) {
         best = other
       }
     }
@@ -660,35 +678,37 @@ fn Node.search_hiders(self, entry: Ranked<K>, target: Int, edit best: Ranked<K>?
 
 fn is_nearer<K: Key + Ordered + Copy + Owned>(
   group: Footprint,
-  best: Ranked<K>?,
+  best: Pinnable<K>?,
   target: Int,
 ) -> Bool {
   rival = best else return true
-  group.distance_to(target) < Footprint.of(rival.plain).distance_to(target)
+  group.distance_to(target) < Footprint.of(rival.without_pin).distance_to(target)
 }
 
-fn Node.narrow_span(self, entry: Ranked<K>, edit span: Int, levels: Height) {
+fn Node.narrow_span(self, entry: Pinnable<K>, edit span: Int, levels: Height) {
   proved require @height <= levels
   decreases levels
   claim span <= old span
   claim span == old span
-    or any rival: Ranked<K> { @holds(rival) and span == safe_span(entry, rival, @zoom) }
-  claim every rival: Ranked<K> {
+    or any rival: Pinnable<K> { @holds(rival) and span == safe_span(entry, rival, @zoom) }
+  claim every rival: Pinnable<K> {
     if @holds(rival) and rival.outranks(entry) { span <= safe_span(entry, rival, @zoom) }
   }
 
   proof clear_span_suits_each(@footprint, entry, @zoom)
-  if not @strongest.outranks(entry) or @footprint.clear_span(entry.plain, @zoom) >= span { return }
+  if not @strongest.outranks(entry) or @footprint.clear_span(entry.without_pin, @zoom) >= span {
+    return
+  }
 
   match @content {
     :leaf(entries) => for rival in entries {
       if rival.outranks(entry) {
-        span = min(span, Footprint.of(rival.plain).clear_span(entry.plain, @zoom))
+        span = min(span, Footprint.of(rival.without_pin).clear_span(entry.without_pin, @zoom))
       }
     }
     // The side that may need the smaller span goes first, since that often rules out the other.
-    :fork(left, _, right) => if right.footprint.clear_span(entry.plain, @zoom)
-        < left.footprint.clear_span(entry.plain, @zoom) {
+    :fork(left, _, right) => if right.footprint.clear_span(entry.without_pin, @zoom)
+        < left.footprint.clear_span(entry.without_pin, @zoom) {
       right.narrow_span(entry, edit span, below(levels))
       left.narrow_span(entry, edit span, below(levels))
     } else {

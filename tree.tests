@@ -4,15 +4,15 @@ import ./core/zoom { unzoomed }
 
 const zooms = [unzoomed, Zoom { width: 7, span: 3 }, Zoom { width: 3, span: 7 }]
 
-fn random_entry(edit rng: random.Rng, key: Int) -> Ranked<Int> {
-  plain = Entry<Int> {
+fn random_entry(edit rng: random.Rng, key: Int) -> Pinnable<Int> {
+  without_pin = Entry<Int> {
     key,
     position: rng.below(200),
     priority: rng.below(9),
     clearance: rng.below(30),
   }
 
-  Ranked { plain, is_pinned: key % 5 == 0 }
+  Pinnable { without_pin, is_pinned: key % 5 == 0 }
 }
 
 fn Node.is_balanced(self) -> Bool {
@@ -29,7 +29,7 @@ fn Tree.is_balanced(self) -> Bool { @root?.is_balanced() else true }
 
 test "a tree agrees with a plain list as it grows and then empties" {
   zoom = each(zooms)
-  var rng = random.new(each(1, 2, 3)), tree = Tree<Int>.new(zoom), model = List<Ranked<Int>>()
+  var rng = random.new(each(1, 2, 3)), tree = Tree<Int>.new(zoom), model = List<Pinnable<Int>>()
   for step in 0..1500 {
     is_adding = model.is_empty() or rng.below(10) < if step < 600 { 8 } else { 2 }
     if is_adding {
@@ -45,31 +45,33 @@ test "a tree agrees with a plain list as it grows and then empties" {
 
     (low, high) = (rng.below(200), rng.below(200))
     expect tree.between(low, high)
-      == model.filter(entry => low <= entry.plain.position <= high).sorted()
+      == model.filter(entry => low <= entry.without_pin.position <= high).sorted()
     expect tree.is_balanced()
 
-    whole = Gap.around(random_entry(edit rng, -1).plain)
-    (before, after) = whole.split_at(random_entry(edit rng, -2).plain, zoom)
+    whole = Gap.around(random_entry(edit rng, -1).without_pin)
+    (before, after) = whole.split_at(random_entry(edit rng, -2).without_pin, zoom)
     for gap in [whole, before, after] {
-      inside = model.filter(entry => gap.has(entry.plain, zoom))
+      inside = model.filter(entry => gap.has(entry.without_pin, zoom))
       var visits = 0
-      expect tree.strongest_in(gap, edit visits)
-        == inside.min_by(entry => (not entry.is_pinned, -entry.plain.priority, entry.plain.key))
+      expect tree.strongest_in(gap, edit visits) == inside.min_by(
+        entry => (not entry.is_pinned, -entry.without_pin.priority, entry.without_pin.key)
+      )
     }
 
     (weak, target) = (random_entry(edit rng, -3), rng.below(200))
     distances = model
       .filter(other => other.hides(weak, zoom))
-      .map(other => (other.plain.position - target).abs())
-    expect tree.nearest_hider(weak, target).map(hider => (hider.plain.position - target).abs())
+      .map(other => (other.without_pin.position - target).abs())
+    expect tree.nearest_hider(weak, target)
+        .map(hider => (hider.without_pin.position - target).abs())
       == distances.min()
   }
 }
 
 test "entries that come and go in order leave the tree balanced" {
   direction = each(1, -1)
-  entries = List.filled_by(1000, key => Ranked {
-    plain: Entry<Int> { key, position: key * direction, priority: 0, clearance: 0 },
+  entries = List.filled_by(1000, key => Pinnable {
+    without_pin: Entry<Int> { key, position: key * direction, priority: 0, clearance: 0 },
   })
 
   var tree = Tree<Int>.new(unzoomed)
@@ -84,7 +86,7 @@ test "entries that come and go in order leave the tree balanced" {
 
 test "a tree that's built at once is balanced, and can be edited" {
   (count, zoom) = (each(0..130), each(zooms))
-  var rng = random.new(u64(count)), entries = List<Ranked<Int>>()
+  var rng = random.new(u64(count)), entries = List<Pinnable<Int>>()
   for key in 0..count { entries.push(random_entry(edit rng, key)) }
 
   var tree = Tree.of(entries, zoom)
@@ -97,9 +99,9 @@ test "a tree that's built at once is balanced, and can be edited" {
   expect tree.root is none
 }
 
-test "an entry that's added twice is kept once" (entry: Ranked<Int>) {
+test "an entry that's added twice is kept once" (entry: Pinnable<Int>) {
   var tree = Tree<Int>.new(unzoomed)
   tree.add(entry)
   tree.add(entry)
-  expect tree.between(entry.plain.position, entry.plain.position) == [entry]
+  expect tree.between(entry.without_pin.position, entry.without_pin.position) == [entry]
 }

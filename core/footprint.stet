@@ -2,7 +2,7 @@
 // every zoom.
 
 import ./entry { Clearance, Entry }
-import ./ranked { Ranked }
+import ./pinnable { Pinnable }
 import ./zoom { Extent, Zoom }
 
 pub data Footprint { first: Int, last: Int, widest: Clearance }
@@ -43,12 +43,12 @@ pub fn Footprint.clear_span<K: Key + Ordered + Copy + Owned>(
 
 // The largest span, up to the zoom's, at which `rival` couldn't hide the entry, or else 0.
 pub spec fn safe_span<K: Key + Ordered + Copy + Owned>(
-  entry: Ranked<K>,
-  rival: Ranked<K>,
+  entry: Pinnable<K>,
+  rival: Pinnable<K>,
   zoom: Zoom,
 ) -> Int {
   if rival.outranks(entry) {
-    Footprint.of(rival.plain).clear_span(entry.plain, zoom)
+    Footprint.of(rival.without_pin).clear_span(entry.without_pin, zoom)
   } else {
     zoom.span
   }
@@ -56,18 +56,18 @@ pub spec fn safe_span<K: Key + Ordered + Copy + Owned>(
 
 pub proof fn clear_span_suits_each<K: Key + Ordered + Copy + Owned>(
   group: Footprint,
-  entry: Ranked<K>,
+  entry: Pinnable<K>,
   zoom: Zoom,
 ) {
-  claim every rival: Ranked<K> {
-    if group.has(rival.plain) {
-      group.clear_span(entry.plain, zoom) <= safe_span(entry, rival, zoom)
+  claim every rival: Pinnable<K> {
+    if group.has(rival.without_pin) {
+      group.clear_span(entry.without_pin, zoom) <= safe_span(entry, rival, zoom)
     }
   }
 }
 
-pub proof fn safe_span_is_exact<K: Key + Ordered + Copy + Owned>(entry: Ranked<K>, zoom: Zoom) {
-  claim every rival: Ranked<K> {
+pub proof fn safe_span_is_exact<K: Key + Ordered + Copy + Owned>(entry: Pinnable<K>, zoom: Zoom) {
+  claim every rival: Pinnable<K> {
     every span: Extent {
       (span <= safe_span(entry, rival, zoom))
         == (span <= zoom.span and not rival.hides(entry, Zoom { width: zoom.width, span }))

@@ -5,7 +5,7 @@
 // searches no more, offers no candidate, and leaves every entry still to be considered.
 
 import ./gap { Gap }
-import ./ranked { Ranked }
+import ./pinnable { Pinnable }
 import ./zoom { Zoom }
 import ../tree { Tree }
 
@@ -14,7 +14,7 @@ import ../tree { Tree }
 const short_search = 100
 
 // An entry that may have to appear. If it's the strongest in a gap, the others wait behind it.
-pub data Candidate<K: Key + Ordered + Copy + Owned> { entry: Ranked<K>, gap: Gap<K>? }
+pub data Candidate<K: Key + Ordered + Copy + Owned> { entry: Pinnable<K>, gap: Gap<K>? }
 
 fn Candidate.goes_before(self, other: Candidate<K>) -> Bool { @entry.outranks(other.entry) }
 
@@ -28,18 +28,18 @@ pub type Queue<K: Key + Ordered + Copy + Owned> {
 fn Queue.has_given_up(self) -> Bool { @allowance <= 0 }
 
 // Whether the entry is this candidate, or waits behind it.
-pub spec fn Candidate.covers(self, entry: Ranked<K>, zoom: Zoom) -> Bool {
+pub spec fn Candidate.covers(self, entry: Pinnable<K>, zoom: Zoom) -> Bool {
   entry == @entry
-    or (@gap is some(gap) and gap.has(entry.plain, zoom) and not entry.outranks(@entry))
+    or (@gap is some(gap) and gap.has(entry.without_pin, zoom) and not entry.outranks(@entry))
 }
 
-pub spec fn Queue.covers(self, entry: Ranked<K>) -> Bool {
+pub spec fn Queue.covers(self, entry: Pinnable<K>) -> Bool {
   opaque
   @has_given_up() or any candidate in @heap.items() { candidate.covers(entry, @zoom) }
 }
 
 // Whether the entry is itself one of the candidates.
-pub spec fn Queue.offers(self, entry: Ranked<K>) -> Bool {
+pub spec fn Queue.offers(self, entry: Pinnable<K>) -> Bool {
   opaque
   any candidate in @heap.items() { candidate.entry == entry }
 }
@@ -47,35 +47,35 @@ pub spec fn Queue.offers(self, entry: Ranked<K>) -> Bool {
 // Whether the queue has lost nothing since `before`, and has gained only entries of `hidden`.
 pub spec fn Queue.grew_from(self, before: Queue<K>, hidden: Tree<K>) -> Bool {
   @zoom == before.zoom
-    and (every entry: Ranked<K> {
+    and (every entry: Pinnable<K> {
       if before.covers(entry) { @covers(entry) }
     })
-    and every entry: Ranked<K> {
+    and every entry: Pinnable<K> {
       if @offers(entry) { before.offers(entry) or hidden.holds(entry) }
     }
 }
 
 pub fn Queue.new(zoom: Zoom, allowance: Int) -> Queue<K> {
   claim result.zoom == zoom
-  claim every entry: Ranked<K> { not result.offers(entry) }
+  claim every entry: Pinnable<K> { not result.offers(entry) }
 
   Queue { zoom, heap: Heap(), allowance }
 }
 
 pub fn Queue.is_empty(self) -> Bool {
   claim if result {
-    every entry: Ranked<K> { not @covers(entry) }
+    every entry: Pinnable<K> { not @covers(entry) }
   }
 
   not @has_given_up() and @heap.peek() is none
 }
 
 pub fn Queue.push(edit self, take candidate: Candidate<K>) {
-  claim every entry: Ranked<K> {
+  claim every entry: Pinnable<K> {
     if (old self).covers(entry) or candidate.covers(entry, @zoom) { @covers(entry) }
   }
 
-  claim every entry: Ranked<K> {
+  claim every entry: Pinnable<K> {
     if @offers(entry) { (old self).offers(entry) or entry == candidate.entry }
   }
 
@@ -84,7 +84,7 @@ pub fn Queue.push(edit self, take candidate: Candidate<K>) {
 
 pub fn Queue.pop(edit self) -> Candidate<K>? {
   claim if result is some(first) { (old self).offers(first.entry) and not @has_given_up() }
-  claim every entry: Ranked<K> {
+  claim every entry: Pinnable<K> {
     if (old self).covers(entry) and not @has_given_up() {
       result is some(first)
         and not entry.outranks(first.entry)
@@ -92,7 +92,7 @@ pub fn Queue.pop(edit self) -> Candidate<K>? {
     }
   }
 
-  claim every entry: Ranked<K> {
+  claim every entry: Pinnable<K> {
     if @offers(entry) { (old self).offers(entry) }
   }
 
@@ -103,8 +103,8 @@ pub fn Queue.pop(edit self) -> Candidate<K>? {
 // Queues the hidden entries that are in the gap.
 pub fn Queue.add_gap(edit self, hidden: Tree<K>, take gap: Gap<K>) {
   claim @grew_from(old self, hidden)
-  claim every entry: Ranked<K> {
-    if hidden.zoom == @zoom and hidden.holds(entry) and gap.has(entry.plain, @zoom) {
+  claim every entry: Pinnable<K> {
+    if hidden.zoom == @zoom and hidden.holds(entry) and gap.has(entry.without_pin, @zoom) {
       @covers(entry)
     }
   }
@@ -118,18 +118,18 @@ pub fn Queue.add_gap(edit self, hidden: Tree<K>, take gap: Gap<K>) {
 }
 
 // Queues the hidden entries that are in the gap, apart from those that are too close to `wall`.
-pub fn Queue.add_remainder(edit self, hidden: Tree<K>, gap: Gap<K>, wall: Ranked<K>) {
+pub fn Queue.add_remainder(edit self, hidden: Tree<K>, gap: Gap<K>, wall: Pinnable<K>) {
   claim @grew_from(old self, hidden)
-  claim every entry: Ranked<K> {
+  claim every entry: Pinnable<K> {
     if hidden.zoom == @zoom
         and hidden.holds(entry)
-        and gap.has(entry.plain, @zoom)
+        and gap.has(entry.without_pin, @zoom)
         and not wall.is_too_close_to(entry, @zoom) {
       @covers(entry)
     }
   }
 
-  (before, after) = gap.split_at(wall.plain, @zoom)
+  (before, after) = gap.split_at(wall.without_pin, @zoom)
   @add_gap(hidden, before)
   @add_gap(hidden, after)
 }

@@ -1,11 +1,11 @@
 import ./entry { Entry }
 import ./zoom { unzoomed }
 
-fn at(position: Int, priority: Int, clearance: Int = 1) -> Ranked<Int> {
-  Ranked { plain: Entry<Int> { key: position, position, priority, clearance } }
+fn at(position: Int, priority: Int, clearance: Int = 1) -> Pinnable<Int> {
+  Pinnable { without_pin: Entry<Int> { key: position, position, priority, clearance } }
 }
 
-fn tree_of(entries: [Ranked<Int>]) -> Tree<Int> {
+fn tree_of(entries: [Pinnable<Int>]) -> Tree<Int> {
   var tree = Tree<Int>.new(unzoomed)
   for entry in entries { tree.add(entry) }
   tree
@@ -15,7 +15,7 @@ test "a gap is queued as its strongest entry" {
   hidden = tree_of([at(1, 3), at(2, 7), at(3, 5), at(50, 9)])
   var queue = Queue<Int>.new(unzoomed, allowance: 100)
   queue.push(Candidate { entry: at(99, 4), gap: none })
-  queue.add_gap(hidden, Gap.around(at(0, 10, clearance: 10).plain))
+  queue.add_gap(hidden, Gap.around(at(0, 10, clearance: 10).without_pin))
   expect queue.pop()?.entry == at(2, 7)
   expect queue.pop()?.entry == at(99, 4)
   expect queue.pop() is none
@@ -24,7 +24,11 @@ test "a gap is queued as its strongest entry" {
 test "a wall leaves out the entries that are too close to it" {
   hidden = tree_of([at(-5, 1), at(-1, 8), at(4, 7, clearance: 5), at(5, 2)])
   var queue = Queue<Int>.new(unzoomed, allowance: 100)
-  queue.add_remainder(hidden, Gap.around(at(0, 10, clearance: 10).plain), at(0, 9, clearance: 2))
+  queue.add_remainder(
+    hidden,
+    Gap.around(at(0, 10, clearance: 10).without_pin),
+    at(0, 9, clearance: 2),
+  )
   expect queue.pop()?.entry == at(5, 2)
   expect queue.pop()?.entry == at(-5, 1)
   expect queue.pop() is none
@@ -34,7 +38,7 @@ test "short searches spend none of the allowance" {
   hidden = tree_of(List.filled_by(2000, position => at(position, 0)))
   var queue = Queue<Int>.new(unzoomed, allowance: 1)
   for position in 0..2000 {
-    queue.add_gap(hidden, Gap.around(at(position, 1).plain))
+    queue.add_gap(hidden, Gap.around(at(position, 1).without_pin))
     expect queue.pop()?.entry == at(position, 0) and queue.is_empty()
   }
 }
@@ -45,7 +49,7 @@ test "a queue that has spent its allowance offers nothing, but isn't empty" {
   (allowance, is_enough) = each((10, false), (2000, true))
   var queue = Queue<Int>.new(unzoomed, allowance)
   queue.push(Candidate { entry: at(99, 4), gap: none })
-  queue.add_remainder(hidden, Gap.around(at(5, 1).plain), at(0, 2))
+  queue.add_remainder(hidden, Gap.around(at(5, 1).without_pin), at(0, 2))
   expect (queue.pop() is not none) == is_enough
   expect queue.is_empty() == is_enough
 }

@@ -3,29 +3,37 @@
 // alone, wide and narrow entries would share each node, and its bounds would rule nothing out.
 
 import ./order { is_less }
-import ./ranked { Ranked }
+import ./pinnable { Pinnable }
 import ./zoom { Zoom }
 
-pub fn precedes<K: Key + Ordered + Copy + Owned>(a: Ranked<K>, b: Ranked<K>, zoom: Zoom) -> Bool {
-  spec first = z_value(a.plain.position, a.plain.clearance, zoom)
-  spec second = z_value(b.plain.position, b.plain.clearance, zoom)
+pub fn precedes<K: Key + Ordered + Copy + Owned>(
+  a: Pinnable<K>,
+  b: Pinnable<K>,
+  zoom: Zoom,
+) -> Bool {
+  spec first = z_value(a.without_pin.position, a.without_pin.clearance, zoom)
+  spec second = z_value(b.without_pin.position, b.without_pin.clearance, zoom)
 
   claim result == (first < second or (first == second and is_less(a, b)))
 
   (here, there) = (
-    Cell.of(a.plain.position, a.plain.clearance, zoom),
-    Cell.of(b.plain.position, b.plain.clearance, zoom),
+    Cell.of(a.without_pin.position, a.without_pin.clearance, zoom),
+    Cell.of(b.without_pin.position, b.without_pin.clearance, zoom),
   )
   proof cells_are_in_order(here, there)
   if here != there { return here.precedes(there) }
 
   // Rounding can put wide and narrow entries in one cell, and they still mustn't be mixed.
-  if a.plain.clearance != b.plain.clearance { a.plain.clearance < b.plain.clearance } else { a < b }
+  if a.without_pin.clearance != b.without_pin.clearance {
+    a.without_pin.clearance < b.without_pin.clearance
+  } else {
+    a < b
+  }
 }
 
 // Whether the entries are in that order, with none of them twice.
 pub spec fn is_z_ordered<K: Key + Ordered + Copy + Owned>(
-  entries: [Ranked<K>],
+  entries: [Pinnable<K>],
   zoom: Zoom,
 ) -> Bool {
   every j in 0..entries.size {
@@ -34,20 +42,20 @@ pub spec fn is_z_ordered<K: Key + Ordered + Copy + Owned>(
 }
 
 pub proof fn precedes_is_transitive<K: Key + Ordered + Copy + Owned>(
-  a: Ranked<K>,
-  b: Ranked<K>,
+  a: Pinnable<K>,
+  b: Pinnable<K>,
   zoom: Zoom,
 ) {
   require precedes(a, b, zoom)
-  claim every entry: Ranked<K> {
+  claim every entry: Pinnable<K> {
     if precedes(entry, a, zoom) { precedes(entry, b, zoom) }
   }
 }
 
 pub proof fn precedes_across<K: Key + Ordered + Copy + Owned>(
-  a: Ranked<K>,
-  middle: Ranked<K>,
-  b: Ranked<K>,
+  a: Pinnable<K>,
+  middle: Pinnable<K>,
+  b: Pinnable<K>,
   zoom: Zoom,
 ) {
   require not precedes(middle, a, zoom), precedes(middle, b, zoom)
@@ -56,23 +64,23 @@ pub proof fn precedes_across<K: Key + Ordered + Copy + Owned>(
 
 // The entries that precede this one all come before those that don't.
 pub proof fn any_entry_partitions<K: Key + Ordered + Copy + Owned>(
-  entries: [Ranked<K>],
-  entry: Ranked<K>,
+  entries: [Pinnable<K>],
+  entry: Pinnable<K>,
   zoom: Zoom,
 ) {
   require is_z_ordered(entries, zoom)
   claim entries.is_partitioned(other => precedes(other, entry, zoom))
 }
 
-pub proof fn first_is_least<K: Key + Ordered + Copy + Owned>(entries: [Ranked<K>], zoom: Zoom) {
+pub proof fn first_is_least<K: Key + Ordered + Copy + Owned>(entries: [Pinnable<K>], zoom: Zoom) {
   require entries.size > 0, is_z_ordered(entries, zoom)
-  claim every entry: Ranked<K> {
+  claim every entry: Pinnable<K> {
     if entries.has(entry) { not precedes(entry, entries[0], zoom) }
   }
 }
 
 pub proof fn entries_can_be_z_ordered<K: Key + Ordered + Copy + Owned>(
-  entries: [Ranked<K>],
+  entries: [Pinnable<K>],
   zoom: Zoom,
 ) {
   claim is_strict_weak_order(entries, (a, b) => precedes(a, b, zoom))

@@ -1,8 +1,8 @@
 import ./entry { Entry }
 import ./zoom { unzoomed }
 
-fn at(position: Int, clearance: Size) -> Ranked<Int> {
-  Ranked { plain: Entry<Int> { key: 0, position, priority: 0, clearance } }
+fn at(position: Int, clearance: Size) -> Pinnable<Int> {
+  Pinnable { without_pin: Entry<Int> { key: 0, position, priority: 0, clearance } }
 }
 
 test "interleaving takes a bit from each number in turn" (odd_bits: u32, even_bits: u32) {
@@ -18,8 +18,8 @@ test "cells compare as their interleaved bits do" (a: Cell, b: Cell) {
 }
 
 test "entries that keep their distance are in order of position" (
-  a: Ranked<Int>,
-  b: Ranked<Int>,
+  a: Pinnable<Int>,
+  b: Pinnable<Int>,
   drawn: Zoom,
 ) {
   zoom = each(unzoomed, drawn)

@@ -1,11 +1,11 @@
 import ./zoom { unzoomed }
 
-fn loose(key: Str, priority: Int, position: Int = 0) -> Ranked<Text> {
-  Ranked { plain: Entry<Text> { key, position, priority, clearance: 1 } }
+fn loose(key: Str, priority: Int, position: Int = 0) -> Pinnable<Text> {
+  Pinnable { without_pin: Entry<Text> { key, position, priority, clearance: 1 } }
 }
 
-fn pinned(key: Str, priority: Int) -> Ranked<Text> {
-  Ranked { ..loose(key, priority), is_pinned: true }
+fn pinned(key: Str, priority: Int) -> Pinnable<Text> {
+  Pinnable { ..loose(key, priority), is_pinned: true }
 }
 
 test "the weakest pinned entry hides the strongest that isn't, if they're too close" {

@@ -8,7 +8,7 @@
 pub module
 
 import ./core/entry as entries { is_ascending }
-import ./core/pinnable { Pinnable, has_no_twins, has_pinned_or_not, without_pins }
+import ./core/pinnable { Pinnable, without_pins }
 import ./core/zoom as zooms { unzoomed }
 import ./layout { Layout, PinnableChanges }
 
@@ -29,13 +29,6 @@ pub type Extent = zooms.Extent
 pub data Changes<K: Key + Ordered + Copy + Owned> {
   appeared: List<Entry<K>> = [],
   disappeared: List<Entry<K>> = [],
-}
-
-fn Changes.of(take changes: PinnableChanges<K>) -> Changes<K> {
-  Changes {
-    appeared: without_pins(take changes.appeared),
-    disappeared: without_pins(take changes.disappeared),
-  }
 }
 
 type Slot<K: Key + Ordered + Copy + Owned, V: Owned> { pinnable: Pinnable<K>, value: V }
@@ -110,19 +103,28 @@ pub spec fn SpacedMap.changed_by(self, changes: Changes<K>, before: SpacedMap<K,
   }
 }
 
-// A list of what's visible in one map and not in another is still exact without its pins.
-proof fn pins_can_be_dropped<K: Key + Ordered + Copy + Owned, V: Owned>(
-  list: [Pinnable<K>],
-  here: SpacedMap<K, V>,
-  there: SpacedMap<K, V>,
-) {
-  require every entry: Pinnable<K> {
-    list.has(entry) == (here.layout.visible.holds(entry) and not there.shows(entry.without_pin))
+// Whether the list has just the entries that this map shows and `other` doesn't, in order, and with
+// the pins that they have here.
+spec fn SpacedMap.shows_beyond(self, other: SpacedMap<K, V>, list: [Pinnable<K>]) -> Bool {
+  is_ascending(list) and every entry: Pinnable<K> {
+    list.has(entry) == (@layout.visible.holds(entry) and not other.shows(entry.without_pin))
+  }
+}
+
+// Turns the layout's changes since `before` into what an edit returns, which has no pins.
+fn SpacedMap.report(
+  self,
+  take changes: PinnableChanges<K>,
+  before: ProofOnly<SpacedMap<K, V>>,
+) -> Changes<K> {
+  claim if @shows_beyond(before, changes.appeared)
+      and before.shows_beyond(self, changes.disappeared) {
+    @changed_by(result, before)
   }
 
-  claim has_no_twins(list)
-  claim every entry: Entry<K> {
-    has_pinned_or_not(list, entry) == (here.shows(entry) and not there.shows(entry))
+  Changes {
+    appeared: without_pins(take changes.appeared),
+    disappeared: without_pins(take changes.disappeared),
   }
 }
 
@@ -147,9 +149,7 @@ pub fn SpacedMap.insert(edit self, entry: Entry<K>, take value: V) -> ignorable 
   replaced = @slots.put(entry.key, Slot { pinnable: arriving, value })?.pinnable
   if replaced == arriving { return Changes<K> {} }
   changes = @layout.exchange(replaced, arriving, @slots.size)
-  proof pins_can_be_dropped(changes.appeared, self, old self)
-  proof pins_can_be_dropped(changes.disappeared, old self, self)
-  Changes.of(changes)
+  @report(changes, proof_only(old self))
 }
 
 // Removes the key's entry, value and pin. If the key isn't in the map, nothing changes.
@@ -161,9 +161,7 @@ pub fn SpacedMap.remove(edit self, key: K) -> ignorable Changes<K> {
 
   removed = @slots.swap_remove(key)?.pinnable
   changes = @layout.exchange(removed, none, @slots.size)
-  proof pins_can_be_dropped(changes.appeared, self, old self)
-  proof pins_can_be_dropped(changes.disappeared, old self, self)
-  Changes.of(changes)
+  @report(changes, proof_only(old self))
 }
 
 // Pins the key, as one edit. Its entry then outranks all that aren't pinned, so it's visible unless
@@ -204,9 +202,7 @@ fn SpacedMap.set_pinned(edit self, key: K, is_pinned: Bool) -> Changes<K> {
 
   prove is_ascending(changes.appeared) and is_ascending(changes.disappeared)
   prove not @layout.visible.holds(leaving) and not (old @layout).visible.holds(arriving)
-  proof pins_can_be_dropped(changes.appeared, self, old self)
-  proof pins_can_be_dropped(changes.disappeared, old self, self)
-  Changes.of(changes)
+  @report(changes, proof_only(old self))
 }
 
 // Returns false if the key isn't pinned, or isn't in the map.
@@ -232,9 +228,7 @@ pub fn SpacedMap.set_zoom(edit self, zoom: Zoom) -> ignorable Changes<K> {
   before = replace(edit @layout, Layout.of(@slots.map((_, slot) => slot.pinnable), zoom))
   changes = @layout.changes_since(before)
   prove every entry: Pinnable<K> { @layout.holds(entry) == before.holds(entry) }
-  proof pins_can_be_dropped(changes.appeared, self, old self)
-  proof pins_can_be_dropped(changes.disappeared, old self, self)
-  Changes.of(changes)
+  @report(changes, proof_only(old self))
 }
 
 // Returns the zoom. A new map's has a width of 1 and a span of 1.

@@ -5,12 +5,11 @@
 // the strongest entry of each gap, and takes them strongest first. That order means that each
 // decision is final: nothing appears and then disappears in the same edit.
 //
-// Gaps can overlap, so the queue may offer the same entries many times, and one search of a gap may
-// visit every hidden entry. An edit that has taken too many, or searched for too long, finishes
-// with a *sweep* instead, which goes through all the entries once. A sweep only searches the
-// visible tree. Its entries keep their distance, and so are in order of position, which keeps a
-// search short.
+// An edit that runs out of its Budget finishes with a *sweep* instead, which goes through all the
+// entries once. A sweep only searches the visible tree. Its entries keep their distance, and so are
+// in order of position, which keeps a search short.
 
+import ./core/budget { Budget }
 import ./core/entry { is_ascending }
 import ./core/footprint { safe_span_is_exact }
 import ./core/gap { Gap }
@@ -21,9 +20,6 @@ import ./core/pinnable {
 }
 import ./core/zoom { Extent, Zoom }
 import ./tree { Tree }
-
-// A sweep spends about as long on one entry as a search does on this many nodes.
-const visits_per_entry = 4
 
 // What an edit did to the visible entries, with their pins. So an entry whose pin changed can be in
 // both lists. Each list is in order of position, and then of key.
@@ -232,8 +228,7 @@ pub fn Layout.clear_span(self, entry: Pinnable<K>) -> Extent? {
 }
 
 // Takes one entry out and puts another in, as a single edit. No entry that stays may have the
-// arriving one's key, and the two must differ. It sweeps if `patience` candidates aren't enough, or
-// if its long searches cost about as much as sweeping that many entries.
+// arriving one's key, and the two must differ. The budget only affects how long it takes.
 //
 // This mustn't be `pub`. Every importer would then have to prove its preconditions again, and with
 // an unusual type of key that proof can fail and stop their release.
@@ -241,7 +236,7 @@ internal fn Layout.exchange(
   edit self,
   leaving: Pinnable<K>?,
   arriving: Pinnable<K>?,
-  patience: Size,
+  budget: Budget,
 ) -> PinnableChanges<K> {
   proved require @is_settled() and @size() < Size.max_items()
   proved require if arriving is some(entry) {
@@ -268,9 +263,9 @@ internal fn Layout.exchange(
   }
 
   claim is_ascending(result.appeared) and is_ascending(result.disappeared)
-  claim Tree.nearest_hider.calls.size <= patience + (old self).size() + 1
+  claim Tree.nearest_hider.calls.size <= budget.max_candidates + (old self).size() + 1
 
-  var queue = Queue<K>.new(@zoom(), patience * visits_per_entry), changes = PinnableChanges<K> {}
+  var queue = Queue<K>.new(@zoom(), budget), changes = PinnableChanges<K> {}
   if leaving is some(entry) { @withdraw(entry, edit queue, edit changes) }
   if arriving is some(entry) {
     @hidden.add(entry)
@@ -278,7 +273,7 @@ internal fn Layout.exchange(
   }
 
   spec start = self
-  for taken in 0..patience {
+  for taken in 0..budget.max_candidates {
     invariant @is_settled_but_for(queue) and @size() == start.size() and @zoom() == start.zoom()
     invariant every entry: Pinnable<K> { @holds(entry) == start.holds(entry) }
     invariant @reflects(changes) and @will_keep(changes)
@@ -288,11 +283,12 @@ internal fn Layout.exchange(
 
     invariant Tree.nearest_hider.calls.size <= taken
 
+    if queue.is_out_of_budget() { break }
     candidate = queue.pop() else break
     @decide(candidate, edit queue, edit changes)
   }
 
-  if not queue.is_empty() { @sweep(edit changes) }
+  if queue.is_out_of_budget() or not queue.is_empty() { @sweep(edit changes) }
 
   proof equal_entries_are_identical<K>()
   proof entries_can_be_sorted(changes.appeared)

@@ -6,7 +6,7 @@ import ./model
 
 // A layout beside a plain list of its entries.
 type Trial {
-  patience: Size,
+  budget: Budget,
   layout: Layout<Int> = Layout<Int>.new(unzoomed),
   entries: List<Pinnable<Int>> = [],
 }
@@ -28,7 +28,7 @@ fn Trial.exchange(edit self, leaving: Pinnable<Int>?, arriving: Pinnable<Int>?) 
   if arriving is some(entry) { @entries.push(entry) }
   after = @expected_visible()
 
-  changes = @layout.exchange(leaving, arriving, @patience)
+  changes = @layout.exchange(leaving, arriving, @budget)
   expect changes.appeared == model.difference(after, before)
   expect changes.disappeared == model.difference(before, after)
   expect all_of(@layout.visible) == after
@@ -45,7 +45,7 @@ fn Trial.exchange(edit self, leaving: Pinnable<Int>?, arriving: Pinnable<Int>?) 
 fn all_of(tree: Tree<Int>) -> List<Pinnable<Int>> { tree.between(Int.min_value(), Int.max_value()) }
 
 // With these an edit sweeps at once, partway through, or never.
-const patiences = [0, 2, 1_000_000]
+const budgets = [0, 2, 1_000_000].map(count => Budget.for_entries(count))
 
 // Three positions, three clearances and two priorities.
 fn small_entries(key: Int) -> List<Pinnable<Int>> {
@@ -55,11 +55,11 @@ fn small_entries(key: Int) -> List<Pinnable<Int>> {
 }
 
 test "any three small entries come and go as the model says" {
-  patience = each(patiences)
+  budget = each(budgets)
   for a in small_entries(2) {
     for b in small_entries(1) {
       for c in small_entries(3) {
-        var trial = Trial { patience }
+        var trial = Trial { budget }
         for entry in [a, b, c] { trial.exchange(none, entry) }
         for entry in [a, b, c] { trial.exchange(entry, none) }
       }
@@ -78,18 +78,23 @@ test "an edit whose searches run too long still finds what it has freed" {
   (cover, straggler) = (at(0, 4, 101), at(500, 2, 401))
   entries = row + wide + [straggler]
 
-  var trial = Trial { patience: entries.size, layout: Layout.of(entries, unzoomed), entries }
+  var trial = Trial {
+    budget: Budget.for_entries(entries.size),
+    layout: Layout.of(entries, unzoomed),
+    entries,
+  }
+
   trial.exchange(none, cover)
   expect all_of(trial.layout.visible) == [cover, straggler]
   trial.exchange(cover, none)
 }
 
 test "a long run of edits agrees with the model, however crowded the line" {
-  (width, priorities, patience) = (each(10, 200, 2000), each(1, 1000), each(patiences))
+  (width, priorities, budget) = (each(10, 200, 2000), each(1, 1000), each(budgets))
   zoom = each(unzoomed, Zoom { width: 7, span: 3 }, Zoom { width: 3, span: 7 })
   has_pins = each(false, true)
   var rng = random.new(u64(width + priorities))
-  var trial = Trial { patience, layout: Layout.new(zoom) }
+  var trial = Trial { budget, layout: Layout.new(zoom) }
   for _ in 0..500 {
     key = rng.below(150)
     leaving = trial.entries.first_where(entry => entry.without_pin.key == key)

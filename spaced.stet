@@ -7,6 +7,7 @@
 
 pub module
 
+import ./core/budget { Budget }
 import ./core/entry as entries { is_ascending }
 import ./core/pinnable { Pinnable, without_pins }
 import ./core/zoom as zooms { unzoomed }
@@ -148,7 +149,7 @@ pub fn SpacedMap.insert(edit self, entry: Entry<K>, take value: V) -> ignorable 
   arriving = Pinnable { without_pin: entry, is_pinned: @is_pinned(entry.key) }
   replaced = @slots.put(entry.key, Slot { pinnable: arriving, value })?.pinnable
   if replaced == arriving { return Changes<K> {} }
-  changes = @layout.exchange(replaced, arriving, @slots.size)
+  changes = @layout.exchange(replaced, arriving, Budget.for_entries(@slots.size))
   @report(changes, proof_only(old self))
 }
 
@@ -160,7 +161,7 @@ pub fn SpacedMap.remove(edit self, key: K) -> ignorable Changes<K> {
   claim @changed_by(result, old self)
 
   removed = @slots.swap_remove(key)?.pinnable
-  changes = @layout.exchange(removed, none, @slots.size)
+  changes = @layout.exchange(removed, none, Budget.for_entries(@slots.size))
   @report(changes, proof_only(old self))
 }
 
@@ -192,7 +193,7 @@ fn SpacedMap.set_pinned(edit self, key: K, is_pinned: Bool) -> Changes<K> {
   if slot.pinnable.is_pinned == is_pinned { return Changes<K> {} }
   arriving = Pinnable { ..slot.pinnable, is_pinned }
   leaving = replace(edit slot.pinnable, arriving)
-  var changes = @layout.exchange(leaving, arriving, @slots.size)
+  var changes = @layout.exchange(leaving, arriving, Budget.for_entries(@slots.size))
 
   // The layout takes these for two entries, but on the screen they're one that stayed.
   if changes.disappeared.has(leaving) and changes.appeared.has(arriving) {

@@ -1,17 +1,13 @@
 // The hidden entries that an edit has yet to consider, strongest first. A whole gap takes one place
 // in the queue, however many entries are in it.
 //
-// Its searches have an *allowance* of nodes to visit. Once that's spent, the queue *gives up*: it
-// searches no more, offers no candidate, and leaves every entry still to be considered.
+// Its searches are charged to the edit's Budget, and it makes no more once that's spent.
 
+import ./budget { Budget }
 import ./gap { Gap }
 import ./pinnable { Pinnable }
 import ./zoom { Zoom }
 import ../tree { Tree }
-
-// A search is only charged for its visits beyond this many. So a long run of ordinary knock-on
-// effects doesn't spend the allowance.
-const short_search = 100
 
 // An entry that may have to appear. If it's the strongest in a gap, the others wait behind it.
 pub data Candidate<K: Key + Ordered + Copy + Owned> { entry: Pinnable<K>, gap: Gap<K>? }
@@ -21,11 +17,13 @@ fn Candidate.goes_before(self, other: Candidate<K>) -> Bool { @entry.outranks(ot
 pub type Queue<K: Key + Ordered + Copy + Owned> {
   pub readonly zoom: Zoom,
   heap: Heap<Candidate<K>>,
-  allowance: Int,
+  budget: Budget,
 }
   claim is_heap(@heap.items(), (a, b) => a.goes_before(b))
 
-fn Queue.has_given_up(self) -> Bool { @allowance <= 0 }
+// Whether it has stopped searching. If so, any entry may be missing from it, and only a sweep can
+// finish the edit.
+pub fn Queue.is_out_of_budget(self) -> Bool { not @budget.allows_search() }
 
 // Whether the entry is this candidate, or waits behind it.
 pub spec fn Candidate.covers(self, entry: Pinnable<K>, zoom: Zoom) -> Bool {
@@ -33,9 +31,10 @@ pub spec fn Candidate.covers(self, entry: Pinnable<K>, zoom: Zoom) -> Bool {
     or (@gap is some(gap) and gap.has(entry.without_pin, zoom) and not entry.outranks(@entry))
 }
 
+// Whether the edit is still going to consider the entry, by a candidate or by sweeping.
 pub spec fn Queue.covers(self, entry: Pinnable<K>) -> Bool {
   opaque
-  @has_given_up() or any candidate in @heap.items() { candidate.covers(entry, @zoom) }
+  @is_out_of_budget() or any candidate in @heap.items() { candidate.covers(entry, @zoom) }
 }
 
 // Whether the entry is itself one of the candidates.
@@ -55,19 +54,19 @@ pub spec fn Queue.grew_from(self, before: Queue<K>, hidden: Tree<K>) -> Bool {
     }
 }
 
-pub fn Queue.new(zoom: Zoom, allowance: Int) -> Queue<K> {
+pub fn Queue.new(zoom: Zoom, budget: Budget) -> Queue<K> {
   claim result.zoom == zoom
   claim every entry: Pinnable<K> { not result.offers(entry) }
 
-  Queue { zoom, heap: Heap(), allowance }
+  Queue { zoom, heap: Heap(), budget }
 }
 
 pub fn Queue.is_empty(self) -> Bool {
-  claim if result {
+  claim if result and not @is_out_of_budget() {
     every entry: Pinnable<K> { not @covers(entry) }
   }
 
-  not @has_given_up() and @heap.peek() is none
+  @heap.peek() is none
 }
 
 pub fn Queue.push(edit self, take candidate: Candidate<K>) {
@@ -83,9 +82,9 @@ pub fn Queue.push(edit self, take candidate: Candidate<K>) {
 }
 
 pub fn Queue.pop(edit self) -> Candidate<K>? {
-  claim if result is some(first) { (old self).offers(first.entry) and not @has_given_up() }
+  claim if result is some(first) { (old self).offers(first.entry) }
   claim every entry: Pinnable<K> {
-    if (old self).covers(entry) and not @has_given_up() {
+    if (old self).covers(entry) and not @is_out_of_budget() {
       result is some(first)
         and not entry.outranks(first.entry)
         and (first.covers(entry, @zoom) or @covers(entry))
@@ -96,7 +95,6 @@ pub fn Queue.pop(edit self) -> Candidate<K>? {
     if @offers(entry) { (old self).offers(entry) }
   }
 
-  if @has_given_up() { return none }
   @heap.pop((a, b) => a.goes_before(b))
 }
 
@@ -109,11 +107,11 @@ pub fn Queue.add_gap(edit self, hidden: Tree<K>, take gap: Gap<K>) {
     }
   }
 
-  if @has_given_up() { return }
+  if @is_out_of_budget() { return }
 
   var visits = 0
   strongest = hidden.strongest_in(gap, edit visits)
-  if visits > short_search { @allowance -= visits - short_search }
+  @budget.pay_for_search(visits)
   if strongest is some(entry) { @push(Candidate { entry, gap }) }
 }
 

@@ -11,7 +11,7 @@
 
 import ./core/budget { Budget }
 import ./core/entry { is_ascending }
-import ./core/footprint { safe_span_is_exact }
+import ./core/footprint { span_unhidden_by_is_exact }
 import ./core/gap { Gap }
 import ./core/queue { Candidate, Queue }
 import ./core/pinnable {
@@ -220,10 +220,10 @@ pub fn Layout.clear_span(self, entry: Pinnable<K>) -> Extent? {
     }
   }
 
-  proof safe_span_is_exact(entry, @zoom())
+  proof span_unhidden_by_is_exact(entry, @zoom())
   var span: Int = @zoom().span
-  @visible.narrow_span(entry, edit span)
-  @hidden.narrow_span(entry, edit span)
+  @visible.lower_until_unhidden(entry, edit span)
+  @hidden.lower_until_unhidden(entry, edit span)
   Extent.of(span)
 }
 

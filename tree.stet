@@ -5,7 +5,7 @@ part tree_searches
 
 import ./core/bounds { Bounds }
 import ./core/entry { is_ascending }
-import ./core/footprint { Footprint, clear_span_suits_each, safe_span }
+import ./core/footprint { Footprint, span_apart_suits_each, span_unhidden_by }
 import ./core/gap { Gap }
 import ./core/pinnable {
   Pinnable, beating_the_stronger_beats_both, entries_can_be_sorted, equal_entries_are_identical,

@@ -36,7 +36,7 @@ pub fn Tree.all_in(self, gap: Gap<K>) -> List<Pinnable<K>> {
   claim is_ascending(result)
 
   var found = List<Pinnable<K>>()
-  if @root is some(root) { root.collect(gap, edit found, max_height) }
+  if @root is some(root) { root.collect_all_in(gap, edit found, max_height) }
   proof entries_can_be_sorted(found)
   found.sort()
 
@@ -49,7 +49,8 @@ pub fn Tree.all_in(self, gap: Gap<K>) -> List<Pinnable<K>> {
   found
 }
 
-fn Node.collect(self, gap: Gap<K>, edit found: List<Pinnable<K>>, levels: Height) {
+// Adds this node's entries that are in the gap to `found`.
+fn Node.collect_all_in(self, gap: Gap<K>, edit found: List<Pinnable<K>>, levels: Height) {
   proved require @height <= levels
   decreases levels
   proved require has_no_repeats(found)
@@ -68,8 +69,8 @@ fn Node.collect(self, gap: Gap<K>, edit found: List<Pinnable<K>>, levels: Height
       if gap.has(entry.without_pin, @zoom) { found.push(entry) }
     }
     :fork(left, _, right) => {
-      left.collect(gap, edit found, below(levels))
-      right.collect(gap, edit found, below(levels))
+      left.collect_all_in(gap, edit found, below(levels))
+      right.collect_all_in(gap, edit found, below(levels))
     }
   }
 }
@@ -86,12 +87,21 @@ pub fn Tree.strongest_in(self, gap: Gap<K>, edit visits: Int) -> Pinnable<K>? {
   }
 
   var best: Pinnable<K>? = none
-  if @root is some(root) { root.search(gap, edit best, edit visits, max_height) }
+  if @root is some(root) {
+    root.find_strongest_in(gap, edit best, edit visits, max_height)
+  }
+
   best
 }
 
 // Replaces `best` with this node's strongest entry in the gap, if that's stronger.
-fn Node.search(self, gap: Gap<K>, edit best: Pinnable<K>?, edit visits: Int, levels: Height) {
+fn Node.find_strongest_in(
+  self,
+  gap: Gap<K>,
+  edit best: Pinnable<K>?,
+  edit visits: Int,
+  levels: Height,
+) {
   proved require @height <= levels
   decreases levels
   claim best == old best
@@ -112,19 +122,19 @@ fn Node.search(self, gap: Gap<K>, edit best: Pinnable<K>?, edit visits: Int, lev
   }
 
   match @content {
-    :leaf(entries) => search_list(entries, gap, @zoom, edit best)
+    :leaf(entries) => find_strongest_in_leaf(entries, gap, @zoom, edit best)
     // The stronger side goes first, since what's found there often rules out the other.
     :fork(left, _, right) => if right.strongest.outranks(left.strongest) {
-      right.search(gap, edit best, edit visits, below(levels))
-      left.search(gap, edit best, edit visits, below(levels))
+      right.find_strongest_in(gap, edit best, edit visits, below(levels))
+      left.find_strongest_in(gap, edit best, edit visits, below(levels))
     } else {
-      left.search(gap, edit best, edit visits, below(levels))
-      right.search(gap, edit best, edit visits, below(levels))
+      left.find_strongest_in(gap, edit best, edit visits, below(levels))
+      right.find_strongest_in(gap, edit best, edit visits, below(levels))
     }
   }
 }
 
-fn search_list<K: Key + Ordered + Copy + Owned>(
+fn find_strongest_in_leaf<K: Key + Ordered + Copy + Owned>(
   entries: [Pinnable<K>],
   gap: Gap<K>,
   zoom: Zoom,
@@ -153,12 +163,15 @@ pub fn Tree.nearest_hider(self, entry: Pinnable<K>, target: Int) -> Pinnable<K>?
   }
 
   var best: Pinnable<K>? = none
-  if @root is some(root) { root.search_hiders(entry, target, edit best, max_height) }
+  if @root is some(root) {
+    root.find_nearest_hider(entry, target, edit best, max_height)
+  }
+
   best
 }
 
 // Replaces `best` with this node's nearest hider of the entry, if that's nearer.
-fn Node.search_hiders(
+fn Node.find_nearest_hider(
   self,
   entry: Pinnable<K>,
   target: Int,
@@ -183,11 +196,11 @@ fn Node.search_hiders(
     }
     :fork(left, _, right) => if right.footprint.distance_to(target)
         < left.footprint.distance_to(target) {
-      right.search_hiders(entry, target, edit best, below(levels))
-      left.search_hiders(entry, target, edit best, below(levels))
+      right.find_nearest_hider(entry, target, edit best, below(levels))
+      left.find_nearest_hider(entry, target, edit best, below(levels))
     } else {
-      left.search_hiders(entry, target, edit best, below(levels))
-      right.search_hiders(entry, target, edit best, below(levels))
+      left.find_nearest_hider(entry, target, edit best, below(levels))
+      right.find_nearest_hider(entry, target, edit best, below(levels))
     }
   }
 }
@@ -202,46 +215,51 @@ fn is_nearer<K: Key + Ordered + Copy + Owned>(
 }
 
 // Lowers `span` just until none of the entries could hide this one, or to 0 if that's impossible.
-pub fn Tree.narrow_span(self, entry: Pinnable<K>, edit span: Int) {
+pub fn Tree.lower_until_unhidden(self, entry: Pinnable<K>, edit span: Int) {
   claim span <= old span
-  claim span == old span
-    or any rival: Pinnable<K> { @holds(rival) and span == safe_span(entry, rival, @zoom) }
-  claim every rival: Pinnable<K> {
-    if @holds(rival) and rival.outranks(entry) { span <= safe_span(entry, rival, @zoom) }
+  claim span == old span or any rival: Pinnable<K> {
+    @holds(rival) and span == span_unhidden_by(entry, rival, @zoom)
   }
 
-  if @root is some(root) { root.narrow_span(entry, edit span, max_height) }
+  claim every rival: Pinnable<K> {
+    if @holds(rival) and rival.outranks(entry) { span <= span_unhidden_by(entry, rival, @zoom) }
+  }
+
+  if @root is some(root) { root.lower_until_unhidden(entry, edit span, max_height) }
 }
 
-fn Node.narrow_span(self, entry: Pinnable<K>, edit span: Int, levels: Height) {
+fn Node.lower_until_unhidden(self, entry: Pinnable<K>, edit span: Int, levels: Height) {
   proved require @height <= levels
   decreases levels
   claim span <= old span
-  claim span == old span
-    or any rival: Pinnable<K> { @holds(rival) and span == safe_span(entry, rival, @zoom) }
-  claim every rival: Pinnable<K> {
-    if @holds(rival) and rival.outranks(entry) { span <= safe_span(entry, rival, @zoom) }
+  claim span == old span or any rival: Pinnable<K> {
+    @holds(rival) and span == span_unhidden_by(entry, rival, @zoom)
   }
 
-  proof clear_span_suits_each(@footprint, entry, @zoom)
-  if not @strongest.outranks(entry) or @footprint.clear_span(entry.without_pin, @zoom) >= span {
+  claim every rival: Pinnable<K> {
+    if @holds(rival) and rival.outranks(entry) { span <= span_unhidden_by(entry, rival, @zoom) }
+  }
+
+  proof span_apart_suits_each(@footprint, entry, @zoom)
+  if not @strongest.outranks(entry)
+      or @footprint.span_apart_from(entry.without_pin, @zoom) >= span {
     return
   }
 
   match @content {
     :leaf(entries) => for rival in entries {
       if rival.outranks(entry) {
-        span = min(span, Footprint.of(rival.without_pin).clear_span(entry.without_pin, @zoom))
+        span = min(span, Footprint.of(rival.without_pin).span_apart_from(entry.without_pin, @zoom))
       }
     }
     // The side that may need the smaller span goes first, since that often rules out the other.
-    :fork(left, _, right) => if right.footprint.clear_span(entry.without_pin, @zoom)
-        < left.footprint.clear_span(entry.without_pin, @zoom) {
-      right.narrow_span(entry, edit span, below(levels))
-      left.narrow_span(entry, edit span, below(levels))
+    :fork(left, _, right) => if right.footprint.span_apart_from(entry.without_pin, @zoom)
+        < left.footprint.span_apart_from(entry.without_pin, @zoom) {
+      right.lower_until_unhidden(entry, edit span, below(levels))
+      left.lower_until_unhidden(entry, edit span, below(levels))
     } else {
-      left.narrow_span(entry, edit span, below(levels))
-      right.narrow_span(entry, edit span, below(levels))
+      left.lower_until_unhidden(entry, edit span, below(levels))
+      right.lower_until_unhidden(entry, edit span, below(levels))
     }
   }
 }

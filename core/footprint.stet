@@ -30,8 +30,8 @@ pub fn Footprint.distance_to(self, position: Int) -> i128 {
 }
 
 // The largest span, up to the zoom's, at which none of the entries can be too close to this one.
-// It's 0 if there's no such span.
-pub fn Footprint.clear_span<K: Key + Ordered + Copy + Owned>(
+// It's 0 if there's no such span. It goes by distance alone, whoever outranks whom.
+pub fn Footprint.span_apart_from<K: Key + Ordered + Copy + Owned>(
   self,
   entry: Entry<K>,
   zoom: Zoom,
@@ -41,35 +41,40 @@ pub fn Footprint.clear_span<K: Key + Ordered + Copy + Owned>(
   Int(min(@distance_to(entry.position) * zoom.width / needed, zoom.span))
 }
 
-// The largest span, up to the zoom's, at which `rival` couldn't hide the entry, or else 0.
-pub spec fn safe_span<K: Key + Ordered + Copy + Owned>(
+// The largest span, up to the zoom's, at which `rival` couldn't hide the entry, or else 0. This
+// counts rank too, so a weaker rival sets no limit.
+pub spec fn span_unhidden_by<K: Key + Ordered + Copy + Owned>(
   entry: Pinnable<K>,
   rival: Pinnable<K>,
   zoom: Zoom,
 ) -> Int {
   if rival.outranks(entry) {
-    Footprint.of(rival.without_pin).clear_span(entry.without_pin, zoom)
+    Footprint.of(rival.without_pin).span_apart_from(entry.without_pin, zoom)
   } else {
     zoom.span
   }
 }
 
-pub proof fn clear_span_suits_each<K: Key + Ordered + Copy + Owned>(
+// Where an entry stands apart from a whole group, no member of it can hide the entry.
+pub proof fn span_apart_suits_each<K: Key + Ordered + Copy + Owned>(
   group: Footprint,
   entry: Pinnable<K>,
   zoom: Zoom,
 ) {
   claim every rival: Pinnable<K> {
     if group.has(rival.without_pin) {
-      group.clear_span(entry.without_pin, zoom) <= safe_span(entry, rival, zoom)
+      group.span_apart_from(entry.without_pin, zoom) <= span_unhidden_by(entry, rival, zoom)
     }
   }
 }
 
-pub proof fn safe_span_is_exact<K: Key + Ordered + Copy + Owned>(entry: Pinnable<K>, zoom: Zoom) {
+pub proof fn span_unhidden_by_is_exact<K: Key + Ordered + Copy + Owned>(
+  entry: Pinnable<K>,
+  zoom: Zoom,
+) {
   claim every rival: Pinnable<K> {
     every span: Extent {
-      (span <= safe_span(entry, rival, zoom))
+      (span <= span_unhidden_by(entry, rival, zoom))
         == (span <= zoom.span and not rival.hides(entry, Zoom { width: zoom.width, span }))
     }
   }

@@ -15,8 +15,8 @@ pub fn Gap.around(center: Entry<K>) -> Gap<K> { Gap { center, bounds: Bounds.wid
 pub fn Gap.between(low: Int, high: Int, zoom: Zoom) -> Gap<K> {
   claim every entry: Entry<K> { result.has(entry, zoom) == (low <= entry.position <= high) }
 
-  positions = Interval { low: i128(low) * zoom.width, high: i128(high) * zoom.width }
-  Gap { center: none, bounds: Bounds { ..Bounds.widest(), positions } }
+  points = Interval { low: i128(low) * zoom.width, high: i128(high) * zoom.width }
+  Gap { center: none, bounds: Bounds { ..Bounds.widest(), points } }
 }
 
 pub fn Gap.has(self, entry: Entry<K>, zoom: Zoom) -> Bool {
@@ -34,11 +34,11 @@ pub fn Gap.may_have_any(self, group: Bounds, zoom: Zoom) -> Bool {
 // apart from those that are too close to the wall.
 pub fn Gap.split_at(self, wall: Entry<K>, zoom: Zoom) -> (Gap<K>, Gap<K>) {
   var before = @bounds, after = @bounds
-  before.positions.high = min(before.positions.high, wall.start(zoom))
+  before.points.high = min(before.points.high, wall.start(zoom))
   before.ends.high = min(before.ends.high, wall.point(zoom))
 
   // An entry that can share the wall's own position goes before it, and so not after it too.
-  after.positions.low = max(after.positions.low, max(wall.end(zoom), wall.point(zoom) + 1))
+  after.points.low = max(after.points.low, max(wall.end(zoom), wall.point(zoom) + 1))
   after.starts.low = max(after.starts.low, wall.point(zoom))
 
   (Gap { center: @center, bounds: before }, Gap { center: @center, bounds: after })

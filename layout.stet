@@ -202,8 +202,7 @@ pub fn Layout.hider_of(self, entry: Pinnable<K>) -> Pinnable<K>? {
     }
   }
 
-  var visits = 0
-  neighbor = try @visible.strongest_in(Gap.around(entry.without_pin), edit visits)
+  neighbor = try @visible.strongest_in(Gap.around(entry.without_pin)).entry
   if neighbor.outranks(entry) { neighbor } else { none }
 }
 

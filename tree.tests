@@ -52,8 +52,7 @@ test "a tree agrees with a plain list as it grows and then empties" {
     (before, after) = whole.split_at(random_entry(edit rng, -2).without_pin, zoom)
     for gap in [whole, before, after] {
       inside = model.filter(entry => gap.has(entry.without_pin, zoom))
-      var visits = 0
-      expect tree.strongest_in(gap, edit visits) == inside.min_by(
+      expect tree.strongest_in(gap).entry == inside.min_by(
         entry => (not entry.is_pinned, -entry.without_pin.priority, entry.without_pin.key)
       )
     }

@@ -75,23 +75,25 @@ fn Node.collect_all_in(self, gap: Gap<K>, edit found: List<Pinnable<K>>, levels:
   }
 }
 
-// Returns the entry that outranks all the others in the gap, or none if the gap has none. It
-// counts each node that it looks at in `visits`. That's usually a few dozen, but can be all of
-// them.
-pub fn Tree.strongest_in(self, gap: Gap<K>, edit visits: Int) -> Pinnable<K>? {
-  claim if result is some(found) { @holds(found) and gap.has(found.without_pin, @zoom) }
+// What a search of a gap found, and how many nodes it looked at. That's usually a few dozen, but
+// can be all of them.
+pub data GapSearch<K: Key + Ordered + Copy + Owned> { entry: Pinnable<K>? = none, visits: Int = 0 }
+
+// Finds the entry that outranks all the others in the gap, or none if the gap has none.
+pub fn Tree.strongest_in(self, gap: Gap<K>) -> GapSearch<K> {
+  claim if result.entry is some(found) { @holds(found) and gap.has(found.without_pin, @zoom) }
   claim every entry: Pinnable<K> {
     if @holds(entry) and gap.has(entry.without_pin, @zoom) {
-      result is some(found) and not entry.outranks(found)
+      result.entry is some(found) and not entry.outranks(found)
     }
   }
 
-  var best: Pinnable<K>? = none
+  var search = GapSearch<K> {}
   if @root is some(root) {
-    root.find_strongest_in(gap, edit best, edit visits, max_height)
+    root.find_strongest_in(gap, edit search.entry, edit search.visits, max_height)
   }
 
-  best
+  search
 }
 
 // Replaces `best` with this node's strongest entry in the gap, if that's stronger.

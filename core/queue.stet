@@ -109,10 +109,9 @@ pub fn Queue.add_gap(edit self, hidden: Tree<K>, take gap: Gap<K>) {
 
   if @is_out_of_budget() { return }
 
-  var visits = 0
-  strongest = hidden.strongest_in(gap, edit visits)
-  @budget.pay_for_search(visits)
-  if strongest is some(entry) { @push(Candidate { entry, gap }) }
+  search = hidden.strongest_in(gap)
+  @budget.pay_for_search(search.visits)
+  if search.entry is some(entry) { @push(Candidate { entry, gap }) }
 }
 
 // Queues the hidden entries that are in the gap, apart from those that are too close to `wall`.

@@ -13,11 +13,11 @@ import ./core/budget { Budget }
 import ./core/entry { is_ascending }
 import ./core/footprint { span_unhidden_by_is_exact }
 import ./core/gap { Gap }
-import ./core/queue { Candidate, Queue }
 import ./core/pinnable {
-  Pinnable, entries_can_be_sorted, equal_entries_are_identical, has_no_repeats,
-  outranks_is_transitive, sorted_entries_ascend,
+  Pinnable, equal_entries_are_identical, has_no_repeats, outranks_is_transitive,
 }
+import ./core/queue { Candidate, Queue }
+import ./core/sorting { sort_by_position, sort_strongest_first }
 import ./core/zoom { Extent, Zoom }
 import ./tree { Tree }
 
@@ -125,14 +125,7 @@ internal fn Layout.of(take entries: List<Pinnable<K>>, zoom: Zoom) -> Layout<K> 
   claim every entry: Pinnable<K> { result.holds(entry) == entries.has(entry) }
   claim Tree.nearest_hider.calls.size <= entries.size
 
-  proof equal_entries_are_identical<K>()
-  proof entries_can_be_sorted(entries)
-  entries.sort_with((a, b) => a.outranks(b))
-  prove entries.all_distinct(entry => entry.without_pin.key)
-  prove every j in 0..entries.size {
-    every i in 0..j { entries[i].outranks(entries[j]) }
-  }
-
+  sort_strongest_first(edit entries)
   var visible = Tree<K>.new(zoom), hidden = List<Pinnable<K>>()
   for at, entry in entries {
     invariant visible.zoom == zoom and visible.size() + hidden.size == at
@@ -174,22 +167,8 @@ pub fn Layout.between(self, low: Int, high: Int) -> List<Pinnable<K>> {
   }
 
   var found = @visible.between(low, high) + @hidden.between(low, high)
-
-  // This and the other steps around the sort keep the proof's search short.
-  proof {
-    equal_entries_are_identical<K>()
-    prove if @is_sound() { has_no_repeats(found) }
-    entries_can_be_sorted(found)
-  }
-
-  found.sort()
-
-  // Sorting adds no repeats, so the order is strict.
   prove if @is_sound() { has_no_repeats(found) }
-  prove every j in 0..found.size {
-    every i in 0..j { not (found[j] < found[i]) }
-  }
-
+  sort_by_position(edit found)
   found
 }
 
@@ -289,15 +268,8 @@ internal fn Layout.exchange(
 
   if queue.is_out_of_budget() or not queue.is_empty() { @sweep(edit changes) }
 
-  proof equal_entries_are_identical<K>()
-  proof entries_can_be_sorted(changes.appeared)
-  changes.appeared.sort()
-  prove has_no_repeats(changes.appeared)
-  proof sorted_entries_ascend(changes.appeared)
-  proof entries_can_be_sorted(changes.disappeared)
-  changes.disappeared.sort()
-  prove has_no_repeats(changes.disappeared)
-  proof sorted_entries_ascend(changes.disappeared)
+  sort_by_position(edit changes.appeared)
+  sort_by_position(edit changes.disappeared)
   changes
 }
 
@@ -422,13 +394,7 @@ fn Layout.sweep(edit self, edit changes: PinnableChanges<K>) {
     pigeonhole(ranked, entry => entry, @visible.entries() + @hidden.entries())
   }
 
-  proof equal_entries_are_identical<K>()
-  proof entries_can_be_sorted(ranked)
-  ranked.sort_with((a, b) => a.outranks(b))
-  prove every j in 0..ranked.size {
-    every i in 0..j { not ranked[j].outranks(ranked[i]) }
-  }
-
+  sort_strongest_first(edit ranked)
   for at, candidate in ranked {
     invariant @is_sound() and @size() == (old self).size() and @zoom() == (old self).zoom()
     invariant every entry: Pinnable<K> { @holds(entry) == (old self).holds(entry) }

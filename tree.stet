@@ -8,12 +8,12 @@ import ./core/entry { is_ascending }
 import ./core/footprint { Footprint, span_apart_suits_each, span_unhidden_by }
 import ./core/gap { Gap }
 import ./core/pinnable {
-  Pinnable, beating_the_stronger_beats_both, entries_can_be_sorted, equal_entries_are_identical,
-  has_no_repeats, sorted_entries_ascend,
+  Pinnable, beating_the_stronger_beats_both, equal_entries_are_identical, has_no_repeats,
 }
+import ./core/sorting { sort_by_position, sort_in_z_order }
 import ./core/z_order {
-  any_entry_partitions, entries_can_be_z_ordered, first_is_least, is_z_ordered, precedes,
-  precedes_across, precedes_is_transitive,
+  any_entry_partitions, first_is_least, is_z_ordered, precedes, precedes_across,
+  precedes_is_transitive,
 }
 import ./core/zoom { Zoom }
 
@@ -174,14 +174,7 @@ internal fn Tree.of(take entries: List<Pinnable<K>>, zoom: Zoom) -> Tree<K> {
   claim result.size() == entries.size and result.zoom == zoom
 
   if entries.is_empty() { return Tree.new(zoom) }
-
-  // Without this, an importer's proof fails for some keys that hold a list.
-  proof {
-    equal_entries_are_identical<K>()
-    entries_can_be_z_ordered(entries, zoom)
-  }
-
-  entries.sort_with((a, b) => precedes(a, b, zoom))
+  sort_in_z_order(edit entries, zoom)
   Tree { zoom, root: Node.of(entries, zoom, max_height) }
 }
 

@@ -37,15 +37,7 @@ pub fn Tree.all_in(self, gap: Gap<K>) -> List<Pinnable<K>> {
 
   var found = List<Pinnable<K>>()
   if @root is some(root) { root.collect_all_in(gap, edit found, max_height) }
-  proof entries_can_be_sorted(found)
-  found.sort()
-
-  // Without this, an importer's proof fails for some keys that hold a list.
-  proof {
-    equal_entries_are_identical<K>()
-    sorted_entries_ascend(found)
-  }
-
+  sort_by_position(edit found)
   found
 }
 

@@ -10,12 +10,12 @@
 // in order of position, which keeps a search short.
 
 import ./core/budget { Budget }
-import ./core/entry { is_ascending }
 import ./core/footprint { span_unhidden_by_is_exact }
 import ./core/gap { Gap }
-import ./core/pinnable {
-  Pinnable, equal_entries_are_identical, has_no_repeats, outranks_is_transitive,
+import ./core/order {
+  equal_entries_are_identical, has_no_repeats, is_ascending, outranks_is_transitive,
 }
+import ./core/pinnable { Pinnable }
 import ./core/queue { Candidate, Queue }
 import ./core/sorting { sort_by_position, sort_strongest_first }
 import ./core/zoom { Extent, Zoom }

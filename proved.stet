@@ -6,7 +6,7 @@
 must not panic
 must terminate
 
-import ./core/entry { is_ascending }
+import ./core/order { is_ascending }
 import ./spaced { Entry, Extent, SpacedMap, Zoom }
 import ./tree { Tree }
 

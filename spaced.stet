@@ -8,7 +8,8 @@
 pub module
 
 import ./core/budget { Budget }
-import ./core/entry as entries { is_ascending }
+import ./core/entry as entries
+import ./core/order { is_ascending }
 import ./core/pinnable { Pinnable, without_pins }
 import ./core/zoom as zooms { unzoomed }
 import ./layout { Layout, PinnableChanges }

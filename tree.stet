@@ -4,12 +4,12 @@
 part tree_searches
 
 import ./core/bounds { Bounds }
-import ./core/entry { is_ascending }
 import ./core/footprint { Footprint, span_apart_suits_each, span_unhidden_by }
 import ./core/gap { Gap }
-import ./core/pinnable {
-  Pinnable, beating_the_stronger_beats_both, equal_entries_are_identical, has_no_repeats,
+import ./core/order {
+  beating_the_stronger_beats_both, equal_entries_are_identical, has_no_repeats, is_ascending,
 }
+import ./core/pinnable { Pinnable }
 import ./core/sorting { sort_by_position, sort_in_z_order }
 import ./core/z_order {
   any_entry_partitions, first_is_least, is_z_ordered, precedes, precedes_across,

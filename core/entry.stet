@@ -53,10 +53,3 @@ pub fn Entry.is_too_close_to(self, other: Entry<K>, zoom: Zoom = unzoomed) -> Bo
 pub fn Entry.hides(self, other: Entry<K>, zoom: Zoom = unzoomed) -> Bool {
   @is_too_close_to(other, zoom) and @outranks(other)
 }
-
-// Whether the entries are in order, with none of them twice.
-pub spec fn is_ascending<T: Ordered>(entries: [T]) -> Bool {
-  every j in 0..entries.size {
-    every i in 0..j { entries[i] < entries[j] }
-  }
-}

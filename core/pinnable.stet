@@ -2,7 +2,8 @@
 // not in its priority, since a caller can use every priority, and has to get each entry back
 // unchanged.
 
-import ./entry { Entry, is_ascending }
+import ./entry { Entry }
+import ./order { is_ascending }
 import ./zoom { Zoom }
 
 // `without_pin` is the entry as it was inserted. It comes first so that these sort as entries do.
@@ -57,53 +58,4 @@ pub fn without_pins<K: Key + Ordered + Copy + Owned>(
   for entry in take entries { stripped.push(take entry.without_pin) }
   prove every at in 0..stripped.size { identical(stripped[at], (old entries)[at].without_pin) }
   stripped
-}
-
-pub spec fn has_no_repeats<K: Key + Ordered + Copy + Owned>(entries: [Pinnable<K>]) -> Bool {
-  every j in 0..entries.size {
-    every i in 0..j { entries[i] != entries[j] }
-  }
-}
-
-// The prover needs these facts spelled out if the key holds a list.
-pub proof fn equal_entries_are_identical<K: Key + Ordered + Copy + Owned>() {
-  claim every a: Pinnable<K> {
-    every b: Pinnable<K> { (a == b) == identical(a, b) }
-  }
-}
-
-pub proof fn outranks_is_transitive<K: Key + Ordered + Copy + Owned>(middle: Pinnable<K>) {
-  claim every a: Pinnable<K> {
-    every b: Pinnable<K> {
-      if a.outranks(middle) and middle.outranks(b) { a.outranks(b) }
-    }
-  }
-}
-
-// Whatever outranks the stronger of two entries outranks the other too.
-pub proof fn beating_the_stronger_beats_both<K: Key + Ordered + Copy + Owned>(
-  a: Pinnable<K>,
-  b: Pinnable<K>,
-) {
-  claim every entry: Pinnable<K> {
-    if b.outranks(a) and entry.outranks(b) { entry.outranks(a) }
-  }
-
-  claim every entry: Pinnable<K> {
-    if not b.outranks(a) and entry.outranks(a) { entry.outranks(b) }
-  }
-}
-
-pub proof fn entries_can_be_sorted<K: Key + Ordered + Copy + Owned>(entries: [Pinnable<K>]) {
-  claim is_strict_weak_order(entries, (a, b) => a < b)
-  claim is_strict_weak_order(entries, (a, b) => a.outranks(b))
-}
-
-pub proof fn sorted_entries_ascend<K: Key + Ordered + Copy + Owned>(entries: [Pinnable<K>]) {
-  require has_no_repeats(entries)
-  require every j in 0..entries.size {
-    every i in 0..j { not (entries[j] < entries[i]) }
-  }
-
-  claim is_ascending(entries)
 }

@@ -1,11 +1,11 @@
 // The three orders in which entries are sorted. Each sort's proof is here, so that its callers need
 // no steps of their own.
 
-import ./entry { is_ascending }
-import ./pinnable {
-  Pinnable, entries_can_be_sorted, equal_entries_are_identical, has_no_repeats,
+import ./order {
+  entries_can_be_sorted, equal_entries_are_identical, has_no_repeats, is_ascending,
   sorted_entries_ascend,
 }
+import ./pinnable { Pinnable }
 import ./z_order { entries_can_be_z_ordered, is_z_ordered, precedes }
 import ./zoom { Zoom }
 

@@ -1,5 +1,6 @@
 // SPEC.md's three rules, and laws about zooming, pins, order, `get` and an edit's work, proved of
-// every map. This file is only here for its proofs.
+// every map. This file is only here for its proofs. A law about an edit is a plain `fn` that makes
+// the edit, and claims what follows.
 
 // These cover the whole package. In spaced.stet, `must not panic` would make each importer's
 // release prove the claims again for its own keys, which can fail.
@@ -98,7 +99,7 @@ proof fn fewer_outrank<K: Key + Ordered + Copy + Owned, V: Owned>(
 }
 
 // Zooming away and back shows exactly what was there before.
-fn zoom_away_and_back<K: Key + Ordered + Copy + Owned, V: Owned>(
+fn zooming_back_restores_the_view<K: Key + Ordered + Copy + Owned, V: Owned>(
   edit map: SpacedMap<K, V>,
   away: Zoom,
 ) {
@@ -113,7 +114,7 @@ fn zoom_away_and_back<K: Key + Ordered + Copy + Owned, V: Owned>(
 }
 
 // At the same width, an entry is visible at its clear span and at every smaller span.
-fn zoom_to<K: Key + Ordered + Copy + Owned, V: Owned>(
+fn a_clear_span_shows_its_entry<K: Key + Ordered + Copy + Owned, V: Owned>(
   edit map: SpacedMap<K, V>,
   key: K,
   span: Extent,
@@ -172,7 +173,7 @@ pub proof fn order_is_by_position_and_key<K: Key + Ordered + Copy + Owned>(
 
 // An edit through `get` changes that key's value and nothing else. `get` lends a place, and so
 // can't have claims of its own. Whatever a caller does there comes to leaving some value in it.
-fn edit_through_get<K: Key + Ordered + Copy + Owned, V: Owned>(
+fn get_changes_only_the_value<K: Key + Ordered + Copy + Owned, V: Owned>(
   edit map: SpacedMap<K, V>,
   key: K,
   take value: V,
@@ -193,7 +194,7 @@ fn edit_through_get<K: Key + Ordered + Copy + Owned, V: Owned>(
 
 // Whatever a map's shape, an edit looks for a hider at most twice as often as there are entries,
 // counting the one that it may add.
-fn edit_once<K: Key + Ordered + Copy + Owned, V: Owned>(
+fn insert_and_remove_limit_hider_searches<K: Key + Ordered + Copy + Owned, V: Owned>(
   edit map: SpacedMap<K, V>,
   entry: Entry<K>,
   take value: V,
@@ -205,18 +206,21 @@ fn edit_once<K: Key + Ordered + Copy + Owned, V: Owned>(
 }
 
 // Pinning and unpinning have the same limit.
-fn pin_once<K: Key + Ordered + Copy + Owned, V: Owned>(
+fn pin_and_unpin_limit_hider_searches<K: Key + Ordered + Copy + Owned, V: Owned>(
   edit map: SpacedMap<K, V>,
   key: K,
-  is_removal: Bool,
+  is_unpinning: Bool,
 ) {
   claim Tree.nearest_hider.calls.size <= 2 * ((old map).size() + 1)
 
-  if is_removal { map.unpin(key) } else { map.pin(key) }
+  if is_unpinning { map.unpin(key) } else { map.pin(key) }
 }
 
 // Setting the zoom looks for a hider at most once for each entry.
-fn zoom_once<K: Key + Ordered + Copy + Owned, V: Owned>(edit map: SpacedMap<K, V>, zoom: Zoom) {
+fn set_zoom_limits_hider_searches<K: Key + Ordered + Copy + Owned, V: Owned>(
+  edit map: SpacedMap<K, V>,
+  zoom: Zoom,
+) {
   claim Tree.nearest_hider.calls.size <= (old map).size()
 
   map.set_zoom(zoom)
@@ -231,24 +235,24 @@ pub data ListKey { name: Text, numbers: List<Int> }
 ListKey is Ordered
 
 // Generic code is proved for the types that it's used with, so this uses all of it with each.
-pub fn use_each_kind_of_key(
-  edit numbers: Sample<Int, Int>,
-  edit names: Sample<Text, Int>,
-  edit tuples: Sample<(Int, Text), ()>,
-  edit records: Sample<RecordKey, Text>,
-  edit lists: Sample<ListKey, Int>,
-  edit paths: Sample<List<Text>, Int>,
+pub fn prove_for_six_types_of_key(
+  edit numbers: KeyTypeToProve<Int, Int>,
+  edit names: KeyTypeToProve<Text, Int>,
+  edit tuples: KeyTypeToProve<(Int, Text), ()>,
+  edit records: KeyTypeToProve<RecordKey, Text>,
+  edit lists: KeyTypeToProve<ListKey, Int>,
+  edit paths: KeyTypeToProve<List<Text>, Int>,
 ) {
-  numbers.use_every_call()
-  names.use_every_call()
-  tuples.use_every_call()
-  records.use_every_call()
-  lists.use_every_call()
-  paths.use_every_call()
+  numbers.prove_every_call_and_law()
+  names.prove_every_call_and_law()
+  tuples.prove_every_call_and_law()
+  records.prove_every_call_and_law()
+  lists.prove_every_call_and_law()
+  paths.prove_every_call_and_law()
 }
 
-// Any map, and any arguments for its calls.
-pub data Sample<K: Key + Ordered + Copy + Owned, V: Copy + Owned> {
+// Stands for any map with this type of key, and any arguments for its calls. None is ever built.
+pub data KeyTypeToProve<K: Key + Ordered + Copy + Owned, V: Copy + Owned> {
   map: SpacedMap<K, V>,
   entry: Entry<K>,
   value: V,
@@ -256,23 +260,24 @@ pub data Sample<K: Key + Ordered + Copy + Owned, V: Copy + Owned> {
   low: Int,
   high: Int,
   is_removal: Bool,
+  is_unpinning: Bool,
   zoom: Zoom,
 }
 
-fn Sample.use_every_call(edit self) {
+fn KeyTypeToProve.prove_every_call_and_law(edit self) {
   _ = SpacedMap<K, V>.new()
   @map.insert(@entry, @value)
-  edit_through_get(edit @map, @key, @value)
+  get_changes_only_the_value(edit @map, @key, @value)
   _ = (@map.size(), @map.entry(@key), @map.is_visible(@key), @map.hidden_by(@key))
   _ = (@map.visible(), @map.visible_between(@low, @high))
   _ = (@map.entries(), @map.entries_between(@low, @high))
   @map.remove(@key)
-  edit_once(edit @map, @entry, @value, @is_removal)
+  insert_and_remove_limit_hider_searches(edit @map, @entry, @value, @is_removal)
   _ = @map.clear_span(@key)
-  zoom_away_and_back(edit @map, @zoom)
-  zoom_to(edit @map, @key, @zoom.span)
-  zoom_once(edit @map, @zoom)
-  pin_once(edit @map, @key, @is_removal)
+  zooming_back_restores_the_view(edit @map, @zoom)
+  a_clear_span_shows_its_entry(edit @map, @key, @zoom.span)
+  set_zoom_limits_hider_searches(edit @map, @zoom)
+  pin_and_unpin_limit_hider_searches(edit @map, @key, @is_unpinning)
 
   // Citing the rules has them proved for this type of key.
   proof {

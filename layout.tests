@@ -1,6 +1,7 @@
 import random
 import ./core/entry { Entry }
 import ./core/pinnable { without_pins }
+import ./core/samples { unpinned_at }
 import ./core/zoom { unzoomed }
 import ./model
 
@@ -67,15 +68,15 @@ test "any three small entries come and go as the model says" {
   }
 }
 
-fn at(position: Int, priority: Int, clearance: Int) -> Pinnable<Int> {
-  Pinnable { without_pin: Entry<Int> { key: position, position, priority, clearance } }
-}
-
 test "an edit whose searches run too long still finds what it has freed" {
   // Every other wide entry reaches over the row. Only the row's last entry hides the straggler.
-  row = List.filled_by(100, i => at(i + 1, 3, 1))
-  wide = List.filled_by(1500, i => at(1000 * i + 1000, 1, 1000 * i + 800 + 400 * (i % 2)))
-  (cover, straggler) = (at(0, 4, 101), at(500, 2, 401))
+  row = List.filled_by(100, i => unpinned_at(i + 1, priority: 3))
+  wide = List.filled_by(
+    1500,
+    i => unpinned_at(1000 * i + 1000, priority: 1, clearance: 1000 * i + 800 + 400 * (i % 2)),
+  )
+  (cover, straggler) =
+    (unpinned_at(0, priority: 4, clearance: 101), unpinned_at(500, priority: 2, clearance: 401))
   entries = row + wide + [straggler]
 
   var trial = Trial {

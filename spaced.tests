@@ -1,9 +1,6 @@
 import random
+import ./core/samples { label }
 import ./model
-
-fn label(key: Str, position: Int, priority: Int, clearance: Clearance = 10) -> Entry<Text> {
-  Entry<Text> { key, position, priority, clearance }
-}
 
 fn map_of(labels: [Entry<Text>]) -> SpacedMap<Text, Int> {
   var map = SpacedMap<Text, Int>.new()

@@ -1,9 +1,5 @@
-import ./entry { Entry }
+import ./samples { unpinned_at }
 import ./zoom { unzoomed }
-
-fn at(position: Int, clearance: Size) -> Pinnable<Int> {
-  Pinnable { without_pin: Entry<Int> { key: 0, position, priority: 0, clearance } }
-}
 
 test "interleaving takes a bit from each number in turn" (odd_bits: u32, even_bits: u32) {
   both = interleave(odd_bits, even_bits)
@@ -27,11 +23,12 @@ test "entries that keep their distance are in order of position" (
 }
 
 test "a wide entry doesn't come between the narrow ones around it" {
-  expect precedes(at(1, 1), at(3, 1), unzoomed) and precedes(at(3, 1), at(2, 100), unzoomed)
+  (first, wide, last) = (unpinned_at(1), unpinned_at(2, clearance: 100), unpinned_at(3))
+  expect precedes(first, last, unzoomed) and precedes(last, wide, unzoomed)
 }
 
 test "the zoom decides which entries are wide" {
-  (middle, last) = (at(2000, 100), at(3000, 1))
+  (middle, last) = (unpinned_at(2000, clearance: 100), unpinned_at(3000))
   expect precedes(middle, last, unzoomed)
   expect precedes(last, middle, Zoom { width: 3, span: 3000 })
 }

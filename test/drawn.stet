@@ -3,6 +3,7 @@
 
 import random
 import spaced { Changes, Entry, Extent, SpacedMap, Zoom }
+import ./support/confirm { confirm }
 
 // How a field varies along a crowd: from `first`, by `step` for each entry, plus up to `noise`.
 type Series { first: Int, step: Int = 0, noise: Int = 0 }
@@ -48,19 +49,25 @@ fn drawn_entries(seed: u64, count: Int) -> List<Entry<Int>> {
   entries
 }
 
-fn size_of(changes: Changes<Int>) -> Int { changes.appeared.size + changes.disappeared.size }
-
-// Takes visible entries out and puts them back, until `count` have appeared or disappeared. With a
-// `scale`, it spreads the positions by that much and zooms out to match, which is the same shape.
-pub fn drawn(seed: u64, count: Int, scale: Extent = 1) {
-  var map = SpacedMap<Int, ()>.new(), rng = random.new(seed), changed = 0
-  map.set_zoom(Zoom { width: 1, span: scale })
+// Spreads the positions by `scale` and zooms out to match, which is the same shape, or its mirror
+// image if `scale` is negative.
+fn map_of(entries: [Entry<Int>], scale: Int = 1) -> SpacedMap<Int, ()> {
+  var map = SpacedMap<Int, ()>.new()
+  map.set_zoom(Zoom { width: 1, span: scale.abs() })
 
   // The strongest go in first, so that building the map has no knock-on effects.
-  for entry in drawn_entries(seed, count).sorted_by(entry => -entry.priority) {
+  for entry in entries.sorted_by(entry => -entry.priority) {
     map.insert(Entry<Int> { ..entry, position: entry.position * scale }, ())
   }
 
+  map
+}
+
+fn size_of(changes: Changes<Int>) -> Int { changes.appeared.size + changes.disappeared.size }
+
+// Takes visible entries out and puts them back, until `count` have appeared or disappeared.
+pub fn drawn(seed: u64, count: Int, scale: Extent = 1) {
+  var map = map_of(drawn_entries(seed, count), scale), rng = random.new(seed), changed = 0
   shown = map.visible()
 
   // This has the same ratio, but lays a scaled map out again.
@@ -71,25 +78,21 @@ pub fn drawn(seed: u64, count: Int, scale: Extent = 1) {
     changed += size_of(map.insert(entry, ()))
   }
 
-  if map.visible() != shown { panic("the map gave a wrong answer") }
+  confirm(map.visible() == shown)
 }
 
 // Pins entries and unpins them, until the pins and what they've changed come to `count`.
 pub fn drawn_pins(seed: u64, count: Int) {
-  var map = SpacedMap<Int, ()>.new(), rng = random.new(seed), done = 0
-  for entry in drawn_entries(seed, count).sorted_by(entry => -entry.priority) {
-    map.insert(entry, ())
-  }
-
+  var map = map_of(drawn_entries(seed, count)), rng = random.new(seed), done = 0
   shown = map.visible()
   while done < count {
     key = rng.below(map.size())
     done += 1 + size_of(map.pin(key))
-    if not map.is_visible(key) { panic("the only pinned entry is hidden") }
+    confirm(map.is_visible(key))
     done += size_of(map.unpin(key))
   }
 
-  if map.visible() != shown { panic("the map gave a wrong answer") }
+  confirm(map.visible() == shown)
 }
 
 // A narrow row, and distant wide entries whose clearances end near it. Those take turns among
@@ -124,13 +127,9 @@ fn fringed_row(edit shape: random.Rng, length: Int) -> List<Entry<Int>> {
 // Covers a fringed row and uncovers it, by one edit of each kind. The shape may be mirrored or
 // zoomed out.
 pub fn drawn_cover(seed: u64, count: Int) {
-  var map = SpacedMap<Int, ()>.new(), shape = random.new(seed)
+  var shape = random.new(seed)
   (length, scale) = (count / 2, [1, -1, 1000, -1000][shape.below(4)])
-  map.set_zoom(Zoom { width: 1, span: scale.abs() })
-  for entry in fringed_row(edit shape, length).sorted_by(entry => -entry.priority) {
-    map.insert(Entry<Int> { ..entry, position: entry.position * scale }, ())
-  }
-
+  var map = map_of(fringed_row(edit shape, length), scale)
   shown = map.visible()
   position = length * (1 + shape.below(4)) * scale
   cover = Entry<Int> { key: -1, position, priority: -1, clearance: length * (1 + shape.below(3)) }
@@ -139,8 +138,8 @@ pub fn drawn_cover(seed: u64, count: Int) {
   covered = map.visible()
   map.unpin(cover.key)
   map.insert(Entry<Int> { ..cover, priority: Int.max_value() }, ())
-  if map.visible().size != covered.size { panic("the map gave a wrong answer") }
+  confirm(map.visible().size == covered.size)
 
   map.remove(cover.key)
-  if map.visible() != shown { panic("the map gave a wrong answer") }
+  confirm(map.visible() == shown)
 }

@@ -3,12 +3,9 @@
 
 import random
 import spaced { Entry, Extent, SpacedMap, Zoom }
+import ./support/confirm { confirm }
 
 type Markers = SpacedMap<Int, ()>
-
-fn confirm(holds: Bool) {
-  if not holds { panic("the map gave a wrong answer") }
-}
 
 fn timed(title: Str, work: fn()) {
   start = Clock.monotonic()

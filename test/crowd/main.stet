@@ -3,6 +3,7 @@
 
 import spaced { Changes, Entry, SpacedMap, Zoom }
 import unix
+import ../support/confirm { confirm }
 
 type Labels = SpacedMap<Text, ()>
 
@@ -11,10 +12,6 @@ const time_limit = 2s
 
 fn label(key: Str, position: Int, priority: Int, clearance: Int) -> Entry<Text> {
   Entry<Text> { key, position, priority, clearance }
-}
-
-fn confirm(holds: Bool) {
-  if not holds { panic("the map gave a wrong answer") }
 }
 
 // Unlike the time of day, this stands still while other scripts have the processor.

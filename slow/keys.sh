@@ -6,13 +6,7 @@
 
 set -eu
 
-package=$PWD
-work=$(mktemp -d)
-trap 'rm -rf "$work"' EXIT
-
-stet new "$work/app" tool empty > /dev/null
-cd "$work/app"
-stet add "$package" local/spaced
+. test/support/importer.sh
 
 # Each way to make a key out of others is here, and most are also inside one another.
 [ $# -gt 0 ] || set -- \

@@ -3,23 +3,11 @@
 
 set -eu
 
-package=$PWD
-work=$(mktemp -d)
-trap 'rm -rf "$work"' EXIT
-
-fail() {
-  echo "$1" >&2
-  exit 1
-}
-
-stet new "$work/app" tool empty
-cd "$work/app"
-stet add "$package" local/spaced > ../added
-cat ../added
+. test/support/importer.sh
 
 # `stet add` counts without the claims, which rule these out. README.md quotes the numbers.
-grep -qF 'has 1 call of `panic` and 2 unproved guards that could panic.' ../added \
-  || fail "what an importer is told about panics and loops has changed"
+echo "$added" | grep -qF 'has 1 call of `panic` and 2 unproved guards that could panic.' \
+  || fail "what an importer is told about panics and loops has changed: $added"
 
 # The package's own proofs don't cover these types of key.
 cat > src/main.stet <<'END'

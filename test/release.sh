@@ -3,13 +3,7 @@
 
 set -eu
 
-package=$PWD
-work=$(mktemp -d)
-trap 'rm -rf "$work"' EXIT
-
-stet new "$work/app" tool empty
-cd "$work/app"
-stet add "$package" local/spaced
+. test/support/importer.sh
 
 at_least_zero='pub fn at_least_zero(n: Int) -> Int {
   claim result >= 0
@@ -36,7 +30,7 @@ fn main() {
 }
 END
 
-  stet release && [ "$(out/main)" = 1 ] || { echo "no release with $1 for a key" >&2; exit 1; }
+  stet release && [ "$(out/main)" = 1 ] || fail "no release with $1 for a key"
 }
 
 release '(Text, List<Text>)' '("a", ["b"])' "$at_least_zero"

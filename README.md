@@ -1,11 +1,72 @@
 # spaced
-An ordered map that shows only the entries that are spaced far enough apart, such as the markers on
-a timeline or the labels along an axis. It keeps every entry, hides those that are too close to a
-stronger visible one, and brings them back when there's room again.
+This package decides which labels to show when there isn't room for them all, as on a timeline or
+along an axis. You give each one a position, a priority and a *clearance*, which is how far its
+neighbors have to be from it. The map keeps every entry, hides those that are too close to a
+stronger visible one, and brings them back when there's room again. Each edit tells you what
+appeared and what disappeared, so you only have to redraw those.
 
-Add it to your project with `stet add PATH/TO/THIS/FOLDER local/spaced`.
+## A first program
+Make a project, and add the package to it.
 
-```stet
+```sh
+stet new labels tool empty
+cd labels
+stet add PATH/TO/THIS/FOLDER local/spaced
+```
+
+Put this in src/main.stet, in place of what's there. It labels three places along a road, and keeps
+each one's population as its value.
+
+```stet file=src/main.stet
+import local/spaced { Changes, Entry, SpacedMap }
+
+fn place(name: Str, position: Int, priority: Int) -> Entry<Text> {
+  Entry { key: name, position, priority, clearance: 10 }
+}
+
+fn redraw(changes: Changes<Text>) {
+  for entry in changes.disappeared { Console.print("erase {entry.key}") }
+  for entry in changes.appeared { Console.print("draw {entry.key} at {entry.position}") }
+}
+
+fn main() {
+  var places = SpacedMap<Text, Int>.new()
+  redraw(places.insert(place("Bath", position: 104, priority: 1), 94_000))
+  redraw(places.insert(place("Swindon", position: 140, priority: 2), 220_000))
+
+  // Bristol is too close to Bath, and has the higher priority.
+  redraw(places.insert(place("Bristol", position: 100, priority: 5), 470_000))
+  if places.hidden_by("Bath") is some(hider) { Console.print("{hider.key} hides Bath") }
+
+  // Bath is still in the map, so it comes back.
+  redraw(places.remove("Bristol"))
+}
+```
+
+Then run it.
+
+```sh
+stet run src/main.stet
+```
+
+It prints this:
+
+```text
+draw Bath at 104
+draw Swindon at 140
+erase Bath
+draw Bristol at 100
+Bristol hides Bath
+erase Bristol
+draw Bath at 104
+```
+
+## Hiding, zooming and pinning
+You can also zoom the map, and pin an entry so that it outranks the rest. These three tests show
+the main calls. To try them, save them in the same project as src/examples.stet, and run
+`stet test src/examples.stet`.
+
+```stet file=src/examples.stet
 import local/spaced { Entry, Extent, SpacedMap, Zoom }
 
 test "a city hides a town" {
@@ -59,8 +120,8 @@ test "a selected event shows, even beside a stronger one at the same moment" {
 }
 ```
 
-demo/main.stet draws a timeline, zooms it and pins an event. Run it with
-`stet build demo/main.stet -o tmp/demo && tmp/demo`.
+demo/main.stet is a longer program, which draws a timeline, zooms it and pins an event. To run it,
+go to this package's folder and use `stet build demo/main.stet -o tmp/demo && tmp/demo`.
 
 ## How it behaves
 - The map's *zoom* draws a `span` of positions across a `width` of pixels, and clearances are in
@@ -113,27 +174,48 @@ entry doesn't know its pin either, so `a.hides(b)` and `a.outranks(b)` go by pri
 Ask `hidden_by` for an answer that counts pins.
 
 ## Speed
-An edit searches the gaps that it opens. With a million entries and Int keys, an insert or a removal
-took 4 to 7 microseconds, whether they were scattered or all in one pile, in about 260 MB. An edit
-with knock-on effects took 1 to 4 microseconds for each entry that appeared or disappeared.
-test/scale.stet measures these, and test/growth.sh fails if one of its shapes becomes quadratic.
+You can edit a large map as your user works. An ordinary insert, removal, pin or unpin takes
+microseconds, even among a million entries, plus a little for each entry that appears or disappears.
+However n entries are arranged, one such edit takes about n log n time at worst, because it goes
+through the whole map once if its searches run long. Speed is only tested, and none of the times
+here is a guarantee.
 
-However n entries are arranged, one insert, removal, pin or unpin takes about n log n time at worst.
-If its searches run long, it stops them and goes through the whole map once. In test/crowd, which is
-built to defeat those searches, an edit that hides 100,000 of 200,000 entries took 0.8 s.
+- **Load the strongest entries first.** There's no edit of many keys at once, and in any other order
+  each insert may flip a whole row.
+- **Expect a zoom to cost as much as the whole map.** It sorts the entries and lays them all out
+  again, however few of them change. It takes longer the more are visible afterward, and can double
+  the map's memory while it runs.
+- **Pin freely.** Pinning or unpinning takes about as long as inserting the entry again with a new
+  priority.
 
-**Load the strongest entries first.** There's no edit of many keys at once, and in any other order
-each insert may flip a whole row. A crowded row of 2,000 took 6 ms to load strongest first, and
-4.5 s weakest first.
+Four things cost more than usual:
+- **An edit among clearances of every scale,** up to the length of the whole line, has a cost that
+  grows about as the square root of the entries.
+- **An edit within reach of many hidden entries that share no hider** weighs each of them, even if
+  nothing else changes.
+- **`entries_between` is slower if hidden entries' clearances vary widely,** and zooming out widens
+  every clearance. This doesn't affect `visible_between`.
+- **`clear_span` is slower when you're zoomed far out,** since it may search once for each different
+  clearance.
 
-Pinning or unpinning takes about as long as inserting the entry again with a new priority. Among a
-million scattered events, that was 5 to 16 microseconds, depending on the zoom.
+### Measured times
+With Int keys, a million entries took about 260 MB. The *events* below are scattered, and have
+clearances of 20 to 120 pixels. To measure your own machine, run
+`stet build test/scale.stet -o tmp/scale && tmp/scale` in this package's folder.
 
-Setting the zoom sorts the entries and lays them all out again, however few of them change. It takes
-longer the more are visible afterward, and can double the map's memory while it runs. These times
-are for scattered events with clearances of 20 to 120 pixels:
+| Edits | Time |
+|-|-|
+| An insert or a removal among a million entries, scattered or in one pile | 4 to 7 microseconds |
+| An edit with knock-on effects, for each entry that appears or disappears | 1 to 4 microseconds |
+| A pin or an unpin among a million events, depending on the zoom | 5 to 16 microseconds |
+| Loading a crowded row of 2,000, strongest first | 6 ms |
+| Loading the same row, weakest first | 4.5 s |
+| An edit that hides 100,000 of 200,000 entries, arranged to defeat its searches | 0.8 s |
+| Each change among 96,000 entries with clearances of every scale | 11 microseconds |
+| A removal beside 4,000 hidden entries that share no hider | 1 ms |
+| An unpin beside 100,000 of those | 0.1 s |
 
-| | 100,000 entries | A million |
+| Zooming | 100,000 events | A million |
 |-|-|-|
 | `set_zoom`, until one is visible | 22 ms | 0.3 s |
 | `set_zoom`, until some are visible | 87 ms | 1.7 s |
@@ -142,17 +224,12 @@ are for scattered events with clearances of 20 to 120 pixels:
 | `clear_span`, with 100 pixels for each entry | 2 microseconds | 5 microseconds |
 | `clear_span`, with the whole line in 1,000 pixels | 10 microseconds | 110 microseconds |
 
-None of those times is a guarantee. These cost more:
-- **An edit among clearances of every scale,** up to the length of the whole line. Its cost grows
-  about as the square root of the entries, and was 11 microseconds a change at 96,000.
-- **An edit within reach of many hidden entries that share no hider.** It weighs each of them, even
-  if nothing else changes. With 4,000 of them, each removal took about a millisecond, and with
-  100,000 an unpin took a tenth of a second.
-- **`entries_between`, if hidden entries' clearances vary widely.** At a million entries, a narrow
-  range took 4 microseconds with short clearances, 0.3 milliseconds with any up to the line's
-  length, and 40 milliseconds with any up to 2^62. Zooming out widens every clearance, so with
-  those events all in 1,000 pixels it took 40 microseconds. This doesn't affect `visible_between`.
-- **`clear_span`, when zoomed far out.** It may search once for each different clearance.
+| `entries_between`, for a narrow range of a million entries | Time |
+|-|-|
+| With short clearances | 4 microseconds |
+| With the events all drawn in 1,000 pixels | 40 microseconds |
+| With any clearances up to the line's length | 0.3 ms |
+| With any clearances up to 2^62 | 40 ms |
 
 ## What's proved
 These hold after any sequence of edits, at every zoom. The claims are in proved.stet and
@@ -189,6 +266,21 @@ The proofs stop here:
   Zoom with a width or a span below 1. Check a number from outside with `Clearance.of(n)` or
   `Extent.of(n)`.
 
+## What's only tested
+You can rely on these as far as the tests go, but nothing proves them for every case.
+- **The work grows little faster than the map does.** In the arrangements that are tested, which
+  are hand-made or drawn at random, 16 times the entries take at most 32 times the work, or 64 times
+  with clearances of every scale. That covers inserting, removing, pinning, unpinning, zooming and
+  asking for clear spans.
+- **One large edit doesn't freeze your program.** An insert, a removal, a pin or an unpin takes at
+  most two seconds to cover or uncover a row of 100,000, among as many wide entries.
+- **You can release a program with your own type of key,** such as a record or a tuple, even under
+  `must terminate`. You can also make claims of your own, whether they're about a map or not, within
+  the limits below. The three ways around a recursive key are tested too.
+- **The examples above work as they're shown.**
+
+The tests also compare the map's answers with a slow model that admits the entries one at a time.
+
 ## Proofs in your own project
 - If your program has nothing to prove, your release proves none of the package's claims, and any
   key will do. `stet prove deps` runs them if you want to.
@@ -211,18 +303,7 @@ The proofs stop here:
   it under `must not panic`. Like `stet add`, that counts 1 call of `panic` and 2 unproved guards,
   because it doesn't use the claims that rule them out.
 
-## What's only tested
-- That a program with a record or a tuple for its key can add the package and be released under
-  `must terminate`, and that one with a list for its key can prove a claim (test/import.sh).
-- That a program with an unrelated claim can be released, and that the three ways around a recursive
-  key work (test/release.sh). slow/keys.sh releases every call with 23 types of key. It takes ten
-  minutes, so run it by hand after changing a proof.
-- That each kind of edit takes at most two seconds to cover or uncover a row of 100,000, among as
-  many wide entries (test/crowd.sh).
-- That 16 times the entries take at most 32 times the work, in thirteen of scale.stet's shapes and
-  in the costliest of 1,000 that are drawn at random, and at most 64 times with clearances of every
-  scale (test/growth.sh). That includes setting the zoom, asking for clear spans, pinning and
-  unpinning. 300 of the drawn shapes are also edited while zoomed out, and pinned. In 300 more, one
-  edit covers a row that wide entries end beside.
-
-The tests also compare the map with a slow model that admits the entries one at a time.
+## Working on the package
+`stet prove --thorough` proves the claims, and `stet test --thorough --scripts` runs the tests.
+After changing a proof, also run `sh slow/keys.sh`, which releases every call with many types of
+key, and takes ten minutes or more. NOTES.md lists the rules that must always hold.

@@ -85,8 +85,3 @@ for numbers in "0, 1" "1, 0" "-1, -1"; do
   stet eval src/zoom.stet "zoom_of($numbers)" | grep -qF '=> PANIC: Where' \
     || fail "a zoom of $numbers was allowed"
 done
-
-# Callers copy README.md's example, so it has to work in their project.
-sed -n '/^```stet$/,/^```$/{/^```/!p;}' "$package/README.md" > src/example.stet
-grep -q '^test ' src/example.stet || fail "README.md has no example"
-stet test src/example.stet

@@ -105,9 +105,19 @@ pub spec fn SpacedMap.changed_by(self, changes: Changes<K>, before: SpacedMap<K,
   }
 }
 
-// Whether the list has just the entries that this map shows and `other` doesn't, in order, and with
-// the pins that they have here.
-spec fn SpacedMap.shows_beyond(self, other: SpacedMap<K, V>, list: [Pinnable<K>]) -> Bool {
+// Whether the list has just the entries that this map shows and `other` doesn't, in order.
+spec fn SpacedMap.shows_beyond(self, other: SpacedMap<K, V>, list: [Entry<K>]) -> Bool {
+  is_ascending(list) and every entry: Entry<K> {
+    list.has(entry) == (@shows(entry) and not other.shows(entry))
+  }
+}
+
+// The same, for a list whose entries have the pins that they have in this map.
+spec fn SpacedMap.shows_beyond_with_pins(
+  self,
+  other: SpacedMap<K, V>,
+  list: [Pinnable<K>],
+) -> Bool {
   is_ascending(list) and every entry: Pinnable<K> {
     list.has(entry) == (@layout.visible.holds(entry) and not other.shows(entry.without_pin))
   }
@@ -119,9 +129,13 @@ fn SpacedMap.report(
   take changes: PinnableChanges<K>,
   before: ProofOnly<SpacedMap<K, V>>,
 ) -> Changes<K> {
-  claim if @shows_beyond(before, changes.appeared)
-      and before.shows_beyond(self, changes.disappeared) {
-    @changed_by(result, before)
+  // As one claim about both lists, this would make each edit's proof several times slower.
+  claim if @shows_beyond_with_pins(before, changes.appeared) {
+    @shows_beyond(before, result.appeared)
+  }
+
+  claim if before.shows_beyond_with_pins(self, changes.disappeared) {
+    before.shows_beyond(self, result.disappeared)
   }
 
   Changes {
@@ -202,8 +216,9 @@ fn SpacedMap.set_pinned(edit self, key: K, is_pinned: Bool) -> Changes<K> {
     changes.appeared.retain(entry => entry != arriving)
   }
 
-  prove is_ascending(changes.appeared) and is_ascending(changes.disappeared)
   prove not @layout.visible.holds(leaving) and not (old @layout).visible.holds(arriving)
+  prove @shows_beyond_with_pins(old self, changes.appeared)
+  prove (old self).shows_beyond_with_pins(self, changes.disappeared)
   @report(changes, proof_only(old self))
 }
 

@@ -442,7 +442,6 @@ fn Layout.show(
     }
   }
 
-  // This keeps the search short for an importer, who has none of the saved proofs.
   proof equal_entries_are_identical<K>()
   displaced = @visible.all_in(Gap.around(entry.without_pin))
   prove every weaker in displaced { entry.hides(weaker, @zoom()) }

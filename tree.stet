@@ -153,7 +153,7 @@ proof fn dividers_are_in_order<K: Key + Ordered + Copy + Owned>(
   // The middle node has an entry, so the first divider precedes the second.
   precedes_across(first, middle.strongest, second, middle.zoom)
 
-  // A key that holds a list needs this spelled out.
+  // Only for importers.
   equal_entries_are_identical<K>()
 
   // So whatever precedes the first divider precedes the second too.
@@ -237,8 +237,9 @@ fn Node.leaf(take entries: List<Pinnable<K>>, zoom: Zoom) -> Node<K> {
   claim every entry: Pinnable<K> { result.holds(entry) == entries.has(entry) }
   claim result.height == 0 and result.size() == entries.size and result.zoom == zoom
 
-  // This keeps the search short for an importer, who has none of the saved proofs.
+  // Only for importers.
   proof equal_entries_are_identical<K>()
+
   var bounds = Bounds.of(entries[0].without_pin, zoom)
   var footprint = Footprint.of(entries[0].without_pin)
   var strongest = 0
@@ -280,8 +281,9 @@ fn Node.fork(take left: Node<K>, take divider: Pinnable<K>, take right: Node<K>)
   claim result.size() == left.size() + right.size() and result.zoom == left.zoom
   claim result.height == max(left.height, right.height) + 1
 
-  // Without this, the node's claims need a long search for some keys.
+  // Only for importers.
   proof beating_the_stronger_beats_both(left.strongest, right.strongest)
+
   Node {
     height: max(left.height, right.height) + 1,
     zoom: left.zoom,
@@ -400,7 +402,6 @@ fn Node.leaf_with(take entries: List<Pinnable<K>>, entry: Pinnable<K>, zoom: Zoo
   claim result.size() == entries.size + Int(not entries.has(entry))
   claim result.height <= 1 and result.zoom == zoom
 
-  // This keeps the search short for an importer, who has none of the saved proofs.
   proof equal_entries_are_identical<K>()
   proof any_entry_partitions(entries, entry, zoom)
   at = entries.partition_point(other => precedes(other, entry, zoom))

@@ -1,4 +1,8 @@
 // The laws of equality, order and rank that the other proofs use. Z-order's are in z_order.stet.
+//
+// An importer's release proves the map again for its own type of key, with none of the saved
+// proofs. A step that's marked "Only for importers" is there to keep that search short enough for a
+// large key. The package's own proofs pass without it, so only slow/keys.sh would miss it.
 
 import ./pinnable { Pinnable }
 

@@ -9,6 +9,7 @@ import ./pinnable { Pinnable }
 import ./z_order { entries_can_be_z_ordered, is_z_ordered, precedes }
 import ./zoom { Zoom }
 
+// Whether the lists have the same entries, as often as each other. Callers ask that by `has`.
 spec fn is_reordering_of<K: Key + Ordered + Copy + Owned>(
   a: [Pinnable<K>],
   b: [Pinnable<K>],
@@ -41,8 +42,12 @@ pub fn sort_strongest_first<K: Key + Ordered + Copy + Owned>(edit entries: List<
     }
   }
 
-  proof equal_entries_are_identical<K>()
-  proof entries_can_be_sorted(entries)
+  // Only for importers.
+  proof {
+    equal_entries_are_identical<K>()
+    entries_can_be_sorted(entries)
+  }
+
   entries.sort_with((a, b) => a.outranks(b))
 }
 
@@ -54,7 +59,11 @@ pub fn sort_in_z_order<K: Key + Ordered + Copy + Owned>(
   claim is_reordering_of(entries, old entries)
   claim if has_no_repeats(old entries) { is_z_ordered(entries, zoom) }
 
-  proof equal_entries_are_identical<K>()
-  proof entries_can_be_z_ordered(entries, zoom)
+  // Only for importers.
+  proof {
+    equal_entries_are_identical<K>()
+    entries_can_be_z_ordered(entries, zoom)
+  }
+
   entries.sort_with((a, b) => precedes(a, b, zoom))
 }

@@ -164,9 +164,9 @@ go to this package's folder and use `stet build demo/main.stet -o tmp/demo && tm
 | `size()` | Counts the entries, visible or not. |
 
 To move an entry, or change its priority or clearance, insert it again. If it was visible, its old
-form is in `disappeared`, and if it's visible now, its new form is in `appeared`. So to keep a screen
-up to date, erase what disappeared and then draw what appeared. A new value alone isn't reported.
-`insert` and `remove` don't return the old value, so call `get` first if you want it.
+form is in `disappeared`, and if it's visible now, its new form is in `appeared`. So to keep a
+screen up to date, erase what disappeared and then draw what appeared. A new value alone isn't
+reported. `insert` and `remove` don't return the old value, so call `get` first if you want it.
 
 An entry doesn't know its map's zoom, so pass that when you compare two yourself, as in
 `a.is_too_close_to(b, map.zoom())` or `a.hides(b, map.zoom())`. Without it they use a new map's. An
